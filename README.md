@@ -1,0 +1,3 @@
+# tandem
+
+Finds stretches where an unknown unit repeats back to back, with errors.

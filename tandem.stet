@@ -1,0 +1,3 @@
+// Finds stretches where an unknown unit repeats back to back, with errors.
+
+pub module
