@@ -1,0 +1,69 @@
+// Turns an alignment into a region. An alignment only says where its gaps are, and the edits are
+// read off the input here, so a poor alignment can cost extra edits but can't give wrong ones.
+import ./region { Edit, Region, UnitCopy }
+
+// A place where the input has an extra item, or lacks one of the unit's.
+pub data Gap { position: Size, kind: GapKind }
+pub type GapKind = inserted | deleted
+
+// The items in `start..end`, lined up with a unit from its first item on. The gaps are in order.
+pub data Alignment { start: Size, end: Size, gaps: List<Gap> }
+
+pub fn describe<T: Equal + Copy>(items: [T], unit: [T], alignment: Alignment) -> Region<T> {
+  require unit.size > 0, alignment.start <= alignment.end <= items.size
+
+  root = unit[..root_size(unit)]
+  var copies = List<UnitCopy<T>>(), position = alignment.start, next_gap: Size = 0
+  while position < alignment.end {
+    piece = read_copy(items[..alignment.end], position, root, alignment.gaps, edit next_gap)
+    position = piece.end
+    copies.push(piece)
+  }
+
+  Region { start: alignment.start, end: alignment.end, unit: copy root, copies }
+}
+
+// Reads one copy from `start`, until the unit or the items run out.
+fn read_copy<T: Equal + Copy>(
+  items: [T],
+  start: Size,
+  unit: [T],
+  gaps: [Gap],
+  edit next_gap: Size,
+) -> UnitCopy<T> {
+  var edits = List<Edit<T>>(), position = start, offset: Size = 0
+  while offset < unit.size and position < items.size {
+    if gaps.get(next_gap) is some(gap) and gap.position == position {
+      next_gap += 1
+      match gap.kind {
+        :inserted => {
+          edits.push(Edit { offset, position, change: :insert(items[position]) })
+          position += 1
+        }
+        :deleted => {
+          edits.push(Edit { offset, position, change: :delete })
+          offset += 1
+        }
+      }
+    } else {
+      if items[position] != unit[offset] {
+        edits.push(Edit { offset, position, change: :substitute(items[position]) })
+      }
+
+      position += 1
+      offset += 1
+    }
+  }
+
+  UnitCopy { start, end: position, covers: offset, edits }
+}
+
+// The size of the shortest unit that this one is whole copies of, such as 2 for "ababab".
+fn root_size<T: Equal>(unit: [T]) -> Size {
+  var size = unit.size
+  for shorter in reverse 1..unit.size / 2 + 1 {
+    if size % shorter == 0 and unit[shorter..size] == unit[..size - shorter] { size = shorter }
+  }
+
+  size
+}
