@@ -1,6 +1,6 @@
 // Turns an alignment into a region. An alignment only says where its gaps are, and the edits are
 // read off the input here, so a poor alignment can cost extra edits but can't give wrong ones.
-import ./region { Edit, Region, UnitCopy }
+import ./region { Edit, Region, UnitCopy, applied, edits_fit, is_power, tiles }
 
 // A place where the input has an extra item, or lacks one of the unit's.
 pub data Gap { position: Size, kind: GapKind }
@@ -11,10 +11,20 @@ pub data Alignment { start: Size, end: Size, gaps: List<Gap> }
 
 pub fn describe<T: Equal + Copy>(items: [T], unit: [T], alignment: Alignment) -> Region<T> {
   require unit.size > 0, alignment.start <= alignment.end <= items.size
+  claim result.describes(items)
+  claim result.start == alignment.start and result.end == alignment.end
+  claim every size in 1..result.unit.size { not is_power(result.unit, size) }
 
   root = unit[..root_size(unit)]
   var copies = List<UnitCopy<T>>(), position = alignment.start, next_gap: Size = 0
   while position < alignment.end {
+    invariant alignment.start <= position <= alignment.end
+      and tiles(copies, alignment.start, position)
+    invariant every piece in copies { piece.describes(root, items) }
+    invariant every i, piece in copies {
+      piece.covers == root.size or (i == copies.size - 1 and position == alignment.end)
+    }
+
     piece = read_copy(items[..alignment.end], position, root, alignment.gaps, edit next_gap)
     position = piece.end
     copies.push(piece)
@@ -31,8 +41,15 @@ fn read_copy<T: Equal + Copy>(
   gaps: [Gap],
   edit next_gap: Size,
 ) -> UnitCopy<T> {
+  require start <= items.size
+  claim result.start == start and result.describes(unit, items)
+  claim result.covers == unit.size or result.end == items.size
+
   var edits = List<Edit<T>>(), position = start, offset: Size = 0
   while offset < unit.size and position < items.size {
+    invariant start <= position <= items.size and offset <= unit.size and edits_fit(edits, offset)
+    invariant applied(unit, edits, offset) == items[start..position]
+
     if gaps.get(next_gap) is some(gap) and gap.position == position {
       next_gap += 1
       match gap.kind {
@@ -60,10 +77,23 @@ fn read_copy<T: Equal + Copy>(
 
 // The size of the shortest unit that this one is whole copies of, such as 2 for "ababab".
 fn root_size<T: Equal>(unit: [T]) -> Size {
+  claim result <= unit.size and (result > 0) == (unit.size > 0)
+  claim every size in 1..result { not is_power(unit[..result], size) }
+
   var size = unit.size
-  for shorter in reverse 1..unit.size / 2 + 1 {
-    if size % shorter == 0 and unit[shorter..size] == unit[..size - shorter] { size = shorter }
+  while shorter_period(unit[..size]) is some(shorter) { size = shorter }
+  size
+}
+
+fn shorter_period<T: Equal>(unit: [T]) -> Size? {
+  claim if result is some(size) { is_power(unit, size) }
+  claim if result is none {
+    every size in 1..unit.size { not is_power(unit, size) }
   }
 
-  size
+  for size in 1..unit.size {
+    if unit.size % size == 0 and unit[size..] == unit[..unit.size - size] { return size }
+  }
+
+  none
 }

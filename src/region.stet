@@ -38,16 +38,31 @@ pub fn Region.edit_count(self) -> Int { @copies.sum(piece => piece.edits.size) }
 pub fn Region.score(self) -> Int { @size() - @unit.size - edit_cost * @edit_count() }
 
 // Applies the edits to the repeated unit, which gives the input's items in `start..end`.
-pub fn Region.rebuild<T: Copy>(self) -> List<T> {
+pub fn Region.rebuild<T: Equal + Copy>(self) -> List<T> {
+  claim result == joined(@unit, @copies)
+
   var items = List<T>()
-  for piece in @copies { items.append(piece.rebuild(@unit)) }
+  for index, piece in @copies {
+    invariant items == joined(@unit, @copies[..index])
+
+    items.append(piece.rebuild(@unit))
+  }
+
   items
 }
 
 // Applies this copy's edits to its region's unit, which gives the input's items in `start..end`.
-pub fn UnitCopy.rebuild<T: Copy>(self, unit: [T]) -> List<T> {
+pub fn UnitCopy.rebuild<T: Equal + Copy>(self, unit: [T]) -> List<T> {
+  claim edits_fit(@edits, @covers) and @covers <= unit.size
+  claim result == applied(unit, @edits, @covers)
+
   var items = List<T>(), used: Size = 0
-  for step in @edits {
+  for index, step in @edits {
+    invariant edits_fit(@edits[..index], used)
+    invariant every n in used..=unit.size {
+      items + unit[used..n] == applied(unit, @edits[..index], n)
+    }
+
     items.extend(unit[used..step.offset])
     match step.change {
       :substitute(item) | :insert(item) => items.push(item)
@@ -59,4 +74,60 @@ pub fn UnitCopy.rebuild<T: Copy>(self, unit: [T]) -> List<T> {
 
   items.extend(unit[used..@covers])
   items
+}
+
+// The claims are written in terms of these definitions, which are never compiled.
+
+// Whether the copies follow each other from the region's start to its end, all but the last are
+// full, and each one's edits turn the unit into the items where it stands.
+pub spec fn Region.describes<T: Equal + Copy>(self, items: [T]) -> Bool {
+  @start <= @end <= items.size
+    and tiles(@copies, @start, @end)
+    and (every piece in @copies { piece.describes(@unit, items) })
+    and every i in 0..@copies.size - 1 { @copies[i].covers == @unit.size }
+}
+
+pub spec fn UnitCopy.describes<T: Equal + Copy>(self, unit: [T], items: [T]) -> Bool {
+  @start <= @end <= items.size
+    and @covers <= unit.size
+    and edits_fit(@edits, @covers)
+    and applied(unit, @edits, @covers) == items[@start..@end]
+}
+
+pub spec fn tiles<T: Copy>(copies: [UnitCopy<T>], start: Int, end: Int) -> Bool {
+  last = copies.last() else return start == end
+  last.end == end and tiles(copies[..copies.size - 1], start, last.start)
+}
+
+// Whether the edits are in order, and stay within the unit's first `size` items.
+pub spec fn edits_fit<T: Copy>(edits: [Edit<T>], size: Int) -> Bool {
+  last = edits.last() else return size >= 0
+  offset_after(last) <= size and edits_fit(edits[..edits.size - 1], last.offset)
+}
+
+// What the edits make of the unit's first `size` items.
+pub spec fn applied<T: Copy>(unit: [T], edits: [Edit<T>], size: Int) -> [T] {
+  if not (0 <= size <= unit.size) { return [] }
+  last = edits.last() else return unit[..size]
+  if offset_after(last) > size { return [] }
+  before = applied(unit, edits[..edits.size - 1], last.offset)
+  match last.change {
+    :substitute(item) => before + [item] + unit[last.offset + 1..size]
+    :insert(item) => before + [item] + unit[last.offset..size]
+    :delete => before + unit[last.offset + 1..size]
+  }
+}
+
+spec fn offset_after<T: Copy>(step: Edit<T>) -> Int {
+  if step.change is :insert(_) { step.offset } else { step.offset + 1 }
+}
+
+pub spec fn joined<T: Copy>(unit: [T], copies: [UnitCopy<T>]) -> [T] {
+  last = copies.last() else return []
+  joined(unit, copies[..copies.size - 1]) + applied(unit, last.edits, last.covers)
+}
+
+// Whether the unit is two or more whole copies of its first `size` items.
+pub spec fn is_power<T: Equal>(unit: [T], size: Int) -> Bool {
+  0 < size < unit.size and unit.size % size == 0 and unit[size..] == unit[..unit.size - size]
 }
