@@ -1,0 +1,22 @@
+// What a caller asks of a search.
+
+// A region with a third of its items wrong can't have a positive score, so the range ends there.
+pub type ErrorPercent = Int where 0 <= it <= 33
+pub type CopyCount = Int where it >= 2
+pub type Score = Size where it >= 1
+
+pub data Options {
+  // The most edits that a region may have, as a percentage of its size.
+  max_error_percent: ErrorPercent = 20,
+  // The lowest score to report. Raise it when there are few kinds of item, as in letters or genes,
+  // since short repeats then turn up by chance.
+  min_score: Score = 1,
+  // The fewest full copies that a region may have.
+  min_copies: CopyCount = 2,
+  // The longest unit to report, or none for any size.
+  max_period: Size? = none,
+}
+
+pub fn Options.allows_edits(self, edits: Int, size: Int) -> Bool {
+  edits * 100 <= size * @max_error_percent
+}

@@ -1,0 +1,93 @@
+// Proposes periods from the spacing of fragments that recur.
+//
+// Fragments of 1, 2, 4, 8 and more items are each paired with their nearest earlier occurrence.
+// Short ones find short or noisy units, and long ones find units that are repetitive inside.
+
+// The items in `start..end` are the same as those `period` before them.
+pub data Seed { period: Size, start: Size, end: Size } where 0 < period <= start < end
+
+pub fn Seed.size(self) -> Size { @end - @start }
+
+// Returns the most convincing seeds first, which are those that match for the most periods.
+pub fn find_seeds<T: Key + Copy>(items: [T], max_period: Size) -> List<Seed> {
+  var seeds = List<Seed>(), earlier = earlier_items(items), fragment_size: Size = 1
+  while earlier.any(position => position != nowhere) {
+    add_seeds(items, earlier, fragment_size, max_period, edit seeds)
+    earlier = earlier_doubles(earlier, fragment_size)
+    fragment_size *= 2
+  }
+
+  seeds.sort_by_int(seed => -(seed.size() * 1024 / seed.period))
+  seeds
+}
+
+// In a list of earlier occurrences, this marks a fragment that has none.
+const nowhere = -1
+
+// For each item, where it last occurred before.
+fn earlier_items<T: Key + Copy>(items: [T]) -> List<Int> {
+  var last_seen = Map<T, Int>(), earlier = List<Int>()
+  for position, item in items {
+    edit last = last_seen.get_or_insert(item, nowhere)
+    earlier.push(last)
+    last = position
+  }
+
+  earlier
+}
+
+// Given where each fragment of one size last occurred, returns that for fragments of twice the
+// size.
+fn earlier_doubles(earlier: [Int], half: Size) -> List<Int> {
+  // A fragment is named by its first occurrence, so a double is a pair of names.
+  var names = List<Int>(), recurs = List.filled(earlier.size, false)
+  for position, before in earlier {
+    names.push(if before == nowhere { position } else { names[before] })
+    if before != nowhere { recurs[names[before]] = true }
+  }
+
+  count = max(earlier.size - half, 0)
+  var by_first_half = List<Int>()
+  for position in 0..count {
+    if recurs[names[position]] { by_first_half.push(position) }
+  }
+
+  by_first_half.sort_by_int(position => names[position])
+  var doubles = List.filled(count, nowhere), by_second_half = List.filled(earlier.size, nowhere)
+  for position in by_first_half {
+    before = replace(edit by_second_half[names[position + half]], position)
+    if before != nowhere and names[before] == names[position] { doubles[position] = before }
+  }
+
+  doubles
+}
+
+// Widens each recurring fragment to its whole match, and keeps those that are worth aligning.
+fn add_seeds<T: Equal>(
+  items: [T],
+  earlier: [Int],
+  fragment_size: Size,
+  max_period: Size,
+  edit seeds: List<Seed>,
+) {
+  var matched_until = List.filled(min(max_period, items.size) + 1, 0)
+  for position, before in earlier {
+    period = position - before
+    if before == nowhere or period > max_period or position < matched_until[period] { continue }
+    var start = position, end = position + fragment_size
+    while start > period and items[start - 1] == items[start - 1 - period] { start -= 1 }
+    while end < items.size and items[end] == items[end - period] { end += 1 }
+    matched_until[period] = end
+
+    // A longer match is found again by the next size of fragment.
+    if end - start < 2 * fragment_size and is_telling(end - start, period) {
+      seeds.push(Seed { period, start, end })
+    }
+  }
+}
+
+// Short matches occur by chance at every distance, while the copies of a long unit nearly always
+// share a long one. So each doubling of the period takes one more matching item.
+fn is_telling(match_size: Size, period: Size) -> Bool {
+  match_size >= 56 or period <= 2 << match_size
+}
