@@ -7,6 +7,14 @@ pub const edit_cost = 3
 // An insertion goes before the unit's item, and the other two replace or remove that item.
 pub type Change<T> = substitute(T) | insert(T) | delete
 
+// The item that the copy has here, which is none for a deletion.
+pub fn Change.item<T: Copy>(self) -> T? {
+  match self {
+    :substitute(item) | :insert(item) => item
+    :delete => none
+  }
+}
+
 // One way in which a copy departs from the unit. `offset` is an index into the unit, and `position`
 // is an index into the input. For a deletion, that's where the missing item would have been.
 pub data Edit<T> { offset: Size, position: Size, change: Change<T> }
@@ -29,8 +37,11 @@ pub fn Region.partial_copy(self) -> read UnitCopy<T>? {
   if last.covers < @unit.size { last } else { none }
 }
 
+// How many items the repeated unit has before it's edited.
+pub fn Region.covered(self) -> Int { @copies.sum(piece => piece.covers) }
+
 // The number of copies, with a partial one as a fraction.
-pub fn Region.copy_count(self) -> F64 { F64(@copies.sum(piece => piece.covers)) / F64(@unit.size) }
+pub fn Region.copy_count(self) -> F64 { F64(@covered()) / F64(@unit.size) }
 
 pub fn Region.edit_count(self) -> Int { @copies.sum(piece => piece.edits.size) }
 
@@ -64,11 +75,7 @@ pub fn UnitCopy.rebuild<T: Equal + Copy>(self, unit: [T]) -> List<T> {
     }
 
     items.extend(unit[used..step.offset])
-    match step.change {
-      :substitute(item) | :insert(item) => items.push(item)
-      :delete => {}
-    }
-
+    if step.change.item() is some(item) { items.push(item) }
     used = if step.change is :insert(_) { step.offset } else { step.offset + 1 }
   }
 

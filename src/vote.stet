@@ -1,0 +1,77 @@
+// Improves a region's unit by letting its copies vote on each item.
+import ./region { Region }
+
+// A unit, and a position in the input where a copy of it would begin.
+pub data Guess<T> { unit: List<T>, anchor: Size }
+
+// Returns the consensus of the copies, anchored at the region's end. `period` is the region's own
+// or a divisor of it, in which case each copy votes once for each time that it holds the shorter
+// unit. On a tie, the unit stays as it is.
+pub fn vote<T: Key + Copy>(region: Region<T>, period: Size) -> Guess<T> {
+  require period > 0, region.period() % period == 0
+
+  items = winning_items(region, period)
+  insertions = winning_insertions(region, period)
+  phase = region.covered() % period
+  var unit = List<T>()
+  for index in 0..period {
+    offset = (phase + index) % period
+    unit.extend(insertions[offset])
+    if items[offset] is some(item) { unit.push(item) }
+  }
+
+  // In a very poor alignment, deletion could win every vote.
+  if unit.is_empty() { unit.push(region.unit[phase]) }
+  Guess { unit, anchor: region.end }
+}
+
+// For each offset, the item that most copies have there, or none if most of them delete it.
+fn winning_items<T: Key + Copy>(region: Region<T>, period: Size) -> List<T?> {
+  // Every copy is first counted as agreeing with the unit, and its edits then move those votes.
+  var votes = Map<(Size, T?), Int>()
+  covered = region.covered()
+  for offset, item in region.unit {
+    votes.get_or_insert((offset % period, item), 0) += voters(covered, region.period(), offset)
+  }
+
+  for piece in region.copies {
+    for step in piece.edits {
+      if step.change is :insert(_) { continue }
+      votes.get_or_insert((step.offset % period, region.unit[step.offset]), 0) -= 1
+      votes.increment((step.offset % period, step.change.item()))
+    }
+  }
+
+  var winners = List<T?>.filled(period, none), most_votes = List.filled(period, 0)
+  for (offset, item), count in votes {
+    if count > most_votes[offset] {
+      winners[offset] = item
+      most_votes[offset] = count
+    }
+  }
+
+  winners
+}
+
+// For each offset, the items that more than half of the copies insert before it.
+fn winning_insertions<T: Key + Copy>(region: Region<T>, period: Size) -> List<List<T>> {
+  var votes = Map<(Size, List<T>), Int>()
+  for piece in region.copies {
+    for edits in piece.edits.chunks_by(step => step.offset) {
+      inserted =
+        edits.filter(step => step.change is :insert(_)).filter_map(step => step.change.item())
+      if not inserted.is_empty() { votes.increment((edits[0].offset % period, inserted)) }
+    }
+  }
+
+  var winners = List.filled(period, List<T>())
+  covered = region.covered()
+  for (offset, inserted), count in votes {
+    if 2 * count > voters(covered, period, offset) { winners[offset] = inserted }
+  }
+
+  winners
+}
+
+// How many copies reach an offset, in a region that covers this many of the repeated unit's items.
+fn voters(covered: Int, period: Size, offset: Size) -> Int { (covered - offset).ceil_div(period) }
