@@ -8,6 +8,9 @@ import ./describe { Alignment, Gap, GapKind }
 import ./options { Options }
 import ./region { edit_cost }
 
+// The positions in `start..end`.
+pub data Span { start: Size, end: Size }
+
 pub type Direction = forward | backward
 
 // How far a path has come: `size` of the items against `covered` of the repeated unit's.
@@ -26,27 +29,28 @@ pub data Extension { progress: Progress, gaps: List<Gap> }
 data Link { gap: Gap, previous: Size? }
 data Path { size: Size, covered: Size, last_link: Size? }
 
-// Finds the stretch that best fits a unit, given a position `anchor` near the stretch's end at
-// which a copy would begin. Returns the unit too, rotated to begin where the stretch does.
+// Finds the stretch of a window that best fits a unit, given a position `anchor` near the stretch's
+// end at which a copy would begin. Returns the unit too, rotated to begin where the stretch does.
 pub fn align<T: Equal + Copy>(
   items: [T],
+  window: Span,
   unit: [T],
   anchor: Size,
   limits: Limits,
 ) -> (List<T>, Alignment) {
-  require unit.size > 0, anchor <= items.size
+  require unit.size > 0, window.start <= anchor <= window.end <= items.size
 
-  back = extend(items[..anchor], unit, :backward, limits).progress
+  back = extend(items[window.start..anchor], unit, :backward, limits).progress
   var start = anchor - back.size, phase = (-back.covered).floor_mod(unit.size)
 
   // A region begins with a match. This only moves if nothing before the anchor matched.
-  while start < items.size and items[start] != unit[phase] {
+  while start < window.end and items[start] != unit[phase] {
     start += 1
     phase = (phase + 1) % unit.size
   }
 
   rotated = unit[phase..] + unit[..phase]
-  ahead = extend(items[start..], rotated, :forward, limits)
+  ahead = extend(items[start..window.end], rotated, :forward, limits)
   gaps = ahead.gaps.map(gap => Gap { ..gap, position: start + gap.position })
   (rotated, Alignment { start, end: start + ahead.progress.size, gaps })
 }

@@ -4,7 +4,8 @@ import ./plain
 const patient = Limits { options: Options {}, patience: 10 }
 
 fn aligned(text: Str, unit: Str, anchor: Size, limits: Limits = patient) -> Text {
-  (rotated, alignment) = align(text.bytes, unit.bytes, anchor, limits)
+  (rotated, alignment) =
+    align(text.bytes, Span { start: 0, end: text.size }, unit.bytes, anchor, limits)
   region = describe(text.bytes, rotated, alignment)
   copies = region.copies.map(piece => text[piece.start..piece.end])
   "{region.unit.utf8_lossy()}: {copies.join(" ")}"

@@ -1,4 +1,5 @@
 // What a caller asks of a search.
+import ./region { Region }
 
 // A region with a third of its items wrong can't have a positive score, so the range ends there.
 pub type ErrorPercent = Int where 0 <= it <= 33
@@ -19,4 +20,11 @@ pub data Options {
 
 pub fn Options.allows_edits(self, edits: Int, size: Int) -> Bool {
   edits * 100 <= size * @max_error_percent
+}
+
+pub fn Options.accepts<T>(self, region: Region<T>) -> Bool {
+  region.full_copies() >= @min_copies
+    and @allows_edits(region.edit_count(), region.size())
+    and region.score() >= @min_score
+    and region.period() <= (@max_period else region.period())
 }

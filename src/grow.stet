@@ -1,0 +1,134 @@
+// Grows a seed into a region, by aligning and voting in turn.
+import ./align { Limits, Progress, Span, align, extend }
+import ./describe { describe }
+import ./options { Options }
+import ./region { Region }
+import ./seeds { Seed }
+import ./vote { Guess, vote }
+
+// The unit has nearly always settled after two or three votes, and each one aligns the whole
+// region.
+const max_votes = 8
+
+// The outcome of a quick look around a seed. `passed` is the stretch that matched the items a
+// period before it.
+pub data Probe { is_promising: Bool, passed: Span }
+
+// Most seeds are chance matches. This rejects them in time that doesn't depend on the period.
+pub fn probe<T: Equal>(items: [T], window: Span, seed: Seed, options: Options) -> Probe {
+  require window.start <= seed.start - seed.period, seed.end <= window.end <= items.size
+
+  Seed { period, start, end } = seed
+  near = surroundings(window, seed, options)
+  limits = Limits { options: loosened(options), patience: patience_for(seed.size()) }
+  exact = Progress { size: period + seed.size(), covered: period + seed.size() }
+  first = start - period
+  back = extend(items[near.start..first], items[first..start], :backward, limits, exact).progress
+  both = extend(items[end..near.end], items[end - period..end], :forward, limits, back).progress
+
+  // The seed's own copy has errors too, so a real repeat can fall well short until it's voted on.
+  Probe {
+    is_promising: 2 * both.covered >= 3 * period
+      and 2 * (both.gain() - period) >= options.min_score,
+    passed: Span { start: start - (back.size - exact.size), end: end + both.size - back.size },
+  }
+}
+
+// Returns the best region that the seed leads to, which the options may or may not accept.
+pub fn grow<T: Key + Copy>(items: [T], window: Span, seed: Seed, options: Options) -> Region<T> {
+  require window.start <= seed.start - seed.period, seed.end <= window.end <= items.size
+
+  guess = Guess { unit: copy items[seed.end - seed.period..seed.end], anchor: seed.end }
+  patience = patience_for(seed.size())
+  is_enough =
+    seed.size() >= options.min_score and seed.size() / seed.period + 1 >= options.min_copies
+  first = if is_enough {
+    fit(items, window, guess, Limits { options, patience })
+  } else {
+    near = surroundings(window, seed, options)
+    rough = fit(items, near, guess, Limits { options: loosened(options), patience })
+    refit(items, window, rough, rough.period(), options)
+  }
+
+  var best = settle(items, window, first, options)
+  while with_shorter_period(items, best, options) is some(shorter) {
+    best = settle(items, window, shorter, options)
+  }
+
+  best
+}
+
+// Votes and aligns again for as long as that improves the region.
+fn settle<T: Key + Copy>(
+  items: [T],
+  window: Span,
+  take region: Region<T>,
+  options: Options,
+) -> Region<T> {
+  var best = region
+  for _ in 0..max_votes {
+    next = refit(items, window, best, best.period(), options)
+    if not is_better(next, best, options) { break }
+    best = next
+  }
+
+  best
+}
+
+// Returns a better explanation of the region's own items, whose period divides the region's.
+fn with_shorter_period<T: Key + Copy>(
+  items: [T],
+  region: Region<T>,
+  options: Options,
+) -> Region<T>? {
+  own = Span { start: region.start, end: region.end }
+  for period in 1..=region.period() / 2 {
+    if region.period() % period != 0 { continue }
+    shorter = settle(items, own, refit(items, own, region, period, options), options)
+    if options.accepts(shorter) and is_better(shorter, region, options) { return shorter }
+  }
+
+  none
+}
+
+// The score counts the unit's size, so of two units that need the same edits, the shorter is
+// better.
+fn is_better<T>(a: Region<T>, b: Region<T>, options: Options) -> Bool {
+  (options.accepts(a), a.score(), -a.period()) > (options.accepts(b), b.score(), -b.period())
+}
+
+fn refit<T: Key + Copy>(
+  items: [T],
+  window: Span,
+  region: Region<T>,
+  period: Size,
+  options: Options,
+) -> Region<T> {
+  fit(items, window, vote(region, period), Limits {
+    options,
+    patience: patience_for(region.size()),
+  })
+}
+
+fn fit<T: Key + Copy>(items: [T], window: Span, guess: Guess<T>, limits: Limits) -> Region<T> {
+  (unit, alignment) = align(items, window, guess.unit, guess.anchor, limits)
+  describe(items, unit, alignment)
+}
+
+// Enough of the window around a seed to hold a few copies, and to reach the score that's asked for.
+fn surroundings(window: Span, seed: Seed, options: Options) -> Span {
+  margin = 2 * (seed.period + options.min_score) + 32
+  Span {
+    start: max(seed.start - seed.period - margin, window.start),
+    end: min(seed.end + margin, window.end),
+  }
+}
+
+// Two copies differ from each other about twice as much as each does from their consensus.
+fn loosened(options: Options) -> Options {
+  Options { ..options, max_error_percent: min(2 * options.max_error_percent, 33) }
+}
+
+// The more of a repeat there is, the longer the bad patch that's worth trying to cross. The time
+// for each edit grows with this too, which is why it levels off.
+fn patience_for(size: Int) -> Size { min(3 + size.isqrt(), 24) }
