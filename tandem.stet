@@ -2,9 +2,62 @@
 
 pub module
 
-import ./src/region
+import ./src/align { Span }
+import ./src/candidates { find_candidates }
+import ./src/options as settings
+import ./src/region as regions
 
-pub type Region<T> = region.Region<T>
-pub type UnitCopy<T> = region.UnitCopy<T>
-pub type Edit<T> = region.Edit<T>
-pub type Change<T> = region.Change<T>
+pub type Region<T> = regions.Region<T>
+pub type UnitCopy<T> = regions.UnitCopy<T>
+pub type Edit<T> = regions.Edit<T>
+pub type Change<T> = regions.Change<T>
+pub type Options = settings.Options
+pub type ErrorPercent = settings.ErrorPercent
+pub type CopyCount = settings.CopyCount
+pub type Score = settings.Score
+
+// Returns the repeats in the items, in order. The items can be bytes, characters, words, lines or
+// anything else that can be a Map's key. Where two repeats overlap, the one with the higher score
+// keeps the shared items.
+pub fn find<T: Key + Copy>(items: [T], options: Options = Options {}) -> List<Region<T>> {
+  var chosen = List<Region<T>>(), is_taken = List.filled(items.size, false)
+  var queue = Heap<Ranked<T>>(), searched = Set<Span>()
+  var windows: List<Span> = [Span { start: 0, end: items.size }]
+  loop {
+    if windows.pop() is some(window) {
+      if searched.has(window) { continue }
+      searched.add(window)
+      for region in take find_candidates(items, window, options) {
+        queue.push(Ranked { score: region.score(), region }, is_ahead)
+      }
+    } else {
+      Ranked { region, .. } = queue.pop(is_ahead) else break
+      if is_taken[region.start..region.end].has(true) {
+        // What's left of it may still be a repeat, or hold smaller ones.
+        windows = free_spans(is_taken, Span { start: region.start, end: region.end })
+      } else {
+        is_taken[region.start..region.end].fill(true)
+        chosen.push(region)
+      }
+    }
+  }
+
+  chosen.sort_by_int(region => region.start)
+  chosen
+}
+
+data Ranked<T> { score: Int, region: Region<T> }
+
+fn is_ahead<T>(a: Ranked<T>, b: Ranked<T>) -> Bool {
+  (-a.score, a.region.period(), a.region.start) < (-b.score, b.region.period(), b.region.start)
+}
+
+fn free_spans(is_taken: [Bool], within: Span) -> List<Span> {
+  var spans = List<Span>(), start = within.start
+  for run in is_taken[within.start..within.end].chunks_by(taken => taken) {
+    if not run[0] { spans.push(Span { start, end: start + run.size }) }
+    start += run.size
+  }
+
+  spans
+}

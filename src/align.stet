@@ -56,9 +56,9 @@ pub fn align<T: Equal + Copy>(
 }
 
 // Follows the repeated unit into the items, from the front of both or from the back of both. Of the
-// paths that end with a match and meet the error limit, it returns the one with the highest gain,
-// though any that has enough copies and score comes first. `known` counts toward those tests, and
-// is included in the result.
+// paths that end with a match and meet the error limit, it returns the longest with the highest
+// gain, though any that has enough copies and score comes first. `known` counts toward those tests,
+// and is included in the result.
 pub fn extend<T: Equal>(
   items: [T],
   unit: [T],
@@ -118,8 +118,8 @@ inline fn nth<T>(items: [T], index: Size, direction: Direction) -> read T {
 
 fn is_better(progress: Progress, best: Progress, period: Size, options: Options) -> Bool {
   options.allows_edits(progress.edits, progress.size)
-    and (is_enough(progress, period, options), progress.gain())
-      > (is_enough(best, period, options), best.gain())
+    and (is_enough(progress, period, options), progress.gain(), progress.size)
+      > (is_enough(best, period, options), best.gain(), best.size)
 }
 
 fn is_enough(progress: Progress, period: Size, options: Options) -> Bool {

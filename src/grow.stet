@@ -94,7 +94,8 @@ fn with_shorter_period<T: Key + Copy>(
 // The score counts the unit's size, so of two units that need the same edits, the shorter is
 // better.
 fn is_better<T>(a: Region<T>, b: Region<T>, options: Options) -> Bool {
-  (options.accepts(a), a.score(), -a.period()) > (options.accepts(b), b.score(), -b.period())
+  (options.accepts(a), a.score(), -a.period(), a.size())
+    > (options.accepts(b), b.score(), -b.period(), b.size())
 }
 
 fn refit<T: Key + Copy>(

@@ -6,7 +6,8 @@ pub data Guess<T> { unit: List<T>, anchor: Size }
 
 // Returns the consensus of the copies, anchored at the region's end. `period` is the region's own
 // or a divisor of it, in which case each copy votes once for each time that it holds the shorter
-// unit. On a tie, the unit stays as it is.
+// unit. If two items tie, the one that isn't in the unit wins. It fits these copies just as well,
+// and may fit the items beyond them better.
 pub fn vote<T: Key + Copy>(region: Region<T>, period: Size) -> Guess<T> {
   require period > 0, region.period() % period == 0
 
@@ -44,7 +45,7 @@ fn winning_items<T: Key + Copy>(region: Region<T>, period: Size) -> List<T?> {
 
   var winners = List<T?>.filled(period, none), most_votes = List.filled(period, 0)
   for (offset, item), count in votes {
-    if count > most_votes[offset] {
+    if count >= most_votes[offset] {
       winners[offset] = item
       most_votes[offset] = count
     }

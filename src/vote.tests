@@ -21,14 +21,15 @@ test "the consensus needn't be any of the copies" {
   expect voted("aXcdefghabcYefghabcdeZgh", "aXcdefgh") == "abcdefgh"
 }
 
-test "a tie leaves the unit as it is" {
-  unit = each("abcdefgh", "abXdefgh")
-  expect voted("abcdefghabXdefgh", unit) == unit
+test "a tie gives the other item a try, but doesn't lengthen the unit" {
+  expect voted("abcdefghabXdefgh", "abcdefgh") == "abXdefgh"
+  expect voted("abcdefghabXdefgh", "abXdefgh") == "abcdefgh"
   expect voted("abcdefghabcXdefgh", "abcdefgh") == "abcdefgh"
 }
 
 test "a partial copy votes only where it reaches, and the result starts where it stops" {
-  expect voted("aXcdeYghabcdefghabcd", "aXcdeYgh") == "eYghabcd"
+  expect voted("aXcdeYghabcdefghabcd", "aXcdeYgh") == "efghabcd"
+  expect voted("abcdefghaXcdefghabcd", "abcdefgh") == "efghabcd"
 }
 
 test "the parts of a multiple vote on the shorter unit" {
