@@ -3,7 +3,7 @@
 pub module
 
 import ./src/align { Span }
-import ./src/candidates { find_candidates }
+import ./src/candidates { Candidate, find_candidates }
 import ./src/options as settings
 import ./src/region as regions
 
@@ -21,20 +21,20 @@ pub type Score = settings.Score
 // keeps the shared items.
 pub fn find<T: Key + Copy>(items: [T], options: Options = Options {}) -> List<Region<T>> {
   var chosen = List<Region<T>>(), is_taken = List.filled(items.size, false)
-  var queue = Heap<Ranked<T>>(), searched = Set<Span>()
+  var queue = Heap<Candidate<T>>(), searched = Set<Span>()
   var windows: List<Span> = [Span { start: 0, end: items.size }]
   loop {
     if windows.pop() is some(window) {
       if searched.has(window) { continue }
       searched.add(window)
-      for region in take find_candidates(items, window, options) {
-        queue.push(Ranked { score: region.score(), region }, is_ahead)
+      for candidate in take find_candidates(items, window, options) {
+        queue.push(candidate, is_ahead)
       }
     } else {
-      Ranked { region, .. } = queue.pop(is_ahead) else break
+      Candidate { region, origin, .. } = queue.pop(is_ahead) else break
       if is_taken[region.start..region.end].has(true) {
         // What's left of it may still be a repeat, or hold smaller ones.
-        windows = free_spans(is_taken, Span { start: region.start, end: region.end })
+        windows = free_spans(is_taken, origin)
       } else {
         is_taken[region.start..region.end].fill(true)
         chosen.push(region)
@@ -46,9 +46,7 @@ pub fn find<T: Key + Copy>(items: [T], options: Options = Options {}) -> List<Re
   chosen
 }
 
-data Ranked<T> { score: Int, region: Region<T> }
-
-fn is_ahead<T>(a: Ranked<T>, b: Ranked<T>) -> Bool {
+fn is_ahead<T>(a: Candidate<T>, b: Candidate<T>) -> Bool {
   (-a.score, a.region.period(), a.region.start) < (-b.score, b.region.period(), b.region.start)
 }
 

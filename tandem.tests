@@ -64,6 +64,21 @@ test "a region goes on through similar copies, as long as its score doesn't drop
   expect found("abcabcabcabcdbcdbcd") == ["abc: abc abc abc abc dbc dbc"]
 }
 
+test "a short repeat isn't lost beside a longer one with the same unit" {
+  expect found("aaaaaabbaa") == ["a: a a a a a a", "b: b b", "a: a a"]
+  expect found("aabbaaaaaa") == ["a: a a", "b: b b", "a: a a a a a a"]
+}
+
+test "a repeat is found again if the region that it grew into loses to a neighbor" {
+  expect found("aabaaabababbbbbb", Options { max_error_percent: 10, min_score: 4 })
+    == ["aaba: aaba aaba", "b: b b b b b b"]
+}
+
+test "a unit is found even if each of its fragments recurs within it" {
+  expect found("acacacaacacaca", Options { max_error_percent: 0, min_score: 6 })
+    == ["acacaca: acacaca acacaca"]
+}
+
 test "a repeat inside a unit is found by searching that unit" {
   outer = find("xyaaaz".repeat(3).bytes)
   expect outer.map(region => region.period()) == [6]

@@ -4,7 +4,7 @@
 // seed is skipped if it tells nothing new about a region, or if its items have been aligned too
 // often.
 import ./align { Span }
-import ./grow { grow, probe }
+import ./grow { Probe, grow, probe }
 import ./options { Options }
 import ./region { Region }
 import ./seeds { Seed, find_seeds }
@@ -15,38 +15,68 @@ const max_attempts = 4
 // Shorter alignments are cheap and happen by chance, so they don't count as attempts.
 const long_alignment = 64
 
+// `origin` takes in both the region and its seed. If the region loses items to a better one, that's
+// where to look again.
+pub data Candidate<T> { region: Region<T>, score: Int, origin: Span }
+
 pub fn find_candidates<T: Key + Copy>(
   items: [T],
   window: Span,
   options: Options,
-) -> List<Region<T>> {
+) -> List<Candidate<T>> {
   require window.start <= window.end <= items.size
 
   inside = items[window.start..window.end]
-  var candidates = List<Region<T>>(), history = History.new(window)
+  var candidates = List<Candidate<T>>(), history = History.new(window)
   for local in find_seeds(inside, options.max_period else inside.size) {
     seed = Seed { ..local, start: window.start + local.start, end: window.start + local.end }
     if history.is_exhausted(seed) or history.explains(items, seed) { continue }
-    probed = probe(items, window, seed, options)
-    if not probed.is_promising {
-      history.add_attempt(probed.passed)
-      continue
-    }
+    var pending: List<(Seed, Span)> = [(seed, window)]
+    while pending.pop() is some((part, room)) {
+      region = attempt(items, room, part, options, edit history) else continue
 
-    region = grow(items, window, seed, options)
-    span = Span { start: region.start, end: region.end }
-    history.add_attempt(Span {
-      start: min(span.start, probed.passed.start),
-      end: max(span.end, probed.passed.end),
-    })
+      // A region can drift away from its seed toward a better stretch, so what it leaves of the
+      // seed gets another try beside it.
+      for side in [Span { ..room, end: region.start }, Span { ..room, start: region.end }] {
+        if part.within(side.start, side.end) is some(rest) { pending.push((rest, side)) }
+      }
 
-    if options.accepts(region) {
-      history.add_summary(Summary { span, period: region.period(), score: region.score() })
-      candidates.push(region)
+      origin = Span {
+        start: min(region.start, part.start - part.period),
+        end: max(region.end, part.end),
+      }
+
+      candidates.push(Candidate { score: region.score(), origin, region })
     }
   }
 
   candidates
+}
+
+// Returns the region that a seed grows into, if the options accept it, and records the attempt.
+fn attempt<T: Key + Copy>(
+  items: [T],
+  window: Span,
+  seed: Seed,
+  options: Options,
+  edit history: History,
+) -> Region<T>? {
+  Probe { is_promising, passed } = probe(items, window, seed, options)
+  if not is_promising {
+    history.add_attempt(passed)
+    return none
+  }
+
+  region = grow(items, window, seed, options)
+  history.add_attempt(Span {
+    start: min(region.start, passed.start),
+    end: max(region.end, passed.end),
+  })
+
+  if not options.accepts(region) { return none }
+  span = Span { start: region.start, end: region.end }
+  history.add_summary(Summary { span, period: region.period(), score: region.score() })
+  region
 }
 
 data Summary { span: Span, period: Size, score: Int }

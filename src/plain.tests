@@ -26,3 +26,26 @@ pub fn all_texts(letters: Str, size: Size) -> List<List<u8>> {
 
   texts
 }
+
+// Whether the items are at most this many edits from the repeated unit, which may
+// start anywhere.
+pub fn fits(items: [u8], unit: [u8], edits: Int) -> Bool {
+  for phase in 0..unit.size {
+    if fewest_edits(items, unit[phase..] + unit[..phase])[items.size] <= edits { return true }
+  }
+
+  false
+}
+
+// Whether the items have two exact copies in a row, with at least this many items after the first.
+pub fn has_exact_repeat(items: [u8], min_score: Int) -> Bool {
+  for period in 1..=items.size / 2 {
+    var matched = 0
+    for position in period..items.size {
+      matched = if items[position] == items[position - period] { matched + 1 } else { 0 }
+      if matched >= max(period, min_score) { return true }
+    }
+  }
+
+  false
+}

@@ -8,6 +8,13 @@ pub data Seed { period: Size, start: Size, end: Size } where 0 < period <= start
 
 pub fn Seed.size(self) -> Size { @end - @start }
 
+// The part of the match that has both of its sides in `start..end`.
+pub fn Seed.within(self, start: Size, end: Size) -> Seed? {
+  first = max(@start, start + @period)
+  last = min(@end, end)
+  if first < last { Seed { period: @period, start: first, end: last } } else { none }
+}
+
 // Returns the most convincing seeds first, which are those that match for the most periods.
 pub fn find_seeds<T: Key + Copy>(items: [T], max_period: Size) -> List<Seed> {
   var seeds = List<Seed>(), earlier = earlier_items(items), fragment_size: Size = 1
@@ -23,6 +30,10 @@ pub fn find_seeds<T: Key + Copy>(items: [T], max_period: Size) -> List<Seed> {
 
 // In a list of earlier occurrences, this marks a fragment that has none.
 const nowhere = -1
+
+// In a unit such as "acacaca", each fragment recurs before a whole period has passed. So a fragment
+// is also paired with the next few occurrences, in case one of them is an exact copy away.
+const max_occurrences = 4
 
 // For each item, where it last occurred before.
 fn earlier_items<T: Key + Copy>(items: [T]) -> List<Int> {
@@ -71,23 +82,32 @@ fn add_seeds<T: Equal>(
   edit seeds: List<Seed>,
 ) {
   var matched_until = List.filled(min(max_period, items.size) + 1, 0)
-  for position, before in earlier {
-    period = position - before
-    if before == nowhere or period > max_period or position < matched_until[period] { continue }
-    var start = position, end = position + fragment_size
-    while start > period and items[start - 1] == items[start - 1 - period] { start -= 1 }
-    while end < items.size and items[end] == items[end - period] { end += 1 }
-    matched_until[period] = end
+  for position, nearest in earlier {
+    var before = nearest
+    for tries in 0..max_occurrences {
+      period = position - before
+      if before == nowhere or period > max_period { break }
+      if tries > 0 and period >= 2 * fragment_size { break }
+      before = earlier[before]
+      if position < matched_until[period] { continue }
+      seed = widen(items, Seed { period, start: position, end: position + fragment_size })
+      matched_until[period] = seed.end
 
-    // A longer match is found again by the next size of fragment.
-    if end - start < 2 * fragment_size and is_telling(end - start, period) {
-      seeds.push(Seed { period, start, end })
+      // A longer match is found again by the next size of fragment.
+      if seed.size() >= 2 * fragment_size { continue }
+      if is_telling(seed) and (tries == 0 or seed.size() >= period) { seeds.push(seed) }
     }
   }
 }
 
+fn widen<T: Equal>(items: [T], seed: Seed) -> Seed {
+  period = seed.period
+  var start = seed.start, end = seed.end
+  while start > period and items[start - 1] == items[start - 1 - period] { start -= 1 }
+  while end < items.size and items[end] == items[end - period] { end += 1 }
+  Seed { period, start, end }
+}
+
 // Short matches occur by chance at every distance, while the copies of a long unit nearly always
 // share a long one. So each doubling of the period takes one more matching item.
-fn is_telling(match_size: Size, period: Size) -> Bool {
-  match_size >= 56 or period <= 2 << match_size
-}
+fn is_telling(seed: Seed) -> Bool { seed.size() >= 56 or seed.period <= 2 << seed.size() }

@@ -1,0 +1,90 @@
+// Checks the rules in NOTES.md as a user would, on every small input and on random ones.
+import random
+import tandem { Options, Region }
+import ../src/plain
+
+// Rebuilds a region by the README's description, and checks each position on the way.
+fn check_edits(items: [u8], region: Region<u8>) {
+  var rebuilt = List<u8>()
+  for index, piece in region.copies {
+    expect piece.start == region.start + rebuilt.size
+    expect piece.covers == region.unit.size
+      or (index == region.copies.size - 1 and piece.covers > 0)
+    for offset in 0..piece.covers {
+      var is_kept = true
+      for step in piece.edits.filter(step => step.offset == offset) {
+        expect step.position == region.start + rebuilt.size
+        match step.change {
+          :insert(item) => rebuilt.push(item)
+          :delete => is_kept = false
+          :substitute(item) => {
+            expect item != region.unit[offset]
+            rebuilt.push(item)
+            is_kept = false
+          }
+        }
+      }
+
+      if is_kept { rebuilt.push(region.unit[offset]) }
+    }
+
+    expect piece.end == region.start + rebuilt.size
+  }
+
+  expect rebuilt == items[region.start..region.end] and region.rebuild() == rebuilt
+}
+
+fn check_rules(items: [u8], options: Options) {
+  var previous_end = 0
+  for region in tandem.find(items, options) {
+    expect region.start >= previous_end
+    expect not plain.has_exact_repeat(items[previous_end..region.start], options.min_score)
+    previous_end = region.end
+    check_edits(items, region)
+
+    own = items[region.start..region.end]
+    edits = region.copies.sum(piece => piece.edits.size)
+    expect region.copies.count(piece => piece.covers == region.unit.size) >= 2
+    expect 100 * edits <= options.max_error_percent * own.size
+    expect plain.fewest_edits(own, region.unit)[own.size] == edits
+
+    letters = Set.of(own).keys().utf8_lossy()
+    for period in 1..min(region.unit.size, 6) {
+      if region.unit.size % period != 0 { continue }
+      for unit in plain.all_texts(letters, period) { expect not plain.fits(own, unit, edits) }
+    }
+  }
+
+  expect not plain.has_exact_repeat(items[previous_end..], options.min_score)
+}
+
+test "the rules hold for every short text of two letters" {
+  set_time_limit(120s)
+  for items in plain.all_texts("ab", each(1..=13)) {
+    check_rules(items, Options {})
+    check_rules(items, Options { max_error_percent: 10, min_score: 4 })
+  }
+}
+
+test "the rules hold for every short text of three letters" {
+  set_time_limit(120s)
+  for items in plain.all_texts("abc", 8) { check_rules(items, Options {}) }
+}
+
+test "the rules hold for noisy repeats side by side" (seed: u32) {
+  var rng = random.new(seed), items = List<u8>()
+  letters = "abcd".bytes[..2 + rng.below(3)]
+  for _ in 0..1 + rng.below(3) {
+    unit = List.filled_by(1 + rng.below(8), _ => letters[rng.below(letters.size)])
+    for index in 0..rng.below(30) {
+      match rng.below(24) {
+        0 => {}
+        1 => items.push(letters[rng.below(letters.size)])
+        2 => items.extend([letters[rng.below(letters.size)], unit[index % unit.size]])
+        else => items.push(unit[index % unit.size])
+      }
+    }
+  }
+
+  check_rules(items, Options { max_error_percent: rng.below(34), min_score: 1 + rng.below(8) })
+}
