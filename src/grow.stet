@@ -47,7 +47,7 @@ pub fn grow<T: Key + Copy>(items: [T], window: Span, seed: Seed, options: Option
   } else {
     near = surroundings(window, seed, options)
     rough = fit(items, near, guess, Limits { options: loosened(options), patience })
-    refit(items, window, rough, rough.period(), options)
+    refit(items, window, rough, vote(rough, rough.period()), options)
   }
 
   var best = settle(items, window, first, options)
@@ -67,8 +67,15 @@ fn settle<T: Key + Copy>(
 ) -> Region<T> {
   var best = region
   for _ in 0..max_votes {
-    next = refit(items, window, best, best.period(), options)
-    if not is_better(next, best, options) { break }
+    guess = vote(best, best.period())
+    var next = refit(items, window, best, guess, options)
+    if not is_better(next, best, options) {
+      bolder = vote(best, best.period(), :quarter)
+      if bolder == guess { break }
+      next = refit(items, window, best, bolder, options)
+      if not is_better(next, best, options) { break }
+    }
+
     best = next
   }
 
@@ -84,7 +91,7 @@ fn with_shorter_period<T: Key + Copy>(
   own = Span { start: region.start, end: region.end }
   for period in 1..=region.period() / 2 {
     if region.period() % period != 0 { continue }
-    shorter = settle(items, own, refit(items, own, region, period, options), options)
+    shorter = settle(items, own, refit(items, own, region, vote(region, period), options), options)
     if options.accepts(shorter) and is_better(shorter, region, options) { return shorter }
   }
 
@@ -102,13 +109,10 @@ fn refit<T: Key + Copy>(
   items: [T],
   window: Span,
   region: Region<T>,
-  period: Size,
+  guess: Guess<T>,
   options: Options,
 ) -> Region<T> {
-  fit(items, window, vote(region, period), Limits {
-    options,
-    patience: patience_for(region.size()),
-  })
+  fit(items, window, guess, Limits { options, patience: patience_for(region.size()) })
 }
 
 fn fit<T: Key + Copy>(items: [T], window: Span, guess: Guess<T>, limits: Limits) -> Region<T> {

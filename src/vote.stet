@@ -4,15 +4,22 @@ import ./region { Region }
 // A unit, and a position in the input where a copy of it would begin.
 pub data Guess<T> { unit: List<T>, anchor: Size }
 
+// The share of the copies that an insertion has to exceed to join the unit. Nearby errors move an
+// insertion about, so one that most copies have can get under half of the votes at any one offset.
+pub table Quorum | one_in: Int {
+  half           | 2
+  quarter        | 4
+}
+
 // Returns the consensus of the copies, anchored at the region's end. `period` is the region's own
 // or a divisor of it, in which case each copy votes once for each time that it holds the shorter
 // unit. If two items tie, the one that isn't in the unit wins. It fits these copies just as well,
 // and may fit the items beyond them better.
-pub fn vote<T: Key + Copy>(region: Region<T>, period: Size) -> Guess<T> {
+pub fn vote<T: Key + Copy>(region: Region<T>, period: Size, quorum: Quorum = :half) -> Guess<T> {
   require period > 0, region.period() % period == 0
 
   items = winning_items(region, period)
-  insertions = winning_insertions(region, period)
+  insertions = winning_insertions(region, period, quorum)
   phase = region.covered() % period
   var unit = List<T>()
   for index in 0..period {
@@ -54,8 +61,12 @@ fn winning_items<T: Key + Copy>(region: Region<T>, period: Size) -> List<T?> {
   winners
 }
 
-// For each offset, the items that more than half of the copies insert before it.
-fn winning_insertions<T: Key + Copy>(region: Region<T>, period: Size) -> List<List<T>> {
+// For each offset, the items that are most often inserted before it, if enough copies agree.
+fn winning_insertions<T: Key + Copy>(
+  region: Region<T>,
+  period: Size,
+  quorum: Quorum,
+) -> List<List<T>> {
   var votes = Map<(Size, List<T>), Int>()
   for piece in region.copies {
     for edits in piece.edits.chunks_by(step => step.offset) {
@@ -65,10 +76,14 @@ fn winning_insertions<T: Key + Copy>(region: Region<T>, period: Size) -> List<Li
     }
   }
 
-  var winners = List.filled(period, List<T>())
+  // One copy alone is never enough.
+  var winners = List.filled(period, List<T>()), most_votes = List.filled(period, 1)
   covered = region.covered()
   for (offset, inserted), count in votes {
-    if 2 * count > voters(covered, period, offset) { winners[offset] = inserted }
+    if count > most_votes[offset] and count * quorum.one_in > voters(covered, period, offset) {
+      winners[offset] = inserted
+      most_votes[offset] = count
+    }
   }
 
   winners

@@ -1,0 +1,75 @@
+// Plants repeats in random genes, and checks that the search recovers them. The seeds are fixed,
+// since a rare draw of errors can outvote the planted unit or hide its end.
+import random
+import tandem { Options }
+
+const bases = "ACGT"
+const genes = Options { min_score: 20 }
+
+fn random_bases(edit rng: random.Rng, size: Size) -> List<u8> {
+  var items = List<u8>()
+  for _ in 0..size { items.push(bases[rng.below(4)]) }
+  items
+}
+
+// Repeats a unit, and substitutes, inserts or deletes at about this percentage of the items.
+fn noisy_copies(edit rng: random.Rng, unit: [u8], copies: Size, percent: Int) -> List<u8> {
+  var items = List<u8>()
+  for index in 0..copies * unit.size {
+    item = unit[index % unit.size]
+    if rng.below(100) >= percent {
+      items.push(item)
+      continue
+    }
+
+    other = bases.bytes.filter(base => base != item)[rng.below(3)]
+    match rng.below(3) {
+      0 => items.push(other)
+      1 => items.extend([other, item])
+      else => {}
+    }
+  }
+
+  items
+}
+
+// Plants a repeat between random flanks, expects one region over nearly all of it, and returns that
+// region's unit.
+fn recovered_unit(edit rng: random.Rng, repeat: [u8]) -> List<u8> {
+  before = random_bases(edit rng, 200)
+  after = random_bases(edit rng, 200)
+  regions = tandem.find(before + repeat + after, genes)
+  expect regions.size == 1
+  region = regions[0]
+  expect (region.start - 200).abs() <= 40 and (region.end - 200 - repeat.size).abs() <= 40
+  region.unit
+}
+
+fn is_rotation(a: [u8], b: [u8]) -> Bool { a.size == b.size and (a + a).contains(b) }
+
+test "forty copies give back their unit, with 15% of the items wrong" {
+  var rng = random.new(each(0..10))
+  unit = random_bases(edit rng, each(7, 40, 171))
+  repeat = noisy_copies(edit rng, unit, 40, 15)
+  expect is_rotation(recovered_unit(edit rng, repeat), unit)
+}
+
+test "two copies and a bit of a long unit are found, with 5% of the items wrong" {
+  var rng = random.new(each(0..10))
+  unit = random_bases(edit rng, 2000)
+  repeat = noisy_copies(edit rng, unit, 2, 5) + unit[..50]
+  expect (recovered_unit(edit rng, repeat).size - 2000).abs() <= 100
+}
+
+test "a unit made of two similar halves is found through the noise" {
+  var rng = random.new(each(0..10))
+  half = random_bases(edit rng, 50)
+  unit = half + noisy_copies(edit rng, half, 1, 20)
+  repeat = noisy_copies(edit rng, unit, 30, 2)
+  expect is_rotation(recovered_unit(edit rng, repeat), unit)
+}
+
+test "random genes have no repeats with a score of 20" {
+  var rng = random.new(1)
+  expect tandem.find(random_bases(edit rng, 20_000), genes).is_empty()
+}
