@@ -47,7 +47,7 @@ pub fn find<T: Key + Copy>(items: [T], options: Options = Options {}) -> List<Re
 }
 
 fn is_ahead<T>(a: Candidate<T>, b: Candidate<T>) -> Bool {
-  (-a.score, a.region.period(), a.region.start) < (-b.score, b.region.period(), b.region.start)
+  (-a.rank, a.region.period(), a.region.start) < (-b.rank, b.region.period(), b.region.start)
 }
 
 fn free_spans(is_taken: [Bool], within: Span) -> List<Span> {

@@ -4,7 +4,7 @@
 // seed is skipped if it tells nothing new about a region, or if its items have been aligned too
 // often.
 import ./align { Span }
-import ./grow { Probe, grow, probe }
+import ./grow { Probe, grow, probe, score_to_beat }
 import ./options { Options }
 import ./region { Region }
 import ./seeds { Seed, find_seeds }
@@ -15,9 +15,9 @@ const max_attempts = 4
 // Shorter alignments are cheap and happen by chance, so they don't count as attempts.
 const long_alignment = 64
 
-// `origin` takes in both the region and its seed. If the region loses items to a better one, that's
-// where to look again.
-pub data Candidate<T> { region: Region<T>, score: Int, origin: Span }
+// Of two candidates that overlap, the one with the higher `rank` wins, or else the shorter period.
+// `origin` takes in both the region and its seed. If the region loses, that's where to look again.
+pub data Candidate<T> { region: Region<T>, rank: Int, origin: Span }
 
 pub fn find_candidates<T: Key + Copy>(
   items: [T],
@@ -46,7 +46,8 @@ pub fn find_candidates<T: Key + Copy>(
         end: max(region.end, part.end),
       }
 
-      candidates.push(Candidate { score: region.score(), origin, region })
+      rank = history.add_candidate(region)
+      candidates.push(Candidate { region, rank, origin })
     }
   }
 
@@ -73,13 +74,10 @@ fn attempt<T: Key + Copy>(
     end: max(region.end, passed.end),
   })
 
-  if not options.accepts(region) { return none }
-  span = Span { start: region.start, end: region.end }
-  history.add_summary(Summary { span, period: region.period(), score: region.score() })
-  region
+  if options.accepts(region) { region } else { none }
 }
 
-data Summary { span: Span, period: Size, score: Int }
+data Summary { span: Span, period: Size, rank: Int, score_to_beat: Int }
 
 // For each position from `start` on, how many long alignments have passed it, and the index of the
 // best candidate that holds it.
@@ -102,14 +100,37 @@ fn History.add_attempt(edit self, span: Span) {
   }
 }
 
+// Records a candidate, and returns its rank. That's its score, unless it's only a little better
+// than a candidate in the same place with a shorter period, in which case it ties with that one.
+fn History.add_candidate<T>(edit self, region: Region<T>) -> Int {
+  var rank = region.score()
+  if @best_at((region.start + region.end) / 2) is some(rival)
+      and rival.period < region.period()
+      and rank <= rival.score_to_beat {
+    rank = min(rank, rival.rank)
+  }
+
+  span = Span { start: region.start, end: region.end }
+  @add_summary(Summary {
+    span,
+    period: region.period(),
+    rank,
+    score_to_beat: score_to_beat(region),
+  })
+
+  rank
+}
+
 fn History.add_summary(edit self, summary: Summary) {
   for position in summary.span.start - @start..summary.span.end - @start {
-    if @best[position] is some(index) and @summaries[index].score >= summary.score { continue }
+    if @best[position] is some(index) and @summaries[index].rank >= summary.rank { continue }
     @best[position] = @summaries.size
   }
 
   @summaries.push(summary)
 }
+
+fn History.best_at(self, position: Size) -> Summary? { @summaries[try @best[position - @start]] }
 
 fn History.is_exhausted(self, seed: Seed) -> Bool {
   @attempts[seed.start - @start] >= max_attempts
@@ -119,8 +140,7 @@ fn History.is_exhausted(self, seed: Seed) -> Bool {
 // Whether the seed lies in a candidate, and offers neither a shorter period nor a longer one under
 // which that candidate's errors recur.
 fn History.explains<T: Equal>(self, items: [T], seed: Seed) -> Bool {
-  index = @best[seed.start - @start] else return false
-  Summary { span, period, .. } = @summaries[index]
+  Summary { span, period, .. } = @best_at(seed.start) else return false
   if seed.start - seed.period < span.start or seed.end > span.end { return false }
   if seed.period <= period { return seed.period == period }
   seed.size() <= period

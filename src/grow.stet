@@ -2,7 +2,7 @@
 import ./align { Limits, Progress, Span, align, extend }
 import ./describe { describe }
 import ./options { Options }
-import ./region { Region }
+import ./region { Region, edit_cost }
 import ./seeds { Seed }
 import ./vote { Guess, vote }
 
@@ -52,10 +52,18 @@ pub fn grow<T: Key + Copy>(items: [T], window: Span, seed: Seed, options: Option
 
   var best = settle(items, window, first, options)
   while with_shorter_period(items, best, options) is some(shorter) {
-    best = settle(items, window, shorter, options)
+    // Voting can lengthen a unit again, and this loop only ends if the period keeps falling.
+    settled = settle(items, window, shorter, options)
+    best = if settled.period() < best.period() { settled } else { shorter }
   }
 
   best
+}
+
+// The score that a longer period has to exceed to replace this region. A long unit can be fitted to
+// some of the noise, so it has to pay for its size and then save a quarter of the edits too.
+pub fn score_to_beat<T>(region: Region<T>) -> Int {
+  region.score() + edit_cost * region.edit_count() / 4
 }
 
 // Votes and aligns again for as long as that improves the region.
@@ -82,7 +90,8 @@ fn settle<T: Key + Copy>(
   best
 }
 
-// Returns a better explanation of the region's own items, whose period divides the region's.
+// Returns an explanation of the region's own items that's about as good, and whose period divides
+// the region's.
 fn with_shorter_period<T: Key + Copy>(
   items: [T],
   region: Region<T>,
@@ -92,7 +101,8 @@ fn with_shorter_period<T: Key + Copy>(
   for period in 1..=region.period() / 2 {
     if region.period() % period != 0 { continue }
     shorter = settle(items, own, refit(items, own, region, vote(region, period), options), options)
-    if options.accepts(shorter) and is_better(shorter, region, options) { return shorter }
+    if shorter.period() >= region.period() or not options.accepts(shorter) { continue }
+    if not options.accepts(region) or region.score() <= score_to_beat(shorter) { return shorter }
   }
 
   none

@@ -69,6 +69,16 @@ test "a unit made of two similar halves is found through the noise" {
   expect is_rotation(recovered_unit(edit rng, repeat), unit)
 }
 
+// Each of these draws has a much longer unit that needs slightly fewer edits.
+test "a long unit isn't fitted to the noise in a short one" {
+  set_time_limit(120s)
+  (unit, size, seed) =
+    each(("A", 10_000, 7), ("A", 10_000, 21), ("AC", 30_000, 26), ("AAAAC", 100_000, 1))
+  var rng = random.new(seed)
+  repeat = noisy_copies(edit rng, unit.bytes, size / unit.size, 15)
+  expect is_rotation(recovered_unit(edit rng, repeat), unit.bytes)
+}
+
 test "random genes have no repeats with a score of 20" {
   var rng = random.new(1)
   expect tandem.find(random_bases(edit rng, 20_000), genes).is_empty()
