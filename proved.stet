@@ -1,13 +1,32 @@
 // This file is only here for its proofs, and the package's users can't import it.
-import ./src/describe { Alignment, describe }
+import ./tandem { Options, Region }
 import ./src/region { UnitCopy, joined, tiles }
 
-pub fn rebuild_alignment(items: [u8], unit: [u8], alignment: Alignment) -> List<u8> {
-  claim result == items[alignment.start..alignment.end]
+// The first three rules in NOTES.md, as a caller meets them.
+pub fn rebuild_found(items: [u8], options: Options, index: Size) -> (Region<u8>, List<u8>)? {
+  claim if result is some((region, rebuilt)) {
+    rebuilt == items[region.start..region.end]
+      and region.full_copies() >= 2
+      and region.edit_count() * 100 <= options.max_error_percent * rebuilt.size
+  }
 
-  described = describe(items, unit, alignment)
-  proof copies_join(items, described.unit, described.copies, described.start, described.end)
-  described.rebuild()
+  regions = tandem.find(items, options)
+  region = try regions.get(index)
+  proof copies_join(items, region.unit, region.copies, region.start, region.end)
+  (region, region.rebuild())
+}
+
+// A generic function is only proved for the types that something calls it with.
+pub fn find_in_chars(items: [Char], options: Options) -> List<Region<Char>> {
+  tandem.find(items, options)
+}
+
+pub fn find_in_lines(items: [Str], options: Options) -> List<Region<Str>> {
+  tandem.find(items, options)
+}
+
+pub fn find_in_numbers(items: [Int], options: Options) -> List<Region<Int>> {
+  tandem.find(items, options)
 }
 
 // If each copy gives its own items, then together they give the region's.

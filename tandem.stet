@@ -20,10 +20,31 @@ pub type Score = settings.Score
 // anything else that can be a Map's key. Where two repeats overlap, the one with the higher score
 // keeps the shared items.
 pub fn find<T: Key + Copy>(items: [T], options: Options = Options {}) -> List<Region<T>> {
+  claim every region in result { region.is_sound(items) and options.are_met_by(region) }
+  claim every j in 0..result.size {
+    every i in 0..j { result[i].end <= result[j].start }
+  }
+
   var chosen = List<Region<T>>(), is_taken = List.filled(items.size, false)
   var queue = Heap<Candidate<T>>(), searched = Set<Span>()
   var windows: List<Span> = [Span { start: 0, end: items.size }]
   loop {
+    invariant is_taken.size == items.size
+    invariant every waiting in queue.items() {
+      waiting.region.is_sound(items) and options.are_met_by(waiting.region)
+    }
+
+    invariant every region in chosen { region.is_sound(items) and options.are_met_by(region) }
+    invariant every region in chosen {
+      every position in region.start..region.end { is_taken[position] }
+    }
+
+    invariant every j in 0..chosen.size {
+      every i in 0..j {
+        chosen[i].end <= chosen[j].start or chosen[j].end <= chosen[i].start
+      }
+    }
+
     if windows.pop() is some(window) {
       if searched.has(window) { continue }
       searched.add(window)
@@ -36,6 +57,15 @@ pub fn find<T: Key + Copy>(items: [T], options: Options = Options {}) -> List<Re
         // What's left of it may still be a repeat, or hold smaller ones.
         windows = free_spans(is_taken, origin)
       } else {
+        // If two regions overlapped, they'd share the later start, and that position would be
+        // taken.
+        prove every other in chosen { other.end <= region.start or region.end <= other.start } by {
+          prove other.start < other.end and region.start < region.end
+          prove if other.end > region.start and region.end > other.start {
+            is_taken[max(other.start, region.start)]
+          }
+        }
+
         is_taken[region.start..region.end].fill(true)
         chosen.push(region)
       }

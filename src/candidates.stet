@@ -25,6 +25,9 @@ pub fn find_candidates<T: Key + Copy>(
   options: Options,
 ) -> List<Candidate<T>> {
   require window.start <= window.end <= items.size
+  claim every candidate in result {
+    candidate.region.is_sound(items) and options.are_met_by(candidate.region)
+  }
 
   inside = items[window.start..window.end]
   var candidates = List<Candidate<T>>(), history = History.new(window)
@@ -62,6 +65,8 @@ fn attempt<T: Key + Copy>(
   options: Options,
   edit history: History,
 ) -> Region<T>? {
+  claim if result is some(region) { region.is_sound(items) and options.are_met_by(region) }
+
   Probe { is_promising, passed } = probe(items, window, seed, options)
   if not is_promising {
     history.add_attempt(passed)

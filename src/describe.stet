@@ -11,9 +11,8 @@ pub data Alignment { start: Size, end: Size, gaps: List<Gap> }
 
 pub fn describe<T: Equal + Copy>(items: [T], unit: [T], alignment: Alignment) -> Region<T> {
   require unit.size > 0, alignment.start <= alignment.end <= items.size
-  claim result.describes(items)
+  claim result.is_sound(items)
   claim result.start == alignment.start and result.end == alignment.end
-  claim every size in 1..result.unit.size { not is_power(result.unit, size) }
 
   root = unit[..root_size(unit)]
   var copies = List<UnitCopy<T>>(), position = alignment.start, next_gap: Size = 0

@@ -37,6 +37,7 @@ pub fn probe<T: Equal>(items: [T], window: Span, seed: Seed, options: Options) -
 // Returns the best region that the seed leads to, which the options may or may not accept.
 pub fn grow<T: Key + Copy>(items: [T], window: Span, seed: Seed, options: Options) -> Region<T> {
   require window.start <= seed.start - seed.period, seed.end <= window.end <= items.size
+  claim result.is_sound(items)
 
   guess = Guess { unit: copy items[seed.end - seed.period..seed.end], anchor: seed.end }
   patience = patience_for(seed.size())
@@ -73,6 +74,8 @@ fn settle<T: Key + Copy>(
   take region: Region<T>,
   options: Options,
 ) -> Region<T> {
+  claim if (old region).is_sound(items) { result.is_sound(items) }
+
   var best = region
   for _ in 0..max_votes {
     guess = vote(best, best.period())
@@ -97,6 +100,8 @@ fn with_shorter_period<T: Key + Copy>(
   region: Region<T>,
   options: Options,
 ) -> Region<T>? {
+  claim if result is some(shorter) { shorter.is_sound(items) }
+
   own = Span { start: region.start, end: region.end }
   for period in 1..=region.period() / 2 {
     if region.period() % period != 0 { continue }
@@ -126,6 +131,8 @@ fn refit<T: Key + Copy>(
 }
 
 fn fit<T: Key + Copy>(items: [T], window: Span, guess: Guess<T>, limits: Limits) -> Region<T> {
+  claim result.is_sound(items)
+
   (unit, alignment) = align(items, window, guess.unit, guess.anchor, limits)
   describe(items, unit, alignment)
 }

@@ -23,8 +23,20 @@ pub fn Options.allows_edits(self, edits: Int, size: Int) -> Bool {
 }
 
 pub fn Options.accepts<T>(self, region: Region<T>) -> Bool {
+  claim result == @are_met_by(region)
+
   region.full_copies() >= @min_copies
     and @allows_edits(region.edit_count(), region.size())
     and region.score() >= @min_score
     and region.period() <= (@max_period else region.period())
+}
+
+// What the options promise, for the claims. It calls nothing that the search does.
+pub spec fn Options.are_met_by<T>(self, region: Region<T>) -> Bool {
+  size = region.end - region.start
+  edits = region.copies.sum(piece => piece.edits.size)
+  region.copies.count(piece => piece.covers == region.unit.size) >= @min_copies
+    and 100 * edits <= @max_error_percent * size
+    and size - region.unit.size - 3 * edits >= @min_score
+    and if @max_period is some(longest) { region.unit.size <= longest } else { true }
 }

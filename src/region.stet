@@ -94,6 +94,11 @@ pub spec fn Region.describes<T: Equal + Copy>(self, items: [T]) -> Bool {
     and every i in 0..@copies.size - 1 { @copies[i].covers == @unit.size }
 }
 
+// Whether the region is true to the items, and has a unit that isn't itself an exact repeat.
+pub spec fn Region.is_sound<T: Equal + Copy>(self, items: [T]) -> Bool {
+  @describes(items) and every size in 1..@unit.size { not is_power(@unit, size) }
+}
+
 pub spec fn UnitCopy.describes<T: Equal + Copy>(self, unit: [T], items: [T]) -> Bool {
   @start <= @end <= items.size
     and @covers <= unit.size
