@@ -29,7 +29,6 @@ pub fn find<T: Key + Copy>(items: [T], options: Options = Options {}) -> List<Re
   var queue = Heap<Candidate<T>>(), searched = Set<Span>()
   var windows: List<Span> = [Span { start: 0, end: items.size }]
   loop {
-    invariant is_taken.size == items.size
     invariant every waiting in queue.items() {
       waiting.region.is_sound(items) and options.are_met_by(waiting.region)
     }

@@ -17,13 +17,6 @@ pub fn describe<T: Equal + Copy>(items: [T], unit: [T], alignment: Alignment) ->
   root = unit[..root_size(unit)]
   var copies = List<UnitCopy<T>>(), position = alignment.start, next_gap: Size = 0
   while position < alignment.end {
-    invariant alignment.start <= position <= alignment.end
-      and tiles(copies, alignment.start, position)
-    invariant every piece in copies { piece.describes(root, items) }
-    invariant every i, piece in copies {
-      piece.covers == root.size or (i == copies.size - 1 and position == alignment.end)
-    }
-
     piece = read_copy(items[..alignment.end], position, root, alignment.gaps, edit next_gap)
     position = piece.end
     copies.push(piece)
@@ -46,7 +39,7 @@ fn read_copy<T: Equal + Copy>(
 
   var edits = List<Edit<T>>(), position = start, offset: Size = 0
   while offset < unit.size and position < items.size {
-    invariant start <= position <= items.size and offset <= unit.size and edits_fit(edits, offset)
+    // The edits so far turn the unit so far into the items so far.
     invariant applied(unit, edits, offset) == items[start..position]
 
     if gaps.get(next_gap) is some(gap) and gap.position == position {

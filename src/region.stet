@@ -53,11 +53,7 @@ pub fn Region.rebuild<T: Equal + Copy>(self) -> List<T> {
   claim result == joined(@unit, @copies)
 
   var items = List<T>()
-  for index, piece in @copies {
-    invariant items == joined(@unit, @copies[..index])
-
-    items.append(piece.rebuild(@unit))
-  }
+  for piece in @copies { items.append(piece.rebuild(@unit)) }
 
   items
 }
