@@ -10,6 +10,9 @@ import ./vote { Guess, vote }
 // region.
 const max_votes = 8
 
+// Unrelated items seldom reach even half of this score.
+const beyond_chance = 32
+
 // The outcome of a quick look around a seed. `passed` is the stretch that matched the items a
 // period before it.
 pub data Probe { is_promising: Bool, passed: Span }
@@ -19,8 +22,9 @@ pub fn probe<T: Equal>(items: [T], window: Span, seed: Seed, options: Options) -
   require window.start <= seed.start - seed.period, seed.end <= window.end <= items.size
 
   Seed { period, start, end } = seed
-  near = surroundings(window, seed, options)
-  limits = Limits { options: loosened(options), patience: patience_for(seed.size()) }
+  loose = loosened(options)
+  near = surroundings(window, seed, loose)
+  limits = Limits { options: loose, patience: patience_for(seed.size()) }
   exact = Progress { size: period + seed.size(), covered: period + seed.size() }
   first = start - period
   back = extend(items[near.start..first], items[first..start], :backward, limits, exact).progress
@@ -28,8 +32,7 @@ pub fn probe<T: Equal>(items: [T], window: Span, seed: Seed, options: Options) -
 
   // The seed's own copy has errors too, so a real repeat can fall well short until it's voted on.
   Probe {
-    is_promising: 2 * both.covered >= 3 * period
-      and 2 * (both.gain() - period) >= options.min_score,
+    is_promising: 2 * both.covered >= 3 * period and 2 * (both.gain() - period) >= loose.min_score,
     passed: Span { start: start - (back.size - exact.size), end: end + both.size - back.size },
   }
 }
@@ -46,8 +49,9 @@ pub fn grow<T: Key + Copy>(items: [T], window: Span, seed: Seed, options: Option
   first = if is_enough {
     fit(items, window, guess, Limits { options, patience })
   } else {
-    near = surroundings(window, seed, options)
-    rough = fit(items, near, guess, Limits { options: loosened(options), patience })
+    loose = loosened(options)
+    rough =
+      fit(items, surroundings(window, seed, loose), guess, Limits { options: loose, patience })
     refit(items, window, rough, vote(rough, rough.period()), options)
   }
 
@@ -146,9 +150,14 @@ fn surroundings(window: Span, seed: Seed, options: Options) -> Span {
   }
 }
 
-// Two copies differ from each other about twice as much as each does from their consensus.
+// What to ask of a first look, which uses one copy as the unit. Two copies differ from each other
+// about twice as much as each does from their consensus, so the look allows more errors, and only
+// has to go far enough to rule out chance.
 fn loosened(options: Options) -> Options {
-  Options { ..options, max_error_percent: min(2 * options.max_error_percent, 33) }
+  Options {
+    max_error_percent: min(2 * options.max_error_percent, 33),
+    min_score: min(options.min_score, beyond_chance),
+  }
 }
 
 // The more of a repeat there is, the longer the bad patch that's worth trying to cross. The time

@@ -79,6 +79,22 @@ test "a long unit isn't fitted to the noise in a short one" {
   expect is_rotation(recovered_unit(edit rng, repeat), unit.bytes)
 }
 
+test "asking for a high score doesn't hide a repeat that has it" {
+  set_time_limit(120s)
+  var rng = random.new(each(0..3))
+  (period, percent) = each((40, 15), (171, 19))
+  unit = random_bases(edit rng, period)
+  repeat = noisy_copies(edit rng, unit, 20_000 / period, percent)
+  regions = tandem.find(repeat, genes)
+  expect regions.size == 1
+  demanding = Options {
+    min_score: regions[0].score() - 10,
+    min_copies: regions[0].full_copies() - 2,
+  }
+
+  expect tandem.find(repeat, demanding).size == 1
+}
+
 test "random genes have no repeats with a score of 20" {
   var rng = random.new(1)
   expect tandem.find(random_bases(edit rng, 20_000), genes).is_empty()
