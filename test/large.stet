@@ -1,0 +1,50 @@
+// Searches inputs of a million items, on which a search that took quadratic time wouldn't finish.
+import random
+import tandem { Options }
+
+const size = 1_000_000
+
+fn random_bases(edit rng: random.Rng, count: Size) -> List<u8> {
+  var items = List<u8>()
+  for _ in 0..count { items.push("ACGT"[rng.below(4)]) }
+  items
+}
+
+// Repeats the unit, leaving out one item in twenty.
+fn noisy_copies(edit rng: random.Rng, unit: [u8]) -> List<u8> {
+  var items = List<u8>()
+  for index in 0..size {
+    if rng.below(20) > 0 { items.push(unit[index % unit.size]) }
+  }
+
+  items
+}
+
+fn has_periods(name: Str, items: [u8], expected: [Int]) -> Bool {
+  regions = tandem.find(items, Options { min_score: 30 })
+  periods = regions.map(region => Int(region.period()))
+  is_right = periods == expected
+    and regions.all(
+      region => region.size() > items.size - 100
+        and region.rebuild() == items[region.start..region.end]
+    )
+  if not is_right {
+    Log.line("{name}: expected periods {expected}, and found {periods}")
+  }
+
+  is_right
+}
+
+fn main() -> u8 {
+  var rng = random.new(1)
+  half = random_bases(edit rng, size / 2)
+  results = [
+    has_periods("one letter", List.filled(size, u8('A')), [1]),
+    has_periods("two copies", half + half, [size / 2]),
+    has_periods("a short noisy unit", noisy_copies(edit rng, half[..7]), [7]),
+    has_periods("a long noisy unit", noisy_copies(edit rng, half[..5000]), [5000]),
+    has_periods("no repeats", random_bases(edit rng, size), []),
+  ]
+
+  if results.has(false) { 1 } else { 0 }
+}
