@@ -1,3 +1,85 @@
 # tandem
 
-Finds stretches where an unknown unit repeats back to back, with errors.
+Finds stretches where an unknown unit repeats back to back, with errors: retry loops in logs,
+stutters in transcripts, repeats in genes. For each one it gives the consensus unit, the full and
+partial copies, and how each copy departs from the unit.
+
+Add it to your project with `stet add PATH/TO/THIS/FOLDER local/tandem`, and then:
+
+```stet
+import local/tandem { Options }
+
+fn main() {
+  gene = "GGATTACAGTTACAGTACAGTTACAGTTCCAGTTACAGTTAGGC"
+
+  // With only four letters, short repeats turn up by chance, so ask for a higher score.
+  for region in tandem.find(gene.char_list(), Options { min_score: 20 }) {
+    Console.print("{region.start}..{region.end}: {region.copy_count()} copies of {region.unit}")
+    for piece in region.copies {
+      for step in piece.edits { Console.print("  {step.change} at {step.position}") }
+    }
+  }
+}
+```
+```text
+3..41: 6.5 copies of ['T', 'T', 'A', 'C', 'A', 'G']
+  delete at 16
+  substitute('C') at 28
+```
+
+The items can be anything that can be a Map's key, such as `text.bytes`, `text.words().list()` or
+`log.lines()`. They're compared exactly, so strip a log's timestamps first. demo/main.stet searches
+a log, a transcript and a gene.
+
+## Results
+`find(items, options)` returns regions in the input's order, and they never overlap. All positions
+are indexes into `items`, and an `end` is one past the last item.
+
+| Type | What it has |
+|-|-|
+| `Region` | `start`, `end`, `unit` and `copies`. The unit begins where the region does, so only the last copy can be partial. Its methods are `size`, `period`, `full_copies`, `partial_copy`, `copy_count`, `edit_count`, `score`, `covered` and `rebuild`, which applies the edits to the repeated unit. |
+| `UnitCopy` | `start`, `end`, `edits`, and `covers`, which is how many of the unit's items it stands for. |
+| `Edit` | An `offset` in the unit, a `position` in the input, and a `change`. That's `:substitute(item)` or `:delete` for the unit's item at that offset, or `:insert(item)` just before it. |
+
+A region's **score** is its size, less its unit's size, less 3 for each edit. A region extends as
+far as gives it the best score, and where two would overlap, the higher score wins. A longer period
+only replaces a shorter one if it pays for its size and saves a quarter of the edits too.
+
+| Option | Default | Meaning |
+|-|-|-|
+| `max_error_percent` | 20 | The most edits, as a percentage of the region's size, from 0 to 33. |
+| `min_score` | 1 | The lowest score. 1 suits words and lines, and about 20 suits letters and genes. |
+| `min_copies` | 2 | The fewest full copies, from 2 up. |
+| `max_period` | none | The longest unit. |
+
+With only two kinds of item, almost anything is within 20% of a repeat, so lower the error limit too.
+
+## How it works
+It proposes periods from the spacing of recurring fragments (src/seeds.stet), aligns each stretch
+against a unit that wraps around (src/align.stet), and lets the copies vote on the unit
+(src/vote.stet) until that stops helping (src/grow.stet).
+
+Time and memory grow about in step with the input, whatever the period. A million letters of a gene
+take 1 to 10 seconds and a few hundred MB.
+
+The search is a heuristic. It can miss a repeat, or part of one, whose copies differ from each other
+in about a third of their items or more. That happens with long units near the default error limit.
+
+## What's proved
+For every input and every choice of options, when `find` returns:
+- A region's copies follow each other from its start to its end, and applying their edits to the
+  unit gives exactly the region's items. That's also what `rebuild` returns.
+- Every region has at least two full copies, meets the error limit, and meets the other options.
+- No unit is an exact repeat of a shorter one.
+- Regions are in order, and share no item.
+
+The proofs are checked for bytes, Chars, Strs and Ints, and the one about `rebuild` for bytes. They
+don't say that anything is found, or that `find` never panics.
+
+## What's only tested
+- That no shorter unit whose size divides the period explains a region with as few edits. This is
+  compared with every such unit of up to five items, on all short texts and on random ones.
+- That no exact repeat is left between the regions, that the edits are as few as the unit allows,
+  and that each edit's `position` is right, on the same texts.
+- That repeats planted in random genes are found, with the right unit and ends.
+- That a million items can be searched.
