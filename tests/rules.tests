@@ -43,6 +43,9 @@ fn check_rules(items: [u8], options: Options) {
     check_edits(items, region)
 
     own = items[region.start..region.end]
+    last = region.copies[region.copies.size - 1]
+    expect own[0] == region.unit[0] and own[own.size - 1] == region.unit[last.covers - 1]
+
     edits = region.copies.sum(piece => piece.edits.size)
     expect region.copies.count(piece => piece.covers == region.unit.size) >= 2
     expect 100 * edits <= options.max_error_percent * own.size
