@@ -37,13 +37,13 @@ pub fn fits(items: [u8], unit: [u8], edits: Int) -> Bool {
   false
 }
 
-// Whether the items have two exact copies in a row, with at least this many items after the first.
-pub fn has_exact_repeat(items: [u8], min_score: Int) -> Bool {
+// Whether the items have this many exact copies in a row, with `min_score` items after the first.
+pub fn has_exact_repeat(items: [u8], copies: Int, min_score: Int) -> Bool {
   for period in 1..=items.size / 2 {
     var matched = 0
     for position in period..items.size {
       matched = if items[position] == items[position - period] { matched + 1 } else { 0 }
-      if matched >= max(period, min_score) { return true }
+      if matched >= max((copies - 1) * period, min_score) { return true }
     }
   }
 

@@ -95,6 +95,18 @@ test "asking for a high score doesn't hide a repeat that has it" {
   expect tandem.find(repeat, demanding).size == 1
 }
 
+test "a tract passes a minimum just if it has that many copies, and is then reported as it was" {
+  var rng = random.new(each(0..200))
+  items = random_bases(edit rng, 40) + "CAG".repeat(30).bytes + random_bases(edit rng, 40)
+  [tract] = tandem.find(items, genes) else panic("expected one region")
+  copies = tract.full_copies()
+  expect copies >= 30
+  for min_copies in [3, copies, copies + 1, copies + 6] {
+    regions = tandem.find(items, Options { ..genes, min_copies })
+    if min_copies <= copies { expect regions == [tract] } else { expect regions.is_empty() }
+  }
+}
+
 test "random genes have no repeats with a score of 20" {
   var rng = random.new(1)
   expect tandem.find(random_bases(edit rng, 20_000), genes).is_empty()

@@ -34,20 +34,68 @@ fn check_edits(items: [u8], region: Region<u8>) {
   expect rebuilt == items[region.start..region.end] and region.rebuild() == rebuilt
 }
 
+// One step of an alignment, or the total of several.
+data Tally { size: Int = 1, covered: Int = 1, edits: Int = 1 }
+
+fn steps_of(region: Region<u8>) -> List<Tally> {
+  var steps = List<Tally>()
+  for piece in region.copies {
+    for offset in 0..piece.covers {
+      var own = Tally { edits: 0 }
+      for step in piece.edits.filter(step => step.offset == offset) {
+        match step.change {
+          :insert(_) => steps.push(Tally { covered: 0 })
+          :delete => own = Tally { size: 0 }
+          :substitute(_) => own = Tally {}
+        }
+      }
+
+      steps.push(own)
+    }
+  }
+
+  steps
+}
+
+// Tries every cut at each end. None may raise the score and still leave a repeat within the limit.
+fn check_cuts(region: Region<u8>, options: Options) {
+  period = region.unit.size
+  steps = steps_of(region)
+  score = steps.sum(step => step.size - 3 * step.edits) - period
+  for order in [steps, steps.reversed()] {
+    var size = 0, covered = 0, edits = 0
+    for step in order {
+      size += step.size
+      covered += step.covered
+      edits += step.edits
+      if covered < 2 * period or 100 * edits > options.max_error_percent * size { continue }
+
+      // With a minimum of two, completing the second copy includes going on to a match.
+      if options.min_copies == 2 and step.edits > 0 { continue }
+      expect size - period - 3 * edits <= score
+    }
+  }
+}
+
+fn check_gap(items: [u8], options: Options) {
+  expect not plain.has_exact_repeat(items, options.min_copies, options.min_score)
+}
+
 fn check_rules(items: [u8], options: Options) {
   var previous_end = 0
   for region in tandem.find(items, options) {
     expect region.start >= previous_end
-    expect not plain.has_exact_repeat(items[previous_end..region.start], options.min_score)
+    check_gap(items[previous_end..region.start], options)
     previous_end = region.end
     check_edits(items, region)
+    check_cuts(region, options)
 
     own = items[region.start..region.end]
     last = region.copies[region.copies.size - 1]
     expect own[0] == region.unit[0] and own[own.size - 1] == region.unit[last.covers - 1]
 
     edits = region.copies.sum(piece => piece.edits.size)
-    expect region.copies.count(piece => piece.covers == region.unit.size) >= 2
+    expect region.copies.count(piece => piece.covers == region.unit.size) >= options.min_copies
     expect 100 * edits <= options.max_error_percent * own.size
     expect plain.fewest_edits(own, region.unit)[own.size] == edits
 
@@ -58,7 +106,7 @@ fn check_rules(items: [u8], options: Options) {
     }
   }
 
-  expect not plain.has_exact_repeat(items[previous_end..], options.min_score)
+  check_gap(items[previous_end..], options)
 }
 
 test "the rules hold for every short text of two letters" {
@@ -67,6 +115,12 @@ test "the rules hold for every short text of two letters" {
     check_rules(items, Options {})
     check_rules(items, Options { max_error_percent: 10, min_score: 4 })
   }
+}
+
+test "the rules hold for every short text, when more copies are asked for" {
+  set_time_limit(120s)
+  options = Options { min_copies: each(3, 5) }
+  for items in plain.all_texts("ab", 12) { check_rules(items, options) }
 }
 
 test "the rules hold for every short text of three letters" {
@@ -89,5 +143,8 @@ test "the rules hold for noisy repeats side by side" (seed: u32) {
     }
   }
 
-  check_rules(items, Options { max_error_percent: rng.below(34), min_score: 1 + rng.below(8) })
+  options = Options { max_error_percent: rng.below(34), min_score: 1 + rng.below(8) }
+  for min_copies in [2, 3, 4 + rng.below(12)] {
+    check_rules(items, Options { ..options, min_copies })
+  }
 }
