@@ -18,19 +18,21 @@ pub type Score = settings.Score
 
 // Returns the repeats in the items, in order. The items can be bytes, characters, words, lines or
 // anything else that can be a Map's key. Where two repeats overlap, the one with the higher score
-// keeps the shared items.
+// keeps the shared items, unless it's left out for having too few copies.
 pub fn find<T: Key + Copy>(items: [T], options: Options = Options {}) -> List<Region<T>> {
   claim every region in result { region.is_sound(items) and options.are_met_by(region) }
   claim every j in 0..result.size {
     every i in 0..j { result[i].end <= result[j].start }
   }
 
+  // The minimum number of copies only decides what's reported, so the search never sees it.
+  any_repeat = Options { ..options, min_copies: 2 }
   var chosen = List<Region<T>>(), is_taken = List.filled(items.size, false)
   var queue = Heap<Candidate<T>>(), searched = Set<Span>()
   var windows: List<Span> = [Span { start: 0, end: items.size }]
   loop {
     invariant every waiting in queue.items() {
-      waiting.region.is_sound(items) and options.are_met_by(waiting.region)
+      waiting.region.is_sound(items) and any_repeat.are_met_by(waiting.region)
     }
 
     invariant every region in chosen { region.is_sound(items) and options.are_met_by(region) }
@@ -47,7 +49,7 @@ pub fn find<T: Key + Copy>(items: [T], options: Options = Options {}) -> List<Re
     if windows.pop() is some(window) {
       if searched.has(window) { continue }
       searched.add(window)
-      for candidate in take find_candidates(items, window, options) {
+      for candidate in take find_candidates(items, window, any_repeat) {
         queue.push(candidate, is_ahead)
       }
     } else {
@@ -55,7 +57,7 @@ pub fn find<T: Key + Copy>(items: [T], options: Options = Options {}) -> List<Re
       if is_taken[region.start..region.end].has(true) {
         // What's left of it may still be a repeat, or hold smaller ones.
         windows = free_spans(is_taken, origin)
-      } else {
+      } else if region.full_copies() >= options.min_copies {
         // If two regions overlapped, they'd share the later start, and that position would be
         // taken.
         prove every other in chosen { other.end <= region.start or region.end <= other.start } by {

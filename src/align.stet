@@ -57,8 +57,8 @@ pub fn align<T: Equal + Copy>(
 
 // Follows the repeated unit into the items, from the front of both or from the back of both. Of the
 // paths that end with a match and meet the error limit, it returns the longest with the highest
-// gain, though any that has enough copies and score comes first. `known` counts toward those tests,
-// and is included in the result.
+// gain, though any that has two copies and enough score comes first. `known` counts toward those
+// tests, and is included in the result.
 pub fn extend<T: Equal>(
   items: [T],
   unit: [T],
@@ -123,7 +123,7 @@ fn is_better(progress: Progress, best: Progress, period: Size, options: Options)
 }
 
 fn is_enough(progress: Progress, period: Size, options: Options) -> Bool {
-  progress.gain() - period >= options.min_score and progress.covered / period >= options.min_copies
+  progress.gain() - period >= options.min_score and progress.covered >= 2 * period
 }
 
 fn is_hopeless(progress: Progress, top_gain: Int, limits: Limits) -> Bool {

@@ -19,12 +19,14 @@ const long_alignment = 64
 // `origin` takes in both the region and its seed. If the region loses, that's where to look again.
 pub data Candidate<T> { region: Region<T>, rank: Int, origin: Span }
 
+// Growing prefers a region that the options accept, so it would stretch one to reach a higher
+// minimum number of copies. The caller has to apply that afterward.
 pub fn find_candidates<T: Key + Copy>(
   items: [T],
   window: Span,
   options: Options,
 ) -> List<Candidate<T>> {
-  require window.start <= window.end <= items.size
+  require window.start <= window.end <= items.size, options.min_copies == 2
   claim every candidate in result {
     candidate.region.is_sound(items) and options.are_met_by(candidate.region)
   }

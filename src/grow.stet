@@ -44,8 +44,7 @@ pub fn grow<T: Key + Copy>(items: [T], window: Span, seed: Seed, options: Option
 
   guess = Guess { unit: copy items[seed.end - seed.period..seed.end], anchor: seed.end }
   patience = patience_for(seed.size())
-  is_enough =
-    seed.size() >= options.min_score and seed.size() / seed.period + 1 >= options.min_copies
+  is_enough = seed.size() >= options.min_score and seed.size() >= seed.period
   first = if is_enough {
     fit(items, window, guess, Limits { options, patience })
   } else {
