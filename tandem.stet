@@ -3,9 +3,10 @@
 pub module
 
 import ./src/align { Span }
-import ./src/candidates { Candidate, find_candidates }
+import ./src/candidates { Candidate, find_candidates, seeds_in }
 import ./src/options as settings
 import ./src/region as regions
+import ./src/shortfall { exact_repeats }
 
 pub type Region<T> = regions.Region<T>
 pub type UnitCopy<T> = regions.UnitCopy<T>
@@ -27,6 +28,7 @@ pub fn find<T: Key + Copy>(items: [T], options: Options = Options {}) -> List<Re
 
   // The minimum number of copies only decides what's reported, so the search never sees it.
   any_repeat = Options { ..options, min_copies: 2 }
+  var unchecked = List<Span>()
   var chosen = List<Region<T>>(), is_taken = List.filled(items.size, false)
   var queue = Heap<Candidate<T>>(), searched = Set<Span>()
   var windows: List<Span> = [Span { start: 0, end: items.size }]
@@ -49,11 +51,18 @@ pub fn find<T: Key + Copy>(items: [T], options: Options = Options {}) -> List<Re
     if windows.pop() is some(window) {
       if searched.has(window) { continue }
       searched.add(window)
-      for candidate in take find_candidates(items, window, any_repeat) {
+      seeds = seeds_in(items, window, options)
+      unchecked.append(exact_repeats(seeds, options))
+      for candidate in take find_candidates(items, window, seeds, any_repeat) {
         queue.push(candidate, is_ahead)
       }
     } else {
-      Candidate { region, origin, .. } = queue.pop(is_ahead) else break
+      Candidate { region, origin, .. } = queue.pop(is_ahead) else {
+        // An exact repeat can get lost in one that was left out, so it's searched by itself.
+        windows = free_spans(is_taken, unchecked.pop() else break)
+        continue
+      }
+
       if is_taken[region.start..region.end].has(true) {
         // What's left of it may still be a repeat, or hold smaller ones.
         windows = free_spans(is_taken, origin)

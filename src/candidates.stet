@@ -19,11 +19,22 @@ const long_alignment = 64
 // `origin` takes in both the region and its seed. If the region loses, that's where to look again.
 pub data Candidate<T> { region: Region<T>, rank: Int, origin: Span }
 
+// Returns the window's seeds, with positions that are indexes into all of the items.
+pub fn seeds_in<T: Key + Copy>(items: [T], window: Span, options: Options) -> List<Seed> {
+  inside = items[window.start..window.end]
+  find_seeds(inside, options.max_period else inside.size).map(local => Seed {
+    ..local,
+    start: window.start + local.start,
+    end: window.start + local.end,
+  })
+}
+
 // Growing prefers a region that the options accept, so it would stretch one to reach a higher
 // minimum number of copies. The caller has to apply that afterward.
 pub fn find_candidates<T: Key + Copy>(
   items: [T],
   window: Span,
+  seeds: [Seed],
   options: Options,
 ) -> List<Candidate<T>> {
   require window.start <= window.end <= items.size, options.min_copies == 2
@@ -31,10 +42,8 @@ pub fn find_candidates<T: Key + Copy>(
     candidate.region.is_sound(items) and options.are_met_by(candidate.region)
   }
 
-  inside = items[window.start..window.end]
   var candidates = List<Candidate<T>>(), history = History.new(window)
-  for local in find_seeds(inside, options.max_period else inside.size) {
-    seed = Seed { ..local, start: window.start + local.start, end: window.start + local.end }
+  for seed in seeds {
     if history.is_exhausted(seed) or history.explains(items, seed) { continue }
     var pending: List<(Seed, Span)> = [(seed, window)]
     while pending.pop() is some((part, room)) {

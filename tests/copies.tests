@@ -60,3 +60,10 @@ test "a repeat with too few copies takes no items from its neighbor" {
 test "a region still gives up score to complete its second copy" {
   expect found("abcdefabcdXf", 2).map(line => line[7..]) == ["0..12: 2, 1 wrong"]
 }
+
+// Each neighbor has too few copies, and the exact repeat grows into it or across it.
+test "an exact repeat isn't lost in a similar neighbor that's left out" {
+  expect found("fgdfgd" + "fgfgfg", 3) == ["fg 6..12: 3, 0 wrong"]
+  text = "jf" + "aaiaghffg".repeat(10) + "aaiagh".repeat(11) + "gj"
+  expect found(text, 11) == ["aaiagh 92..158: 11, 0 wrong"]
+}

@@ -148,3 +148,15 @@ test "the rules hold for noisy repeats side by side" (seed: u32) {
     check_rules(items, Options { ..options, min_copies })
   }
 }
+
+test "the rules hold for an exact repeat beside a similar one with too few copies" (seed: u32) {
+  var rng = random.new(seed)
+  unit = List.filled_by(2 + rng.below(6), _ => "abcd"[rng.below(4)])
+  longer = unit + List.filled_by(1 + rng.below(3), _ => "abcd"[rng.below(4)])
+  min_copies = 3 + rng.below(6)
+  var items = List<u8>()
+  for _ in 1..min_copies { items.extend(longer) }
+  for _ in 0..min_copies { items.extend(unit) }
+  check_rules(items, Options { min_copies })
+  check_rules(items.reversed(), Options { min_copies })
+}
