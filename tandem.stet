@@ -6,7 +6,7 @@ import ./src/align { Span }
 import ./src/candidates { Candidate, find_candidates, seeds_in }
 import ./src/options as settings
 import ./src/region as regions
-import ./src/shortfall { exact_repeats }
+import ./src/shortfall { Shortfalls, exact_repeats }
 
 pub type Region<T> = regions.Region<T>
 pub type UnitCopy<T> = regions.UnitCopy<T>
@@ -28,7 +28,7 @@ pub fn find<T: Key + Copy>(items: [T], options: Options = Options {}) -> List<Re
 
   // The minimum number of copies only decides what's reported, so the search never sees it.
   any_repeat = Options { ..options, min_copies: 2 }
-  var unchecked = List<Span>()
+  var left_out = Shortfalls.new(items.size), unchecked = List<Span>()
   var chosen = List<Region<T>>(), is_taken = List.filled(items.size, false)
   var queue = Heap<Candidate<T>>(), searched = Set<Span>()
   var windows: List<Span> = [Span { start: 0, end: items.size }]
@@ -57,16 +57,22 @@ pub fn find<T: Key + Copy>(items: [T], options: Options = Options {}) -> List<Re
         queue.push(candidate, is_ahead)
       }
     } else {
-      Candidate { region, origin, .. } = queue.pop(is_ahead) else {
+      Candidate { region, rank, origin } = queue.pop(is_ahead) else {
         // An exact repeat can get lost in one that was left out, so it's searched by itself.
         windows = free_spans(is_taken, unchecked.pop() else break)
         continue
       }
 
-      if is_taken[region.start..region.end].has(true) {
+      if left_out.better_reading(region, rank) is some(rival) {
+        // It loses as it would if the rival were reported.
+        windows = free_spans(is_taken, Span { ..origin, end: max(origin.start, rival.start) })
+          + free_spans(is_taken, Span { ..origin, start: min(origin.end, rival.end) })
+      } else if is_taken[region.start..region.end].has(true) {
         // What's left of it may still be a repeat, or hold smaller ones.
         windows = free_spans(is_taken, origin)
-      } else if region.full_copies() >= options.min_copies {
+      } else if region.full_copies() < options.min_copies {
+        left_out.add(region, rank)
+      } else {
         // If two regions overlapped, they'd share the later start, and that position would be
         // taken.
         prove every other in chosen { other.end <= region.start or region.end <= other.start } by {

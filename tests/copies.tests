@@ -67,3 +67,17 @@ test "an exact repeat isn't lost in a similar neighbor that's left out" {
   text = "jf" + "aaiaghffg".repeat(10) + "aaiagh".repeat(11) + "gj"
   expect found(text, 11) == ["aaiagh 92..158: 11, 0 wrong"]
 }
+
+test "a repeat doesn't reach the minimum by being read another way" {
+  options = Options { min_score: 10 }
+
+  // With a deletion in place of an insertion, the same items would be 16 copies.
+  text = "bbaacaaaacaccbcacacacacacacacacacacabacccc"
+  expect found(text, each(2, 15), options) == ["ac 8..39: 15, 3 wrong"]
+  expect found(text, 16, options) == []
+
+  // The unit AACAGT would give five copies, with a lower score.
+  gene = "AACAGCTAACACTAACACTACCACGTAACAGTTC"
+  expect found(gene, each(2, 4), options) == ["AACACT 0..30: 4 and a bit, 3 wrong"]
+  expect found(gene, 5, options) == []
+}

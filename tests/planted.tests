@@ -107,6 +107,17 @@ test "a tract passes a minimum just if it has that many copies, and is then repo
   }
 }
 
+test "a noisy tract isn't read another way to get one more copy" {
+  set_time_limit(120s)
+  var rng = random.new(each(0..200))
+  unit = ["AC", "CAG", "GATA", "TTAGGC"][rng.below(4)].bytes
+  items = random_bases(edit rng, 20) + noisy_copies(edit rng, unit, 30, 12)
+  [tract] = tandem.find(items, genes) else return
+  expect tandem.find(items, Options { ..genes, min_copies: tract.full_copies() }) == [tract]
+  longer = tandem.find(items, Options { ..genes, min_copies: tract.full_copies() + 1 })
+  expect longer.all(region => 2 * region.period() <= tract.period())
+}
+
 test "random genes have no repeats with a score of 20" {
   var rng = random.new(1)
   expect tandem.find(random_bases(edit rng, 20_000), genes).is_empty()
