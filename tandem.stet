@@ -6,7 +6,7 @@ import ./src/align { Span }
 import ./src/candidates { Candidate, find_candidates, seeds_in }
 import ./src/options as settings
 import ./src/region as regions
-import ./src/shortfall { Shortfalls, exact_repeats }
+import ./src/shortfall { Shortfalls, exact_repeats, falls_short }
 
 pub type Region<T> = regions.Region<T>
 pub type UnitCopy<T> = regions.UnitCopy<T>
@@ -70,7 +70,7 @@ pub fn find<T: Key + Copy>(items: [T], options: Options = Options {}) -> List<Re
       } else if is_taken[region.start..region.end].has(true) {
         // What's left of it may still be a repeat, or hold smaller ones.
         windows = free_spans(is_taken, origin)
-      } else if region.full_copies() < options.min_copies {
+      } else if falls_short(region, options) {
         left_out.add(region, rank)
       } else {
         // If two regions overlapped, they'd share the later start, and that position would be

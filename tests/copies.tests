@@ -81,3 +81,13 @@ test "a repeat doesn't reach the minimum by being read another way" {
   expect found(gene, each(2, 4), options) == ["AACACT 0..30: 4 and a bit, 3 wrong"]
   expect found(gene, 5, options) == []
 }
+
+test "a third copy doesn't count if it's only there to complete the second" {
+  (text, expected) = each(
+    ("hjhimjjhiomfhjhiomf", "hjhiomf 0..19: 3, 3 wrong"),
+    ("abcdefabcdeXbdef", "abcdef 0..16: 3, 3 wrong"),
+  )
+  options = Options { max_error_percent: 33 }
+  expect found(text, 2, options) == [expected]
+  expect found(text, 3, options) == []
+}
