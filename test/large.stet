@@ -20,8 +20,8 @@ fn noisy_copies(edit rng: random.Rng, unit: [u8]) -> List<u8> {
   items
 }
 
-fn has_periods(name: Str, items: [u8], expected: [Int]) -> Bool {
-  regions = tandem.find(items, Options { min_score: 30 })
+fn has_periods(name: Str, items: [u8], expected: [Int], min_copies: Int = 2) -> Bool {
+  regions = tandem.find(items, Options { min_score: 30, min_copies })
   periods = regions.map(region => Int(region.period()))
   is_right = periods == expected
     and regions.all(
@@ -44,6 +44,8 @@ fn main() -> u8 {
     has_periods("a short noisy unit", noisy_copies(edit rng, half[..7]), [7]),
     has_periods("a long noisy unit", noisy_copies(edit rng, half[..5000]), [5000]),
     has_periods("no repeats", random_bases(edit rng, size), []),
+    has_periods("enough copies", noisy_copies(edit rng, half[..7]), [7], min_copies: 140_000),
+    has_periods("too few copies", noisy_copies(edit rng, half[..7]), [], min_copies: 150_000),
   ]
 
   if results.has(false) { 1 } else { 0 }
