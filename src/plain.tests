@@ -49,3 +49,48 @@ pub fn has_exact_repeat(items: [u8], copies: Int, min_score: Int) -> Bool {
 
   false
 }
+
+// Part of a text, as `covered` of a repeated unit's items with some edits.
+pub data Stretch { size: Int = 0, covered: Int = 0, edits: Int = 0 }
+
+pub fn Stretch.gain(self) -> Int { @size - 3 * @edits }
+
+// The stretch of the items that fits the repeated unit best, with no limit on errors. Of those that
+// tie, it's the one with the fewest copies.
+pub fn best_stretch(items: [u8], unit: [u8]) -> Stretch {
+  // For each offset in the unit, the best stretch that ends just before it.
+  var row = List.filled(unit.size, Stretch {}), best = Stretch {}
+  for item in items {
+    var next = List.filled(unit.size, Stretch {})
+    for offset, stretch in row {
+      after = (offset + 1) % unit.size
+      next[after] = better(next[after], longer(stretch, 1, 1, Int(item != unit[offset])))
+      next[offset] = better(next[offset], longer(stretch, 1, 0, 1))
+    }
+
+    for step in 0..2 * unit.size {
+      after = (step + 1) % unit.size
+      next[after] = better(next[after], longer(next[step % unit.size], 0, 1, 1))
+      best = better(best, next[after])
+    }
+
+    row = next
+  }
+
+  best
+}
+
+fn longer(stretch: Stretch, size: Int, covered: Int, edits: Int) -> Stretch {
+  Stretch {
+    size: stretch.size + size,
+    covered: stretch.covered + covered,
+    edits: stretch.edits + edits,
+  }
+}
+
+fn better(a: Stretch, b: Stretch) -> Stretch {
+  if (b.gain(), -b.covered) > (a.gain(), -a.covered) { b } else { a }
+}
+
+expect best_stretch("xxbcabXabcacabcxx".bytes, "abc".bytes)
+  == Stretch { size: 13, covered: 14, edits: 2 }
