@@ -74,3 +74,29 @@ test "a region still goes on through a similar neighbor that doesn't lower its s
   expect in_words(log.words().list(), 2)
     == ["0..256: 54 and a bit of connect auth close wait, 38 wrong"]
 }
+
+test "a repeat gets the items that it shares with a neighbor that's left out" {
+  log = short_loop.repeat(20) + long_loop.repeat(18)
+  expect in_words(log.words().list(), each(19, 20))
+    == ["0..82: 20 and a bit of connect auth close wait, 0 wrong"]
+}
+
+test "a noisy repeat may need those items to have enough copies" {
+  log = long_loop.repeat(19) + short_loop.repeat(20)
+  var words = log.words().list()
+  words[each(115, 150, 190)] = "reset"
+  expect in_words(words, 20) == ["112..194: 20 and a bit of close wait connect auth, 1 wrong"]
+}
+
+// The short loop first goes back through the long one, until it has no errors to spare for its end.
+test "a repeat that loses to a neighbor still reaches its own end" {
+  text = "castlw".repeat(12) + "catlw" + "castlw".repeat(16) + "calw".repeat(17)
+  expect in_letters(text)
+    == ["0..175: 29 and a bit of castlw, 1 wrong", "175..241: 16 and a bit of lwca, 0 wrong"]
+}
+
+// Each neighbor's copy that it went on through would add one to its score.
+test "a neighbor that's left out doesn't make up a repeat's copies" {
+  text = "abcdexy".repeat(18) + "abcde".repeat(20)
+  expect in_letters(text, Options { min_copies: each(24, 30, 38) }) == []
+}
