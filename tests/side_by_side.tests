@@ -1,7 +1,7 @@
 // Plants similar repeats side by side, and compares what's found with a slow search for each one's
 // own unit. The seeds are fixed, since the search is a heuristic, and a rare draw can defeat it.
 import random
-import tandem { Options }
+import tandem { Options, Region }
 import ../src/plain
 
 const letters = "ACGT"
@@ -56,18 +56,40 @@ fn check_gap(sample: Sample, start: Size, end: Size, options: Options) {
   }
 }
 
+// A region has to score as well as any stretch of a planted repeat that it could have had instead,
+// given that no other region keeps the items in `start..end`.
+fn check_reach(sample: Sample, region: Region<u8>, start: Size, end: Size) {
+  for plant in sample.plants {
+    if region.end <= plant.start or plant.end <= region.start { continue }
+    if region.unit.size != plant.unit.size { continue }
+    best =
+      plain.best_stretch(sample.items[max(start, plant.start)..min(end, plant.end)], region.unit)
+    expect best.gain() - region.unit.size <= region.score() or 10 * best.edits > best.size
+  }
+}
+
 fn check(sample: Sample, options: Options) {
+  regions = tandem.find(sample.items, options)
   var previous_end: Size = 0
-  for region in tandem.find(sample.items, options) {
+  for index, region in regions {
     check_gap(sample, previous_end, region.start, options)
+    check_reach(sample, region, previous_end, regions.get(index + 1)?.start else sample.items.size)
     previous_end = region.end
   }
 
   check_gap(sample, previous_end, sample.items.size, options)
 }
 
-test "no clear repeat is lost beside a similar one" {
+test "no clear repeat is lost or cut short beside a similar one" {
   set_time_limit(120s)
   var rng = random.new(each(0..600))
   check(similar_repeats(edit rng), Options { min_score: 20 })
+}
+
+test "nor is it when the minimum leaves its neighbor out" {
+  set_time_limit(120s)
+  var rng = random.new(each(0..600))
+  sample = similar_repeats(edit rng)
+  most = max(sample.plants[0].copies, sample.plants[1].copies)
+  for min_copies in [most - 1, most] { check(sample, Options { min_score: 20, min_copies }) }
 }
