@@ -2,8 +2,10 @@
 
 pub module
 
+import sorted { SortedMap }
 import ./src/align { Span }
 import ./src/candidates { Candidate, find_candidates, seeds_in }
+import ./src/grow { widen }
 import ./src/options as settings
 import ./src/region as regions
 import ./src/shortfall { Shortfalls, exact_repeats, falls_short }
@@ -30,6 +32,7 @@ pub fn find<T: Key + Copy>(items: [T], options: Options = Options {}) -> List<Re
   any_repeat = Options { ..options, min_copies: 2 }
   var left_out = Shortfalls.new(items.size), unchecked = List<Span>()
   var chosen = List<Region<T>>(), is_taken = List.filled(items.size, false)
+  var taken_spans = SortedMap<Size, Size>()
   var queue = Heap<Candidate<T>>(), searched = Set<Span>()
   var windows: List<Span> = [Span { start: 0, end: items.size }]
   loop {
@@ -57,21 +60,31 @@ pub fn find<T: Key + Copy>(items: [T], options: Options = Options {}) -> List<Re
         queue.push(candidate, is_ahead)
       }
     } else {
-      Candidate { region, rank, origin } = queue.pop(is_ahead) else {
+      Candidate { region: found, rank, origin } = queue.pop(is_ahead) else {
         // An exact repeat can get lost in one that was left out, so it's searched by itself.
         windows = free_spans(is_taken, unchecked.pop() else break)
         continue
       }
 
-      if left_out.better_reading(region, rank) is some(rival) {
+      if left_out.better_reading(found, rank) is some(rival) {
         // It loses as it would if the rival were reported.
         windows = free_spans(is_taken, Span { ..origin, end: max(origin.start, rival.start) })
           + free_spans(is_taken, Span { ..origin, start: min(origin.end, rival.end) })
-      } else if is_taken[region.start..region.end].has(true) {
+        continue
+      }
+
+      // Its search may have stopped at a neighbor that turned out not to keep its items.
+      own = Span { start: found.start, end: found.end }
+      var region = found
+      if free_room(taken_spans, own, items.size) is some(room) {
+        widen(items, room, edit region, any_repeat)
+      }
+
+      if is_taken[region.start..region.end].has(true) {
         // What's left of it may still be a repeat, or hold smaller ones.
         windows = free_spans(is_taken, origin)
-      } else if falls_short(region, options) {
-        left_out.add(region, rank)
+      } else if falls_short(region, options) or left_out.makes_up_copies(region, own, options) {
+        left_out.add(own, region.period(), rank)
       } else {
         // If two regions overlapped, they'd share the later start, and that position would be
         // taken.
@@ -83,6 +96,7 @@ pub fn find<T: Key + Copy>(items: [T], options: Options = Options {}) -> List<Re
         }
 
         is_taken[region.start..region.end].fill(true)
+        _ = taken_spans.put(region.start, region.end)
         chosen.push(region)
       }
     }
@@ -104,4 +118,12 @@ fn free_spans(is_taken: [Bool], within: Span) -> List<Span> {
   }
 
   spans
+}
+
+// If none of the span is taken, returns it with all the free items on either side. `taken_spans`
+// has each region's end by its start, since scanning for the nearest would take quadratic time.
+fn free_room(taken_spans: SortedMap<Size, Size>, span: Span, item_count: Size) -> Span? {
+  start = taken_spans.iter().less_than(span.end).descending().first()?.value else 0
+  end = taken_spans.iter().at_least(span.end).first()?.key else item_count
+  if start <= span.start { Span { start, end } } else { none }
 }

@@ -20,7 +20,11 @@ pub fn Progress.gain(self) -> Int { @size - edit_cost * @edits }
 
 // `patience` is how many edits a path may fall behind the best one, or exceed the error limit by,
 // before it's dropped.
-pub data Limits { options: Options, patience: Size }
+pub data Limits { options: Options, patience: Size, reach: Reach = :eager }
+
+// An eager extension goes on as long as that doesn't lower its gain. A cautious one has to raise
+// it, and can't spend the errors that the known part has to spare, so it stays out of a neighbor.
+pub type Reach = eager | cautious
 
 // The gaps' positions count from where the extension began.
 pub data Extension { progress: Progress, gaps: List<Gap> }
@@ -56,9 +60,9 @@ pub fn align<T: Equal + Copy>(
 }
 
 // Follows the repeated unit into the items, from the front of both or from the back of both. Of the
-// paths that end with a match and meet the error limit, it returns the longest with the highest
-// gain, though any that has two copies and enough score comes first. `known` counts toward those
-// tests, and is included in the result.
+// paths that end with a match and meet the error limit, it returns the one with the highest gain,
+// though any that has two copies and enough score comes first. `known` counts toward those tests,
+// and is included in the result.
 pub fn extend<T: Equal>(
   items: [T],
   unit: [T],
@@ -84,12 +88,12 @@ pub fn extend<T: Equal>(
       }
 
       top_gain = max(top_gain, progress.gain())
-      if matched > 0 and is_better(progress, best, unit.size, limits.options) {
+      if matched > 0 and is_better(progress, best, unit.size, limits) {
         best = progress
         best_link = path.last_link
       }
 
-      if is_hopeless(progress, top_gain, limits) { slot = none }
+      if is_hopeless(progress, known, top_gain, limits) { slot = none }
     }
 
     first = front.find_where(path => path is not none) else break
@@ -116,19 +120,23 @@ inline fn nth<T>(items: [T], index: Size, direction: Direction) -> read T {
   items[if direction is :forward { index } else { items.size - 1 - index }]
 }
 
-fn is_better(progress: Progress, best: Progress, period: Size, options: Options) -> Bool {
+fn is_better(progress: Progress, best: Progress, period: Size, limits: Limits) -> Bool {
+  options = limits.options
+  wins_tie = limits.reach is :eager and progress.size > best.size
   options.allows_edits(progress.edits, progress.size)
-    and (is_enough(progress, period, options), progress.gain(), progress.size)
-      > (is_enough(best, period, options), best.gain(), best.size)
+    and (is_enough(progress, period, options), progress.gain(), wins_tie)
+      > (is_enough(best, period, options), best.gain(), false)
 }
 
 fn is_enough(progress: Progress, period: Size, options: Options) -> Bool {
   progress.gain() - period >= options.min_score and progress.covered >= 2 * period
 }
 
-fn is_hopeless(progress: Progress, top_gain: Int, limits: Limits) -> Bool {
+fn is_hopeless(progress: Progress, known: Progress, top_gain: Int, limits: Limits) -> Bool {
+  ignored = if limits.reach is :cautious { known } else { Progress {} }
+  edits = progress.edits - ignored.edits - limits.patience
   top_gain - progress.gain() > edit_cost * limits.patience
-    or not limits.options.allows_edits(progress.edits - limits.patience, progress.size)
+    or not limits.options.allows_edits(edits, progress.size - ignored.size)
 }
 
 // Fills `next` with the front that has one more edit. It's a diagonal wider on each side, until it

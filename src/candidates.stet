@@ -4,7 +4,7 @@
 // seed is skipped if it tells nothing new about a region, or if its items have been aligned too
 // often.
 import ./align { Span }
-import ./grow { Probe, grow, probe, score_to_beat }
+import ./grow { Probe, grow, grow_onward, has_strayed, probe, score_to_beat }
 import ./options { Options }
 import ./region { Region }
 import ./seeds { Seed, find_seeds }
@@ -55,11 +55,7 @@ pub fn find_candidates<T: Key + Copy>(
         if part.within(side.start, side.end) is some(rest) { pending.push((rest, side)) }
       }
 
-      origin = Span {
-        start: min(region.start, part.start - part.period),
-        end: max(region.end, part.end),
-      }
-
+      origin = spanning(Span { start: part.start - part.period, end: part.end }, region)
       rank = history.add_candidate(region)
       candidates.push(Candidate { region, rank, origin })
     }
@@ -84,13 +80,19 @@ fn attempt<T: Key + Copy>(
     return none
   }
 
-  region = grow(items, window, seed, options)
-  history.add_attempt(Span {
-    start: min(region.start, passed.start),
-    end: max(region.end, passed.end),
-  })
+  var region = grow(items, window, seed, options)
+  var aligned = spanning(passed, region)
+  if has_strayed(region, seed, options) {
+    region = grow_onward(items, window, seed, options)
+    aligned = spanning(aligned, region)
+  }
 
+  history.add_attempt(aligned)
   if options.accepts(region) { region } else { none }
+}
+
+fn spanning<T>(span: Span, region: Region<T>) -> Span {
+  Span { start: min(span.start, region.start), end: max(span.end, region.end) }
 }
 
 data Summary { span: Span, period: Size, rank: Int, score_to_beat: Int }

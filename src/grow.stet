@@ -13,6 +13,11 @@ const max_votes = 8
 // Unrelated items seldom reach even half of this score.
 const beyond_chance = 32
 
+// A seed is clear if it matches for a whole period, though a short unit has to match for the first
+// of these sizes, and a long one only for the second.
+const clear_match = 8
+const clear_match_in_long_unit = 24
+
 // The outcome of a quick look around a seed. `passed` is the stretch that matched the items a
 // period before it.
 pub data Probe { is_promising: Bool, passed: Span }
@@ -42,7 +47,7 @@ pub fn grow<T: Key + Copy>(items: [T], window: Span, seed: Seed, options: Option
   require window.start <= seed.start - seed.period, seed.end <= window.end <= items.size
   claim result.is_sound(items)
 
-  guess = Guess { unit: copy items[seed.end - seed.period..seed.end], anchor: seed.end }
+  guess = first_guess(items, seed)
   patience = patience_for(seed.size())
   is_enough = seed.size() >= options.min_score and seed.size() >= seed.period
   first = if is_enough {
@@ -54,6 +59,48 @@ pub fn grow<T: Key + Copy>(items: [T], window: Span, seed: Seed, options: Option
     refit(items, window, rough, vote(rough, rough.period()), options)
   }
 
+  refine(items, window, first, options)
+}
+
+// Whether a clear seed's region was rejected because it strayed into a similar neighbor. Aligning
+// can go back through the neighbor and find too many errors to return, and voting can end up with
+// the neighbor's unit.
+pub fn has_strayed<T>(region: Region<T>, seed: Seed, options: Options) -> Bool {
+  is_clear = seed.size() >= seed.period.clamp(clear_match, clear_match_in_long_unit)
+  is_elsewhere = region.end <= seed.start - seed.period or region.start >= seed.end
+  is_too_long = region.period() > (options.max_period else region.period())
+  is_clear and (is_elsewhere or is_too_long) and not options.accepts(region)
+}
+
+// Grows a seed in a way that can't stray as far: it never goes back from the seed, and takes no
+// loose first look.
+pub fn grow_onward<T: Key + Copy>(
+  items: [T],
+  window: Span,
+  seed: Seed,
+  options: Options,
+) -> Region<T> {
+  require window.start <= seed.start - seed.period, seed.end <= window.end <= items.size
+  claim result.is_sound(items)
+
+  onward = Span { ..window, start: seed.start - seed.period }
+  limits = Limits { options, patience: patience_for(seed.size()) }
+  refine(items, onward, fit(items, onward, first_guess(items, seed), limits), options)
+}
+
+fn first_guess<T: Copy>(items: [T], seed: Seed) -> Guess<T> {
+  Guess { unit: copy items[seed.end - seed.period..seed.end], anchor: seed.end }
+}
+
+// Improves a first alignment, by voting on its unit and by trying shorter periods.
+fn refine<T: Key + Copy>(
+  items: [T],
+  window: Span,
+  take first: Region<T>,
+  options: Options,
+) -> Region<T> {
+  claim if (old first).is_sound(items) { result.is_sound(items) }
+
   var best = settle(items, window, first, options)
   while with_shorter_period(items, best, options) is some(shorter) {
     // Voting can lengthen a unit again, and this loop only ends if the period keeps falling.
@@ -62,6 +109,47 @@ pub fn grow<T: Key + Copy>(items: [T], window: Span, seed: Seed, options: Option
   }
 
   best
+}
+
+// Takes in more of the room around a region, where that raises its score. The unit stays,
+// since a vote could hand the region to a neighbor's.
+pub fn widen<T: Key + Copy>(items: [T], room: Span, edit region: Region<T>, options: Options) {
+  from items
+
+  claim if (old region).is_sound(items) { region.is_sound(items) }
+  claim if options.are_met_by(old region) { options.are_met_by(region) }
+
+  // In a second round, the start can use errors that the new end has to spare. More rounds would
+  // creep through a neighbor a few copies at a time, and each one aligns the whole region.
+  for _ in 0..2 { region = wider(items, room, region, options) else break }
+}
+
+fn wider<T: Key + Copy>(items: [T], room: Span, region: Region<T>, options: Options) -> Region<T>? {
+  claim if result is some(next) { next.is_sound(items) and options.are_met_by(next) }
+
+  limits = Limits { options, patience: patience_for(0), reach: :cautious }
+  own = Progress { size: region.size(), covered: region.covered(), edits: region.edit_count() }
+  back = extend(items[room.start..region.start], region.unit, :backward, limits, own).progress
+  onward = rotated(region.unit, own.covered)
+  both = extend(items[region.end..room.end], onward, :forward, limits, back).progress
+  if both == own { return none }
+
+  // The whole of it meets the error limit, but its first part needn't.
+  span = Span {
+    start: region.start - (back.size - own.size),
+    end: region.end + both.size - back.size,
+  }
+
+  guess = Guess { unit: rotated(onward, both.covered - back.covered), anchor: span.end }
+  next = refit(items, span, region, guess, Options { ..options, max_error_percent: 33 })
+  holds_region = next.start <= region.start and region.end <= next.end
+  if holds_region and next.score() > region.score() and options.accepts(next) { next } else { none }
+}
+
+// The unit as it goes on after this many of its repeated items.
+fn rotated<T: Copy>(unit: [T], covered: Size) -> List<T> {
+  phase = covered % unit.size
+  unit[phase..] + unit[..phase]
 }
 
 // The score that a longer period has to exceed to replace this region. A long unit can be fitted to

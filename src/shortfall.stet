@@ -7,6 +7,9 @@ import ./options { Options }
 import ./region { Region, edit_cost }
 import ./seeds { Seed }
 
+// Similar neighbors share a copy or two, and a repeat may count those even if they have errors.
+const shared_copies = 2
+
 // Whether the region has fewer copies than were asked for, where its score is best.
 pub fn falls_short<T>(region: Region<T>, options: Options) -> Bool {
   claim result or region.full_copies() >= options.min_copies
@@ -61,10 +64,21 @@ pub fn Shortfalls.new(item_count: Size) -> Shortfalls {
   Shortfalls { repeats: [], latest: List.filled(item_count, none) }
 }
 
-pub fn Shortfalls.add<T>(edit self, region: Region<T>, rank: Int) {
-  @latest[region.start..region.end].fill(@repeats.size)
-  span = Span { start: region.start, end: region.end }
-  @repeats.push(Shortfall { span, period: region.period(), rank })
+pub fn Shortfalls.add(edit self, span: Span, period: Size, rank: Int) {
+  @latest[span.start..span.end].fill(@repeats.size)
+  @repeats.push(Shortfall { span, period, rank })
+}
+
+// Whether a region that was widened from `own` only reaches the minimum by passing off the items of
+// a repeat that was left out as its imperfect copies.
+pub fn Shortfalls.makes_up_copies<T>(self, region: Region<T>, own: Span, options: Options) -> Bool {
+  borrowed = region.copies.count(
+    piece => (piece.end <= own.start or piece.start >= own.end)
+      and not piece.edits.is_empty()
+      and @latest[piece.start] is not none
+  )
+
+  region.full_copies() - borrowed + shared_copies < options.min_copies
 }
 
 // If the region is a worse reading of a repeat that was left out, returns where that repeat is. An
