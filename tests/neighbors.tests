@@ -100,3 +100,12 @@ test "a neighbor that's left out doesn't make up a repeat's copies" {
   text = "abcdexy".repeat(18) + "abcde".repeat(20)
   expect in_letters(text, Options { min_copies: each(24, 30, 38) }) == []
 }
+
+// Each of the neighbor's copies has two errors and adds one to the score.
+test "a repeat goes on through a neighbor that's left out, if that raises its score" {
+  options = Options { min_copies: each(19, 20) }
+  expect in_letters("abcde".repeat(20) + "abcdexy".repeat(18), options)
+    == ["0..224: 38 of abcde, 34 wrong"]
+  expect in_letters("abcdexy".repeat(18) + "abcde".repeat(20), options)
+    == ["0..226: 38 of abcde, 36 wrong"]
+}
