@@ -56,9 +56,11 @@ fn check_gap(sample: Sample, start: Size, end: Size, options: Options) {
   }
 }
 
-// A region has to score as well as any stretch of a planted repeat that it could have had instead,
-// given that no other region keeps the items in `start..end`.
+// No other region keeps the items in `start..end`, so the region has to score as well as their best
+// stretch. That may break the error limit, so the best of a planted repeat among them is tried too.
 fn check_reach(sample: Sample, region: Region<u8>, start: Size, end: Size) {
+  widest = plain.best_stretch(sample.items[start..end], region.unit)
+  expect widest.gain() - region.unit.size <= region.score() or 5 * widest.edits > widest.size
   for plant in sample.plants {
     if region.end <= plant.start or plant.end <= region.start { continue }
     if region.unit.size != plant.unit.size { continue }
