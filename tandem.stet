@@ -77,7 +77,7 @@ pub fn find<T: Key + Copy>(items: [T], options: Options = Options {}) -> List<Re
       own = Span { start: found.start, end: found.end }
       var region = found
       if free_room(taken_spans, own, items.size) is some(room) {
-        widen(items, room, edit region, any_repeat)
+        widen(items, room, edit region, any_repeat, :cautious)
       }
 
       if is_taken[region.start..region.end].has(true) {
@@ -103,6 +103,14 @@ pub fn find<T: Key + Copy>(items: [T], options: Options = Options {}) -> List<Re
   }
 
   chosen.sort_by_int(region => region.start)
+
+  // Only now is it known which items no region keeps.
+  for index in 0..chosen.size {
+    start = if index > 0 { chosen[index - 1].end } else { 0 }
+    end = if index + 1 < chosen.size { chosen[index + 1].start } else { items.size }
+    widen(items, Span { start, end }, edit chosen[index], options, :gainful)
+  }
+
   chosen
 }
 

@@ -22,9 +22,10 @@ pub fn Progress.gain(self) -> Int { @size - edit_cost * @edits }
 // before it's dropped.
 pub data Limits { options: Options, patience: Size, reach: Reach = :eager }
 
-// An eager extension goes on as long as that doesn't lower its gain. A cautious one has to raise
-// it, and can't spend the errors that the known part has to spare, so it stays out of a neighbor.
-pub type Reach = eager | cautious
+// An eager extension goes on as long as that doesn't lower its gain, and the others have to raise
+// it. A cautious one also can't spend the errors that the known part has to spare, so it doesn't
+// get far into a neighbor.
+pub type Reach = eager | gainful | cautious
 
 // The gaps' positions count from where the extension began.
 pub data Extension { progress: Progress, gaps: List<Gap> }

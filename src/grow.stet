@@ -1,5 +1,5 @@
 // Grows a seed into a region, by aligning and voting in turn.
-import ./align { Limits, Progress, Span, align, extend }
+import ./align { Limits, Progress, Reach, Span, align, extend }
 import ./describe { describe }
 import ./options { Options }
 import ./region { Region, edit_cost }
@@ -113,7 +113,13 @@ fn refine<T: Key + Copy>(
 
 // Takes in more of the room around a region, where that raises its score. The unit stays,
 // since a vote could hand the region to a neighbor's.
-pub fn widen<T: Key + Copy>(items: [T], room: Span, edit region: Region<T>, options: Options) {
+pub fn widen<T: Key + Copy>(
+  items: [T],
+  room: Span,
+  edit region: Region<T>,
+  options: Options,
+  reach: Reach,
+) {
   from items
 
   claim if (old region).is_sound(items) { region.is_sound(items) }
@@ -121,13 +127,22 @@ pub fn widen<T: Key + Copy>(items: [T], room: Span, edit region: Region<T>, opti
 
   // In a second round, the start can use errors that the new end has to spare. More rounds would
   // creep through a neighbor a few copies at a time, and each one aligns the whole region.
-  for _ in 0..2 { region = wider(items, room, region, options) else break }
+  for _ in 0..2 {
+    region = wider(items, room, region, options, reach) else break
+  }
 }
 
-fn wider<T: Key + Copy>(items: [T], room: Span, region: Region<T>, options: Options) -> Region<T>? {
+fn wider<T: Key + Copy>(
+  items: [T],
+  room: Span,
+  region: Region<T>,
+  options: Options,
+  reach: Reach,
+) -> Region<T>? {
   claim if result is some(next) { next.is_sound(items) and options.are_met_by(next) }
 
-  limits = Limits { options, patience: patience_for(0), reach: :cautious }
+  patience = patience_for(if reach is :cautious { 0 } else { region.size() })
+  limits = Limits { options, patience, reach }
   own = Progress { size: region.size(), covered: region.covered(), edits: region.edit_count() }
   back = extend(items[room.start..region.start], region.unit, :backward, limits, own).progress
   onward = rotated(region.unit, own.covered)
