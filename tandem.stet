@@ -5,10 +5,13 @@ pub module
 import sorted { SortedMap }
 import ./src/align { Span }
 import ./src/candidates { Candidate, find_candidates, seeds_in }
+import ./src/exact { free_exact_repeats, runs_among }
 import ./src/grow { widen }
 import ./src/options as settings
 import ./src/region as regions
-import ./src/shortfall { Shortfalls, exact_repeats, falls_short }
+import ./src/seeds { Seed }
+import ./src/shortfall { Shortfalls, falls_short }
+import ./src/taken { free_room, free_spans }
 
 pub type Region<T> = regions.Region<T>
 pub type UnitCopy<T> = regions.UnitCopy<T>
@@ -30,7 +33,7 @@ pub fn find<T: Key + Copy>(items: [T], options: Options = Options {}) -> List<Re
 
   // The minimum number of copies only decides what's reported, so the search never sees it.
   any_repeat = Options { ..options, min_copies: 2 }
-  var left_out = Shortfalls.new(items.size), unchecked = List<Span>()
+  var left_out = Shortfalls.new(items.size), unchecked = List<Seed>()
   var chosen = List<Region<T>>(), is_taken = List.filled(items.size, false)
   var taken_spans = SortedMap<Size, Size>()
   var queue = Heap<Candidate<T>>(), searched = Set<Span>()
@@ -55,14 +58,15 @@ pub fn find<T: Key + Copy>(items: [T], options: Options = Options {}) -> List<Re
       if searched.has(window) { continue }
       searched.add(window)
       seeds = seeds_in(items, window, options)
-      unchecked.append(exact_repeats(seeds, options))
+      unchecked.append(runs_among(seeds, options))
       for candidate in take find_candidates(items, window, seeds, any_repeat) {
         queue.push(candidate, is_ahead)
       }
     } else {
       Candidate { region: found, rank, origin } = queue.pop(is_ahead) else {
-        // An exact repeat can get lost in one that was left out, so it's searched by itself.
-        windows = free_spans(is_taken, unchecked.pop() else break)
+        if unchecked.is_empty() { break }
+        missed = free_exact_repeats(items, is_taken, replace(edit unchecked, []), options)
+        for candidate in take missed { queue.push(candidate, is_ahead) }
         continue
       }
 
@@ -116,22 +120,4 @@ pub fn find<T: Key + Copy>(items: [T], options: Options = Options {}) -> List<Re
 
 fn is_ahead<T>(a: Candidate<T>, b: Candidate<T>) -> Bool {
   (-a.rank, a.region.period(), a.region.start) < (-b.rank, b.region.period(), b.region.start)
-}
-
-fn free_spans(is_taken: [Bool], within: Span) -> List<Span> {
-  var spans = List<Span>(), start = within.start
-  for run in is_taken[within.start..within.end].chunks_by(taken => taken) {
-    if not run[0] { spans.push(Span { start, end: start + run.size }) }
-    start += run.size
-  }
-
-  spans
-}
-
-// If none of the span is taken, returns it with all the free items on either side. `taken_spans`
-// has each region's end by its start, since scanning for the nearest would take quadratic time.
-fn free_room(taken_spans: SortedMap<Size, Size>, span: Span, item_count: Size) -> Span? {
-  start = taken_spans.iter().less_than(span.end).descending().first()?.value else 0
-  end = taken_spans.iter().at_least(span.end).first()?.key else item_count
-  if start <= span.start { Span { start, end } } else { none }
 }

@@ -38,7 +38,12 @@ pub fn fits(items: [u8], unit: [u8], edits: Int) -> Bool {
 }
 
 // Whether the items have this many exact copies in a row, with `min_score` items after the first.
-pub fn has_exact_repeat(items: [u8], copies: Int, min_score: Int, max_period: Size? = none) -> Bool {
+pub fn has_exact_repeat(
+  items: [u8],
+  copies: Int,
+  min_score: Int,
+  max_period: Size? = none,
+) -> Bool {
   for period in 1..=(max_period else items.size / 2) {
     var matched = 0
     for position in period..items.size {

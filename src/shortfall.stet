@@ -5,7 +5,6 @@
 import ./align { Span }
 import ./options { Options }
 import ./region { Region, edit_cost }
-import ./seeds { Seed }
 
 // Similar neighbors share a copy or two, and a repeat may count those even if they have errors.
 const shared_copies = 2
@@ -41,18 +40,6 @@ fn is_better_as_two_copies<T>(region: Region<T>, options: Options) -> Bool {
 
     options.allows_edits(edits, size) and size - period - edit_cost * edits > region.score()
   })
-}
-
-// Where the seeds are exact repeats that would be reported as they stand. There are none to keep
-// track of with a minimum of two copies, since nothing falls short of that.
-pub fn exact_repeats(seeds: [Seed], options: Options) -> List<Span> {
-  if options.min_copies == 2 { return [] }
-  seeds
-    .filter(
-      seed => seed.size() >= options.min_score
-        and seed.size() / seed.period + 1 >= options.min_copies
-    )
-    .map(seed => Span { start: seed.start - seed.period, end: seed.end })
 }
 
 data Shortfall { span: Span, period: Size, rank: Int }

@@ -65,7 +65,7 @@ test "none is left among crowded repeats, whatever the options" (seed: u32) {
   }
 }
 
-// The second run's start is cut off in each way, and so is its end. The longer run before the first
+// The second run is cut in each way at its start and at its end. The longer run before the first
 // takes the items that those two share.
 test "none is left where two runs of one unit meet, whatever the score" {
   set_time_limit(120s)
