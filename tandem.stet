@@ -110,6 +110,10 @@ pub fn find<T: Key + Copy>(items: [T], options: Options = Options {}) -> List<Re
 
   // Only now is it known which items no region keeps.
   for index in 0..chosen.size {
+    invariant every j in 0..chosen.size {
+      every i in 0..j { chosen[i].end <= chosen[j].start }
+    }
+
     start = if index > 0 { chosen[index - 1].end } else { 0 }
     end = if index + 1 < chosen.size { chosen[index + 1].start } else { items.size }
     widen(items, Span { start, end }, edit chosen[index], options, :gainful)

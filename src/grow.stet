@@ -124,6 +124,8 @@ pub fn widen<T: Key + Copy>(
 
   claim if (old region).is_sound(items) { region.is_sound(items) }
   claim if options.are_met_by(old region) { options.are_met_by(region) }
+  claim min(room.start, old region.start) <= region.start
+  claim region.end <= max(room.end, old region.end)
 
   // In a second round, the start can use errors that the new end has to spare. More rounds would
   // creep through a neighbor a few copies at a time, and each one aligns the whole region.
@@ -140,6 +142,7 @@ fn wider<T: Key + Copy>(
   reach: Reach,
 ) -> Region<T>? {
   claim if result is some(next) { next.is_sound(items) and options.are_met_by(next) }
+  claim if result is some(next) { room.start <= next.start and next.end <= room.end }
 
   patience = patience_for(if reach is :cautious { 0 } else { region.size() })
   limits = Limits { options, patience, reach }
@@ -157,8 +160,8 @@ fn wider<T: Key + Copy>(
 
   guess = Guess { unit: rotated(onward, both.covered - back.covered), anchor: span.end }
   next = refit(items, span, region, guess, Options { ..options, max_error_percent: 33 })
-  holds_region = next.start <= region.start and region.end <= next.end
-  if holds_region and next.score() > region.score() and options.accepts(next) { next } else { none }
+  is_wider = room.start <= next.start <= region.start and region.end <= next.end <= room.end
+  if is_wider and next.score() > region.score() and options.accepts(next) { next } else { none }
 }
 
 // The unit as it goes on after this many of its repeated items.
