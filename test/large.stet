@@ -35,6 +35,20 @@ fn has_periods(name: Str, items: [u8], expected: [Int], min_copies: Int = 2) -> 
   is_right
 }
 
+// Whether a repeat and a similar one after it are found as regions with these periods and sizes.
+fn has_regions(
+  units: (Str, Str),
+  counts: (Size, Size),
+  min_copies: Int,
+  expected: [(Int, Int)],
+) -> Bool {
+  text = units.0.repeat(counts.0) + units.1.repeat(counts.1)
+  regions = tandem.find(text.bytes, Options { min_copies })
+  found = regions.map(region => (Int(region.period()), region.size()))
+  if found != expected { Log.line("{units}: expected {expected}, and found {found}") }
+  found == expected
+}
+
 fn main() -> u8 {
   var rng = random.new(1)
   half = random_bases(edit rng, size / 2)
@@ -46,6 +60,8 @@ fn main() -> u8 {
     has_periods("no repeats", random_bases(edit rng, size), []),
     has_periods("enough copies", noisy_copies(edit rng, half[..7]), [7], min_copies: 140_000),
     has_periods("too few copies", noisy_copies(edit rng, half[..7]), [], min_copies: 150_000),
+    has_regions(("abcdef", "abef"), (100_000, 100_000), 2, [(6, 600_002), (4, 399_998)]),
+    has_regions(("abcdexy", "abcde"), (80_000, 88_000), 88_000, [(5, size)]),
   ]
 
   if results.has(false) { 1 } else { 0 }
