@@ -62,14 +62,13 @@ pub fn grow<T: Key + Copy>(items: [T], window: Span, seed: Seed, options: Option
   refine(items, window, first, options)
 }
 
-// Whether a clear seed's region was rejected because it strayed into a similar neighbor. Aligning
-// can go back through the neighbor and find too many errors to return, and voting can end up with
-// the neighbor's unit.
+// Whether a clear seed's region has strayed into a similar neighbor. Aligning can go back through
+// the neighbor and find too many errors to return, and voting can end up with the neighbor's unit.
 pub fn has_strayed<T>(region: Region<T>, seed: Seed, options: Options) -> Bool {
   is_clear = seed.size() >= seed.period.clamp(clear_match, clear_match_in_long_unit)
   is_elsewhere = region.end <= seed.start - seed.period or region.start >= seed.end
   is_too_long = region.period() > (options.max_period else region.period())
-  is_clear and (is_elsewhere or is_too_long) and not options.accepts(region)
+  is_clear and (is_elsewhere or is_too_long)
 }
 
 // Grows a seed in a way that can't stray as far: it never goes back from the seed, and takes no
