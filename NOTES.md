@@ -1,15 +1,13 @@
 # Notes
 
 ## Open questions about the spec
-- **May answers with a minimum of two copies change, to meet rules 6 and 9?** The owner asked that
-  they all stay, so they do. That leaves two rare exceptions, which higher minimums don't have:
-  - An exact repeat can be missed beside a long one with a similar unit. In `aaiaghffg` ten times
-    and then `aaiagh` eleven times, only the first is reported.
-  - To complete its second copy, a region goes on to an item that matches. So a cut that leaves two
-    copies and ends with an edit can raise its score, as in `abcdefabcdeXbdef` with a 33% limit.
-- **Does a repeat that the minimum leaves out keep the items that it shares with a neighbor?** Here
-  it doesn't, since that could hide a neighbor that has enough copies. So the neighbor can be longer
-  than it is with a lower minimum, at which it loses those items.
+- **Should going on through a similar neighbor depend on which comes first?** It does. `calw` 35
+  times and then `castlw` 20 times is one region, since the longer copies don't lower its score. The
+  other way round it's two, since that region would begin with a long stretch over the error limit.
+  The owner asked that the rule stay, and making both one region would hide the first loop.
+- **May a repeat reach the minimum on the items of a neighbor that's left out?** Here it mostly
+  can't, since that makes up copies. After `abcdexy` 18 times, `abcde` 20 times is reported with a
+  minimum of 20, and goes on through its neighbor to 38 copies. With a minimum of 30 it's left out.
 
 ## Rules that must always hold
 1. If I apply the listed edits to the repeated unit, I get exactly the items in the region.
@@ -26,9 +24,15 @@
    copies agree on.
 7. The minimum number of copies only decides whether a region is reported. A repeat that falls short
    where its score is best is left out.
-8. A repeat that the minimum rules out doesn't hide shorter ones inside it.
+8. A repeat that's left out for too few copies keeps no items. So it doesn't hide shorter ones
+   inside it, and its neighbor can be longer than it is with a lower minimum.
 9. Asking for more copies never stretches a repeat: cutting items off one end of a region never
-   raises its score, unless that leaves fewer than two full copies or breaks the error limit.
+   raises its score, unless that leaves fewer than two full copies or breaks the error limit. With a
+   minimum of two, a region may still go on to a matching item to complete its second copy, even if
+   a cut that ends with an edit would score higher.
+10. No exact repeat that meets my options is left wholly outside the reported regions.
+11. A clear repeat with a few errors isn't lost or cut short because of a neighbor that doesn't keep
+    its items. It goes as far as gives it the best score among the items that no other region keeps.
 
 ## Other rules that a user would notice
 - A region begins and ends with an item that matches its unit.
@@ -37,7 +41,8 @@
 - A region goes on through a neighboring repeat with a similar unit, if that doesn't lower its score
   or break the error limit. The neighbor's differences are then listed as edits.
 - Where a repeat is left out for too few copies, a lower-scoring one in the same place is left out
-  with it, unless that one is exact or its unit is at most half as long.
+  with it, unless that one is exact or its unit is at most half as long. What it has outside that
+  place is searched again, and if that's reported, it only goes back in where that raises its score.
 - An interruption splits a region in two if it's longer than a few items in a small repeat, or about
   24 in a large one.
 - Items between two copies are listed as insertions at the start of the later one.

@@ -42,10 +42,10 @@ are indexes into `items`, and an `end` is one past the last item.
 | `Edit` | An `offset` in the unit, a `position` in the input, and a `change`. That's `:substitute(item)` or `:delete` for the unit's item at that offset, or `:insert(item)` just before it. |
 
 A region's **score** is its size, less its unit's size, less 3 for each edit. A region extends as
-far as gives it the best score within the error limit, except that it may give up some score to
-complete its second copy, since that's what makes it a repeat at all. Where two would overlap, the
-higher score wins. A longer period only replaces a shorter one if it pays for its size and saves a
-quarter of the edits too.
+far as gives it the best score within the error limit, among the items that no other region keeps.
+It may give up some score to complete its second copy, though, since that's what makes it a repeat
+at all. Where two would overlap, the higher score wins. A longer period only replaces a shorter one
+if it pays for its size and saves a quarter of the edits too.
 
 `min_copies` never stretches a region. A repeat that has too few copies where its score is best is
 left out. It then takes no items, so shorter repeats inside it and its neighbors are still found.
@@ -62,14 +62,15 @@ With only two kinds of item, almost anything is within 20% of a repeat, so lower
 ## How it works
 It proposes periods from the spacing of recurring fragments (src/seeds.stet), aligns each stretch
 against a unit that wraps around (src/align.stet), and lets the copies vote on the unit
-(src/vote.stet) until that stops helping (src/grow.stet).
+(src/vote.stet) until that stops helping (src/grow.stet). Any exact repeat that this misses is then
+added as it stands (src/exact.stet), and each region is widened into the items that are left.
 
 Time and memory grow about in step with the input, whatever the period. A million letters of a gene
 take 1 to 10 seconds and a few hundred MB.
 
 The search is a heuristic. It can miss a repeat, or part of one, whose copies differ from each other
 in about a third of their items or more. That happens with long units near the default error limit.
-Rarely, it also misses a repeat that's right beside a long one with a similar unit (see NOTES.md).
+Very rarely, it also misses a noisy repeat that only just meets the options, beside a similar one.
 
 ## What's proved
 For every input and every choice of options, when `find` returns:
@@ -80,15 +81,20 @@ For every input and every choice of options, when `find` returns:
 - Regions are in order, and share no item.
 
 The proofs are checked for bytes, Chars, Strs and Ints, and the one about `rebuild` for bytes. They
-don't say that anything is found, or that `find` never panics.
+don't say that anything is found, or that `find` never panics. The options, and that a widened
+region stays clear of its neighbors, are checked on every call, and a failing candidate is dropped.
 
 ## What's only tested
 - That no shorter unit whose size divides the period explains a region with as few edits. This is
   compared with every such unit of up to five items, on all short texts and on random ones.
-- That no exact repeat with enough copies is left between the regions, that the edits are as few as
-  the unit allows, and that each edit's `position` is right, on the same texts.
+- That the edits are as few as the unit allows, and that each edit's `position` is right, on the
+  same texts.
 - That with a minimum of three copies or more, no cut at either end raises a region's score and
   leaves two full copies within the error limit, on the same texts.
+- That no exact repeat that meets the options is left between the regions, on those texts and on
+  longer, crowded ones.
+- That of two similar repeats planted side by side, neither is lost or cut short, even if the
+  minimum leaves the other out.
 - That repeats planted in random genes are found, with the right unit and ends, and that a higher
   minimum number of copies either reports such a repeat unchanged or leaves it out.
 - That a million items can be searched.

@@ -110,8 +110,8 @@ fn refine<T: Key + Copy>(
   best
 }
 
-// Takes in more of the room around a region, where that raises its score. The unit stays,
-// since a vote could hand the region to a neighbor's.
+// Takes in more of the room around a region, where that raises its score. The unit stays, since a
+// vote could hand the region to a neighbor's.
 pub fn widen<T: Key + Copy>(
   items: [T],
   room: Span,
