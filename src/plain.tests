@@ -27,14 +27,29 @@ pub fn all_texts(letters: Str, size: Size) -> List<List<u8>> {
   texts
 }
 
-// Whether the items are at most this many edits from the repeated unit, which may
-// start anywhere.
-pub fn fits(items: [u8], unit: [u8], edits: Int) -> Bool {
-  for phase in 0..unit.size {
-    if fewest_edits(items, unit[phase..] + unit[..phase])[items.size] <= edits { return true }
+// The fewest edits that make the items from the repeated unit, which may start anywhere.
+pub fn distance(items: [u8], unit: [u8]) -> Int {
+  // For each offset in the unit, the fewest edits that end just before it.
+  var row = List.filled(unit.size, 0)
+  for item in items {
+    var next = row.map(edits => edits + 1)
+    for step in 0..2 * unit.size {
+      (offset, after) = (step % unit.size, (step + 1) % unit.size)
+      next[after] = min(next[after], min(row[offset] + Int(item != unit[offset]), next[offset] + 1))
+    }
+
+    row = next
   }
 
-  false
+  row.min() else panic("a unit is never empty")
+}
+
+test "a distance is the fewest edits from any start" {
+  unit = each("a", "ab", "abc", "aabac").bytes
+  rotations = List.filled_by(unit.size, phase => unit[phase..] + unit[..phase])
+  for items in all_texts("abc", 6) {
+    expect rotations.map(rotated => fewest_edits(items, rotated)[6]).min() == distance(items, unit)
+  }
 }
 
 // Whether the items have this many exact copies in a row, with `min_score` items after the first.

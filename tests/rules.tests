@@ -2,6 +2,7 @@
 import random
 import tandem { Options, Region }
 import ../src/plain
+import ./drawn
 
 // Rebuilds a region by the README's description, and checks each position on the way.
 fn check_edits(items: [u8], region: Region<u8>) {
@@ -78,7 +79,9 @@ fn check_cuts(region: Region<u8>, options: Options) {
 }
 
 fn check_gap(items: [u8], options: Options) {
-  expect not plain.has_exact_repeat(items, options.min_copies, options.min_score)
+  expect not plain.has_exact_repeat(
+    items, options.min_copies, options.min_score, options.max_period,
+  )
 }
 
 fn check_rules(items: [u8], options: Options) {
@@ -97,12 +100,14 @@ fn check_rules(items: [u8], options: Options) {
     edits = region.copies.sum(piece => piece.edits.size)
     expect region.copies.count(piece => piece.covers == region.unit.size) >= options.min_copies
     expect 100 * edits <= options.max_error_percent * own.size
+    expect own.size - region.unit.size - 3 * edits >= options.min_score
+    if options.max_period is some(longest) { expect region.unit.size <= longest }
     expect plain.fewest_edits(own, region.unit)[own.size] == edits
 
     letters = Set.of(own).keys().utf8_lossy()
     for period in 1..min(region.unit.size, 6) {
       if region.unit.size % period != 0 { continue }
-      for unit in plain.all_texts(letters, period) { expect not plain.fits(own, unit, edits) }
+      for unit in plain.all_texts(letters, period) { expect plain.distance(own, unit) > edits }
     }
   }
 
@@ -123,30 +128,33 @@ test "the rules hold for every short text, when more copies are asked for" {
   for items in plain.all_texts("ab", 12) { check_rules(items, options) }
 }
 
+test "the rules hold for every short text, when the period is limited" {
+  set_time_limit(120s)
+  options = Options { max_period: each(0..=4) }
+  for items in plain.all_texts("ab", 11) { check_rules(items, options) }
+}
+
 test "the rules hold for every short text of three letters" {
   set_time_limit(120s)
   for items in plain.all_texts("abc", 8) { check_rules(items, Options {}) }
 }
 
 test "the rules hold for noisy repeats side by side" (seed: u32) {
-  var rng = random.new(seed), items = List<u8>()
-  letters = "abcd".bytes[..2 + rng.below(3)]
-  for _ in 0..1 + rng.below(3) {
-    unit = List.filled_by(1 + rng.below(8), _ => letters[rng.below(letters.size)])
-    for index in 0..rng.below(30) {
-      match rng.below(24) {
-        0 => {}
-        1 => items.push(letters[rng.below(letters.size)])
-        2 => items.extend([letters[rng.below(letters.size)], unit[index % unit.size]])
-        else => items.push(unit[index % unit.size])
-      }
-    }
-  }
-
+  var rng = random.new(seed)
+  count = 1 + rng.below(3)
+  items = drawn.repeats(edit rng, count, 8, 30)
   options = Options { max_error_percent: rng.below(34), min_score: 1 + rng.below(8) }
   for min_copies in [2, 3, 4 + rng.below(12)] {
     check_rules(items, Options { ..options, min_copies })
+    check_rules(items, Options { ..options, min_copies, max_period: rng.below(9) })
   }
+}
+
+test "the rules hold for texts of thousands of items, with long units" {
+  set_time_limit(120s)
+  var rng = random.new(each(0..40))
+  items = drawn.repeats(edit rng, 8, 70, 600)
+  check_rules(items, drawn.options(edit rng, 70))
 }
 
 test "the rules hold for an exact repeat beside a similar one with too few copies" (seed: u32) {
