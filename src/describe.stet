@@ -1,6 +1,6 @@
 // Turns an alignment into a region. An alignment only says where its gaps are, and the edits are
 // read off the input here, so a poor alignment can cost extra edits but can't give wrong ones.
-import ./region { Edit, Region, UnitCopy, applied, edits_fit, is_power, tiles }
+import ./region { Edit, Region, UnitCopy, applied, are_placed, edits_fit, is_power, tiles }
 
 // A place where the input has an extra item, or lacks one of the unit's.
 pub data Gap { position: Size, kind: GapKind }
@@ -41,6 +41,8 @@ fn read_copy<T: Equal + Copy>(
   while offset < unit.size and position < items.size {
     // The edits so far turn the unit so far into the items so far.
     invariant applied(unit, edits, offset) == items[start..position]
+    invariant are_placed(unit, edits, start)
+    invariant every step in edits { step.is_true_to(unit, items) }
 
     if gaps.get(next_gap) is some(gap) and gap.position == position {
       next_gap += 1

@@ -100,6 +100,24 @@ pub spec fn UnitCopy.describes<T: Equal + Copy>(self, unit: [T], items: [T]) -> 
     and @covers <= unit.size
     and edits_fit(@edits, @covers)
     and applied(unit, @edits, @covers) == items[@start..@end]
+    and are_placed(unit, @edits, @start)
+    and every step in @edits { step.is_true_to(unit, items) }
+}
+
+// Whether each edit's position comes right after the items that the copy has before that edit.
+pub spec fn are_placed<T: Copy>(unit: [T], edits: [Edit<T>], start: Int) -> Bool {
+  every i in 0..edits.size {
+    edits[i].position == start + applied(unit, edits[..i], edits[i].offset).size
+  }
+}
+
+// Whether the input has the edit's item at its position, and a substitution really changes one.
+pub spec fn Edit.is_true_to<T: Equal + Copy>(self, unit: [T], items: [T]) -> Bool {
+  @offset < unit.size and @position < items.size and match @change {
+    :substitute(item) => items[@position] == item and item != unit[@offset]
+    :insert(item) => items[@position] == item
+    :delete => true
+  }
 }
 
 pub spec fn tiles<T: Copy>(copies: [UnitCopy<T>], start: Int, end: Int) -> Bool {
