@@ -1,0 +1,113 @@
+// Checks a search's answer against the rules in NOTES.md, as a user would.
+import tandem { Options, Region }
+import ../src/plain
+
+// Rebuilds a region by the README's description, and checks each position on the way.
+fn check_edits(items: [u8], region: Region<u8>) {
+  var rebuilt = List<u8>()
+  for index, piece in region.copies {
+    expect piece.start == region.start + rebuilt.size
+    expect piece.covers == region.unit.size
+      or (index == region.copies.size - 1 and piece.covers > 0)
+    for offset in 0..piece.covers {
+      var is_kept = true
+      for step in piece.edits.filter(step => step.offset == offset) {
+        expect step.position == region.start + rebuilt.size
+        match step.change {
+          :insert(item) => rebuilt.push(item)
+          :delete => is_kept = false
+          :substitute(item) => {
+            expect item != region.unit[offset]
+            rebuilt.push(item)
+            is_kept = false
+          }
+        }
+      }
+
+      if is_kept { rebuilt.push(region.unit[offset]) }
+    }
+
+    expect piece.end == region.start + rebuilt.size
+  }
+
+  expect rebuilt == items[region.start..region.end] and region.rebuild() == rebuilt
+}
+
+// One step of an alignment, or the total of several.
+data Tally { size: Int = 1, covered: Int = 1, edits: Int = 1 }
+
+fn steps_of(region: Region<u8>) -> List<Tally> {
+  var steps = List<Tally>()
+  for piece in region.copies {
+    for offset in 0..piece.covers {
+      var own = Tally { edits: 0 }
+      for step in piece.edits.filter(step => step.offset == offset) {
+        match step.change {
+          :insert(_) => steps.push(Tally { covered: 0 })
+          :delete => own = Tally { size: 0 }
+          :substitute(_) => own = Tally {}
+        }
+      }
+
+      steps.push(own)
+    }
+  }
+
+  steps
+}
+
+// Tries every cut at each end. None may raise the score and still leave a repeat within the limit.
+fn check_cuts(region: Region<u8>, options: Options) {
+  period = region.unit.size
+  steps = steps_of(region)
+  score = steps.sum(step => step.size - 3 * step.edits) - period
+  for order in [steps, steps.reversed()] {
+    var size = 0, covered = 0, edits = 0
+    for step in order {
+      size += step.size
+      covered += step.covered
+      edits += step.edits
+      if covered < 2 * period or 100 * edits > options.max_error_percent * size { continue }
+
+      // With a minimum of two, completing the second copy includes going on to a match.
+      if options.min_copies == 2 and step.edits > 0 { continue }
+      expect size - period - 3 * edits <= score
+    }
+  }
+}
+
+fn check_gap(items: [u8], options: Options) {
+  expect not plain.has_exact_repeat(
+    items, options.min_copies, options.min_score, options.max_period,
+  )
+}
+
+pub fn check_rules(items: [u8], options: Options) {
+  var previous_end = 0
+  for region in tandem.find(items, options) {
+    expect region.start >= previous_end
+    check_gap(items[previous_end..region.start], options)
+    previous_end = region.end
+    check_edits(items, region)
+    check_cuts(region, options)
+
+    own = items[region.start..region.end]
+    last = region.copies[region.copies.size - 1]
+    expect own[0] == region.unit[0] and own[own.size - 1] == region.unit[last.covers - 1]
+
+    edits = region.copies.sum(piece => piece.edits.size)
+    expect region.copies.count(piece => piece.covers == region.unit.size) >= options.min_copies
+    expect 100 * edits <= options.max_error_percent * own.size
+    expect own.size - region.unit.size - 3 * edits >= options.min_score
+    if options.max_period is some(longest) { expect region.unit.size <= longest }
+    expect plain.fewest_edits(own, region.unit)[own.size] == edits
+
+    letters = Set.of(own).keys().utf8_lossy()
+    for period in 1..min(region.unit.size, 6) {
+      if region.unit.size % period != 0 { continue }
+      for unit in plain.all_texts(letters, period) { expect plain.distance(own, unit) > edits }
+    }
+  }
+
+  check_gap(items[previous_end..], options)
+}
