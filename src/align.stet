@@ -18,6 +18,14 @@ pub data Progress { size: Size = 0, covered: Size = 0, edits: Size = 0 }
 
 pub fn Progress.gain(self) -> Int { @size - edit_cost * @edits }
 
+pub fn Progress.less(self, piece: Progress) -> Progress {
+  Progress {
+    size: @size - piece.size,
+    covered: @covered - piece.covered,
+    edits: @edits - piece.edits,
+  }
+}
+
 // `patience` is how many edits a path may fall behind the best one, or exceed the error limit by,
 // before it's dropped.
 pub data Limits { options: Options, patience: Size, reach: Reach = :eager }

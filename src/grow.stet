@@ -1,8 +1,8 @@
 // Grows a seed into a region, by aligning and voting in turn.
-import ./align { Limits, Progress, Reach, Span, align, extend }
+import ./align { Direction, Limits, Progress, Reach, Span, align, extend }
 import ./describe { describe }
 import ./options { Options }
-import ./region { Region, edit_cost }
+import ./region { Region, UnitCopy, edit_cost }
 import ./seeds { Seed }
 import ./vote { Guess, vote }
 
@@ -145,10 +145,17 @@ fn wider<T: Key + Copy>(
 
   patience = patience_for(if reach is :cautious { 0 } else { region.size() })
   limits = Limits { options, patience, reach }
-  own = Progress { size: region.size(), covered: region.covered(), edits: region.edit_count() }
-  back = extend(items[room.start..region.start], region.unit, :backward, limits, own).progress
-  onward = rotated(region.unit, own.covered)
-  both = extend(items[region.end..room.end], onward, :forward, limits, back).progress
+  own = progress_of(region.copies)
+
+  // The best way past an end can line that end's last full copy up differently, so the final look
+  // aligns it again.
+  head = progress_of(if reach is :cautious { [] } else { region.copies[..1] })
+  tail =
+    progress_of(if reach is :cautious { [] } else { region.copies[region.full_copies() - 1..] })
+  before = items[room.start..region.start + head.size]
+  back = further(before, region.unit, :backward, limits, own, head)
+  onward = rotated(region.unit, own.covered - tail.covered)
+  both = further(items[region.end - tail.size..room.end], onward, :forward, limits, back, tail)
   if both == own { return none }
 
   // The whole of it meets the error limit, but its first part needn't.
@@ -157,10 +164,32 @@ fn wider<T: Key + Copy>(
     end: region.end + both.size - back.size,
   }
 
-  guess = Guess { unit: rotated(onward, both.covered - back.covered), anchor: span.end }
+  covered = own.covered + both.covered - back.covered
+  guess = Guess { unit: rotated(region.unit, covered), anchor: span.end }
   next = refit(items, span, region, guess, Options { ..options, max_error_percent: 33 })
   is_wider = room.start <= next.start <= region.start and region.end <= next.end <= room.end
   if is_wider and next.score() > region.score() and options.accepts(next) { next } else { none }
+}
+
+fn progress_of<T>(copies: [UnitCopy<T>]) -> Progress {
+  Progress {
+    size: copies.sum(piece => piece.end - piece.start),
+    covered: copies.sum(piece => piece.covers),
+    edits: copies.sum(piece => piece.edits.size),
+  }
+}
+
+// Extends what's known, if that raises its gain. The items begin with the part that's `redone`.
+fn further<T: Equal>(
+  items: [T],
+  unit: [T],
+  direction: Direction,
+  limits: Limits,
+  known: Progress,
+  redone: Progress,
+) -> Progress {
+  reached = extend(items, unit, direction, limits, known.less(redone)).progress
+  if reached.gain() > known.gain() { reached } else { known }
 }
 
 // The unit as it goes on after this many of its repeated items.

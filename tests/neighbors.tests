@@ -109,3 +109,14 @@ test "a repeat goes on through a neighbor that's left out, if that raises its sc
   expect in_letters("abcdexy".repeat(18) + "abcde".repeat(20), options)
     == ["0..226: 38 of abcde, 36 wrong"]
 }
+
+// Each best stretch passes the region's old end at another offset of the unit.
+test "a region reaches further by lining its first or last copy up differently" {
+  text = "abbaaaaabbbaaaababbbbbbbbbbbbaaaabbabaa"
+  expect in_letters(text, Options { max_error_percent: 9, min_score: 2 })[0]
+    == "0..16: 2 and a bit of abbbaaa, 1 wrong"
+
+  other =
+    "aababaababbbabaaabaaabbbbaababbaabbbbabaabbababbbbabbbabaabbaaabaaabbbbaaaaabbaabbaaabbbaab"
+  expect tandem.find((other + "aaababb").bytes)[1].end == 61
+}
