@@ -11,6 +11,8 @@ import ./region { edit_cost }
 // The positions in `start..end`.
 pub data Span { start: Size, end: Size }
 
+pub fn Span.holds(self, other: Span) -> Bool { @start <= other.start and other.end <= @end }
+
 pub type Direction = forward | backward
 
 // How far a path has come: `size` of the items against `covered` of the repeated unit's.

@@ -4,7 +4,7 @@ import ./describe { describe }
 import ./options { Options }
 import ./region { Region, UnitCopy, edit_cost }
 import ./seeds { Seed }
-import ./vote { Guess, vote }
+import ./vote { Guess, correction, vote }
 
 // The unit has nearly always settled after two or three votes, and each one aligns the whole
 // region.
@@ -110,8 +110,8 @@ fn refine<T: Key + Copy>(
   best
 }
 
-// Takes in more of the room around a region, where that raises its score. The unit stays, since a
-// vote could hand the region to a neighbor's.
+// Takes in more of the room around a region, where that raises its score. The unit stays unless
+// it's outvoted, since a looser vote could hand the region to a neighbor's.
 pub fn widen<T: Key + Copy>(
   items: [T],
   room: Span,
@@ -158,7 +158,6 @@ fn wider<T: Key + Copy>(
   both = further(items[region.end - tail.size..room.end], onward, :forward, limits, back, tail)
   if both == own { return none }
 
-  // The whole of it meets the error limit, but its first part needn't.
   span = Span {
     start: region.start - (back.size - own.size),
     end: region.end + both.size - back.size,
@@ -166,9 +165,14 @@ fn wider<T: Key + Copy>(
 
   covered = own.covered + both.covered - back.covered
   guess = Guess { unit: rotated(region.unit, covered), anchor: span.end }
-  next = refit(items, span, region, guess, Options { ..options, max_error_percent: 33 })
-  is_wider = room.start <= next.start <= region.start and region.end <= next.end <= room.end
-  if is_wider and next.score() > region.score() and options.accepts(next) { next } else { none }
+  widened = realign(items, span, region, guess, options)
+  if not span_of(widened).holds(span_of(region)) { return none }
+
+  // Mending can give up a few items. After the final look, nothing would search those again.
+  next = mend(items, widened, options)
+  is_in_place =
+    room.holds(span_of(next)) and (reach is :cautious or span_of(next).holds(span_of(region)))
+  if is_in_place and next.score() > region.score() and options.accepts(next) { next } else { none }
 }
 
 fn progress_of<T>(copies: [UnitCopy<T>]) -> Progress {
@@ -227,8 +231,26 @@ fn settle<T: Key + Copy>(
     best = next
   }
 
+  if options.accepts(best) { mend(items, best, options) } else { best }
+}
+
+// A vote tries several changes at once, so a sure one can be turned down along with a doubtful one.
+// This makes only the sure ones, even if the region then has to shrink.
+fn mend<T: Key + Copy>(items: [T], take region: Region<T>, options: Options) -> Region<T> {
+  claim if (old region).is_sound(items) { result.is_sound(items) }
+
+  // Each pass shortens the region or raises its score, so the loop ends.
+  var best = region
+  while correction(best, options.max_period) is some(guess) {
+    next = realign(items, span_of(best), best, guess, options)
+    if next.size() >= best.size() and next.score() <= best.score() { break }
+    best = next
+  }
+
   best
 }
+
+fn span_of<T>(region: Region<T>) -> Span { Span { start: region.start, end: region.end } }
 
 // Returns an explanation of the region's own items that's about as good, and whose period divides
 // the region's.
@@ -239,7 +261,7 @@ fn with_shorter_period<T: Key + Copy>(
 ) -> Region<T>? {
   claim if result is some(shorter) { shorter.is_sound(items) }
 
-  own = Span { start: region.start, end: region.end }
+  own = span_of(region)
   for period in 1..=region.period() / 2 {
     if region.period() % period != 0 { continue }
     shorter = settle(items, own, refit(items, own, region, vote(region, period), options), options)
@@ -255,6 +277,17 @@ fn with_shorter_period<T: Key + Copy>(
 fn is_better<T>(a: Region<T>, b: Region<T>, options: Options) -> Bool {
   (options.accepts(a), a.score(), -a.period(), a.size())
     > (options.accepts(b), b.score(), -b.period(), b.size())
+}
+
+// Fits a span that's known to meet the error limit as a whole, though its first part needn't.
+fn realign<T: Key + Copy>(
+  items: [T],
+  span: Span,
+  region: Region<T>,
+  guess: Guess<T>,
+  options: Options,
+) -> Region<T> {
+  refit(items, span, region, guess, Options { ..options, max_error_percent: 33 })
 }
 
 fn refit<T: Key + Copy>(

@@ -18,8 +18,28 @@ pub table Quorum | one_in: Int {
 pub fn vote<T: Key + Copy>(region: Region<T>, period: Size, quorum: Quorum = :half) -> Guess<T> {
   require period > 0, region.period() % period == 0
 
-  items = winning_items(region, period)
-  insertions = winning_insertions(region, period, quorum)
+  items = winning_items(region, period, :challenger)
+  elected(region, items, winning_insertions(region, period, quorum))
+}
+
+// If the copies outvote the region's unit anywhere, returns it with just those places put right. A
+// tie changes nothing, and an insertion is passed over if it would make the unit too long.
+pub fn correction<T: Key + Copy>(region: Region<T>, max_period: Size?) -> Guess<T>? {
+  if region.edit_count() == 0 { return none }
+  items = winning_items(region, region.period(), :unit)
+  var insertions = winning_insertions(region, region.period(), :half), size = region.period()
+  for edit inserted in insertions {
+    if max_period is some(longest) and inserted.size > longest - size { inserted.clear() }
+    size += inserted.size
+  }
+
+  is_upheld = size == region.period() and items == region.unit.map(item => some(item))
+  if is_upheld { none } else { elected(region, items, insertions) }
+}
+
+// Puts each offset's winners together, starting from where the region stops.
+fn elected<T: Copy>(region: Region<T>, items: [T?], insertions: [List<T>]) -> Guess<T> {
+  period = items.size
   phase = region.covered() % period
   var unit = List<T>()
   for index in 0..period {
@@ -33,8 +53,11 @@ pub fn vote<T: Key + Copy>(region: Region<T>, period: Size, quorum: Quorum = :ha
   Guess { unit, anchor: region.end }
 }
 
+// Which item wins if as many copies have the unit's as have another.
+type TieWinner = unit | challenger
+
 // For each offset, the item that most copies have there, or none if most of them delete it.
-fn winning_items<T: Key + Copy>(region: Region<T>, period: Size) -> List<T?> {
+fn winning_items<T: Key + Copy>(region: Region<T>, period: Size, ties: TieWinner) -> List<T?> {
   // Every copy is first counted as agreeing with the unit, and its edits then move those votes.
   var votes = Map<(Size, T?), Int>()
   covered = region.covered()
@@ -52,7 +75,7 @@ fn winning_items<T: Key + Copy>(region: Region<T>, period: Size) -> List<T?> {
 
   var winners = List<T?>.filled(period, none), most_votes = List.filled(period, 0)
   for (offset, item), count in votes {
-    if count >= most_votes[offset] {
+    if count > most_votes[offset] or (count == most_votes[offset] and ties is :challenger) {
       winners[offset] = item
       most_votes[offset] = count
     }

@@ -1,5 +1,5 @@
 // Checks a search's answer against the rules in NOTES.md, as a user would.
-import tandem { Options, Region }
+import tandem { Options, Region, UnitCopy }
 import ../src/plain
 
 // Rebuilds a region by the README's description, and checks each position on the way.
@@ -76,6 +76,38 @@ fn check_cuts(region: Region<u8>, options: Options) {
   }
 }
 
+// What a copy has in place of the unit's item at an offset, and what it inserts before that.
+data Reading { item: u8?, inserted: List<u8> = [] }
+
+fn reading_at(region: Region<u8>, piece: UnitCopy<u8>, offset: Size) -> Reading {
+  var reading = Reading { item: region.unit[offset] }
+  for step in piece.edits.filter(step => step.offset == offset) {
+    match step.change {
+      :insert(item) => reading.inserted.push(item)
+      :delete => reading.item = none
+      :substitute(item) => reading.item = item
+    }
+  }
+
+  reading
+}
+
+// At each offset, no other reading may have more copies than the unit's. Nor may most of them
+// insert the same items, unless those would make the unit too long.
+fn check_votes(region: Region<u8>, options: Options) {
+  for offset, item in region.unit {
+    voters = region.copies.filter(piece => offset < piece.covers)
+    readings = voters.map(piece => reading_at(region, piece, offset))
+    agreeing = readings.count(other => other.item == item)
+    for reading in Set.of(readings) {
+      expect readings.count(other => other.item == reading.item) <= agreeing
+      longer = region.unit.size + reading.inserted.size
+      if reading.inserted.is_empty() or longer > (options.max_period else longer) { continue }
+      expect 2 * readings.count(other => other.inserted == reading.inserted) <= readings.size
+    }
+  }
+}
+
 fn check_gap(items: [u8], options: Options) {
   expect not plain.has_exact_repeat(
     items, options.min_copies, options.min_score, options.max_period,
@@ -90,6 +122,7 @@ pub fn check_rules(items: [u8], options: Options) {
     previous_end = region.end
     check_edits(items, region)
     check_cuts(region, options)
+    check_votes(region, options)
 
     own = items[region.start..region.end]
     last = region.copies[region.copies.size - 1]
