@@ -6,7 +6,7 @@
 // work depends on the items and edits that are passed, and hardly on the period.
 import ./describe { Alignment, Gap, GapKind }
 import ./options { Options }
-import ./region { edit_cost }
+import ./region { UnitCopy, edit_cost }
 
 // The positions in `start..end`.
 pub data Span { start: Size, end: Size }
@@ -25,6 +25,14 @@ pub fn Progress.less(self, piece: Progress) -> Progress {
     size: @size - piece.size,
     covered: @covered - piece.covered,
     edits: @edits - piece.edits,
+  }
+}
+
+pub fn progress_of<T>(copies: [UnitCopy<T>]) -> Progress {
+  Progress {
+    size: copies.sum(piece => piece.end - piece.start),
+    covered: copies.sum(piece => piece.covers),
+    edits: copies.sum(piece => piece.edits.size),
   }
 }
 

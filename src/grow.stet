@@ -1,8 +1,9 @@
 // Grows a seed into a region, by aligning and voting in turn.
-import ./align { Direction, Limits, Progress, Reach, Span, align, extend }
+import ./align { Direction, Limits, Progress, Reach, Span, align, extend, progress_of }
+import ./cuts { has_better_cut }
 import ./describe { describe }
 import ./options { Options }
-import ./region { Region, UnitCopy, edit_cost }
+import ./region { Region, edit_cost }
 import ./seeds { Seed }
 import ./vote { Guess, correction, vote }
 
@@ -175,14 +176,6 @@ fn wider<T: Key + Copy>(
   if is_in_place and next.score() > region.score() and options.accepts(next) { next } else { none }
 }
 
-fn progress_of<T>(copies: [UnitCopy<T>]) -> Progress {
-  Progress {
-    size: copies.sum(piece => piece.end - piece.start),
-    covered: copies.sum(piece => piece.covers),
-    edits: copies.sum(piece => piece.edits.size),
-  }
-}
-
 // Extends what's known, if that raises its gain. The items begin with the part that's `redone`.
 fn further<T: Equal>(
   items: [T],
@@ -234,20 +227,27 @@ fn settle<T: Key + Copy>(
   if options.accepts(best) { mend(items, best, options) } else { best }
 }
 
-// A vote tries several changes at once, so a sure one can be turned down along with a doubtful one.
-// This makes only the sure ones, even if the region then has to shrink.
+// A vote tries several changes at once, so a sure one can be turned down along with a doubtful one,
+// and so can better ends. This makes only the sure changes, even if the region then has to shrink.
 fn mend<T: Key + Copy>(items: [T], take region: Region<T>, options: Options) -> Region<T> {
   claim if (old region).is_sound(items) { result.is_sound(items) }
 
   // Each pass shortens the region or raises its score, so the loop ends.
   var best = region
-  while correction(best, options.max_period) is some(guess) {
+  while remedy(best, options) is some(guess) {
     next = realign(items, span_of(best), best, guess, options)
     if next.size() >= best.size() and next.score() <= best.score() { break }
     best = next
   }
 
   best
+}
+
+// If the region is outvoted or would be better cut, returns the unit to align it with again.
+fn remedy<T: Key + Copy>(region: Region<T>, options: Options) -> Guess<T>? {
+  if correction(region, options.max_period) is some(guess) { return guess }
+  if not has_better_cut(region, options) { return none }
+  Guess { unit: rotated(region.unit, region.covered()), anchor: region.end }
 }
 
 fn span_of<T>(region: Region<T>) -> Span { Span { start: region.start, end: region.end } }

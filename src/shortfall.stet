@@ -3,43 +3,21 @@
 // The search often reads one repeat in several ways, and a worse reading can count more copies. So
 // a repeat that's left out still has to beat its other readings, though it takes no items.
 import ./align { Span }
+import ./cuts { has_better_cut }
 import ./options { Options }
-import ./region { Region, edit_cost }
+import ./region { Region }
 
 // Similar neighbors share a copy or two, and a repeat may count those even if they have errors.
 const shared_copies = 2
 
-// Whether the region has fewer copies than were asked for, where its score is best.
+// Whether the region has fewer copies than were asked for, where its score is best. It may have
+// given up score to hold two copies and have a match at each end, and reached a third copy on the
+// way.
 pub fn falls_short<T>(region: Region<T>, options: Options) -> Bool {
   claim result or region.full_copies() >= options.min_copies
 
   region.full_copies() < options.min_copies
-    or (options.min_copies > 2 and is_better_as_two_copies(region, options))
-}
-
-// A region may give up score to hold two copies and have a match at each end, and can reach a third
-// copy on the way. It then scores better if it's cut down to its first or last two.
-fn is_better_as_two_copies<T>(region: Region<T>, options: Options) -> Bool {
-  period = region.period()
-  [0, region.covered() - 2 * period].any(first => {
-    var size = 2 * period, edits = 0
-    for index, piece in region.copies {
-      for step in piece.edits {
-        offset = index * period + step.offset - first
-        if offset < 0 or offset >= 2 * period { continue }
-        match step.change {
-          :insert(_) if offset == 0 => continue
-          :insert(_) => size += 1
-          :delete => size -= 1
-          :substitute(_) => {}
-        }
-
-        edits += 1
-      }
-    }
-
-    options.allows_edits(edits, size) and size - period - edit_cost * edits > region.score()
-  })
+    or (options.min_copies > 2 and has_better_cut(region, options))
 }
 
 data Shortfall { span: Span, period: Size, rank: Int }

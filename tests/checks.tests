@@ -51,13 +51,18 @@ fn steps_of(region: Region<u8>) -> List<Tally> {
 
       steps.push(own)
     }
+
+    // Only a partial copy can end with insertions.
+    for step in piece.edits {
+      if step.offset == piece.covers { steps.push(Tally { covered: 0 }) }
+    }
   }
 
   steps
 }
 
-// Tries every cut at each end. None may raise the score and still leave a repeat within the limit.
-fn check_cuts(region: Region<u8>, options: Options) {
+// Tries every cut at each end, for one that raises the score and leaves a repeat within the limit.
+pub fn can_be_cut(region: Region<u8>, options: Options) -> Bool {
   period = region.unit.size
   steps = steps_of(region)
   score = steps.sum(step => step.size - 3 * step.edits) - period
@@ -71,9 +76,11 @@ fn check_cuts(region: Region<u8>, options: Options) {
 
       // With a minimum of two, completing the second copy includes going on to a match.
       if options.min_copies == 2 and step.edits > 0 { continue }
-      expect size - period - 3 * edits <= score
+      if size - period - 3 * edits > score { return true }
     }
   }
+
+  false
 }
 
 // What a copy has in place of the unit's item at an offset, and what it inserts before that.
@@ -121,7 +128,7 @@ pub fn check_rules(items: [u8], options: Options) {
     check_gap(items[previous_end..region.start], options)
     previous_end = region.end
     check_edits(items, region)
-    check_cuts(region, options)
+    expect not can_be_cut(region, options)
     check_votes(region, options)
 
     own = items[region.start..region.end]

@@ -28,6 +28,13 @@ test "an item that most copies insert joins the unit, as far as the longest peri
   expect found(text, options) == ["1..63 aabbbcaca"]
 }
 
+// Each first alignment goes back too far to get two copies, and then finds more of them ahead.
+test "a region doesn't keep a start that lowers its score" {
+  expect found("fachhgachiachhiagchh", Options { min_score: 2, max_period: 4 }) == ["6..16 achi"]
+  text = "ijcciaehgcdjhdcaegdjaaccaegdjbaccaeagdj"
+  expect found(text, Options { min_score: 2, max_period: 8 }) == ["14..39 caegdjaa"]
+}
+
 // A longest period that's a little too short keeps the first vote from being taken.
 test "the rules hold when the unit is too long, or only just fits" (seed: u32) {
   var rng = random.new(seed)

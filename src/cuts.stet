@@ -1,0 +1,49 @@
+// Looks for a way to raise a region's score by cutting items off one of its ends.
+import ./align { Progress, progress_of }
+import ./options { Options }
+import ./region { Region }
+
+// Whether such a cut leaves two full copies within the error limit. With a minimum of two, a region
+// may go on to a match to complete its second copy, so the new end has to be a match too.
+pub fn has_better_cut<T>(region: Region<T>, options: Options) -> Bool {
+  whole = progress_of(region.copies)
+
+  // Cutting off a match never helps, so only the ends of each run of matches are tried.
+  var run_start = Progress {}, covered: Size = 0
+  for piece in region.copies {
+    for step in piece.edits {
+      run_end = Progress {
+        size: step.position - region.start,
+        covered: covered + step.offset,
+        edits: run_start.edits,
+      }
+
+      if is_better_from(run_start, run_end, whole, region.period(), options) { return true }
+      run_start = Progress {
+        size: run_end.size + Int(step.change is not :delete),
+        covered: run_end.covered + Int(step.change is not :insert(_)),
+        edits: run_end.edits + 1,
+      }
+    }
+
+    covered += piece.covers
+  }
+
+  is_better_from(run_start, whole, whole, region.period(), options)
+}
+
+// Whether the region would be better if it began or ended with this run, which may be empty.
+fn is_better_from(
+  run_start: Progress,
+  run_end: Progress,
+  whole: Progress,
+  period: Size,
+  options: Options,
+) -> Bool {
+  if run_start == run_end and options.min_copies == 2 { return false }
+  [run_end, whole.less(run_start)].any(kept => {
+    kept.gain() > whole.gain()
+      and kept.covered >= 2 * period
+      and options.allows_edits(kept.edits, kept.size)
+  })
+}
