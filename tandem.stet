@@ -6,6 +6,7 @@ import sorted { SortedMap }
 import ./src/align { Span }
 import ./src/candidates { Candidate, find_candidates, seeds_in }
 import ./src/exact { free_exact_repeats, runs_among }
+import ./src/finish { is_finished }
 import ./src/grow { widen }
 import ./src/options as settings
 import ./src/region as regions
@@ -26,7 +27,7 @@ pub type Score = settings.Score
 // anything else that can be a Map's key. Where two repeats overlap, the one with the higher score
 // keeps the shared items, unless it's left out for having too few copies.
 pub fn find<T: Key + Copy>(items: [T], options: Options = Options {}) -> List<Region<T>> {
-  claim every region in result { region.is_sound(items) and options.are_met_by(region) }
+  claim every region in result { is_finished(items, region, options) }
   claim every j in 0..result.size {
     every i in 0..j { result[i].end <= result[j].start }
   }
@@ -39,11 +40,8 @@ pub fn find<T: Key + Copy>(items: [T], options: Options = Options {}) -> List<Re
   var queue = Heap<Candidate<T>>(), searched = Set<Span>()
   var windows: List<Span> = [Span { start: 0, end: items.size }]
   loop {
-    invariant every waiting in queue.items() {
-      waiting.region.is_sound(items) and any_repeat.are_met_by(waiting.region)
-    }
-
-    invariant every region in chosen { region.is_sound(items) and options.are_met_by(region) }
+    invariant every waiting in queue.items() { is_finished(items, waiting.region, any_repeat) }
+    invariant every region in chosen { is_finished(items, region, options) }
     invariant every region in chosen {
       every position in region.start..region.end { is_taken[position] }
     }

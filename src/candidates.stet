@@ -4,6 +4,7 @@
 // seed is skipped if it tells nothing new about a region, or if its items have been aligned too
 // often.
 import ./align { Span }
+import ./finish { is_finished, passes }
 import ./grow { Probe, grow, grow_onward, has_strayed, probe, score_to_beat }
 import ./options { Options }
 import ./region { Region }
@@ -38,9 +39,7 @@ pub fn find_candidates<T: Key + Copy>(
   options: Options,
 ) -> List<Candidate<T>> {
   require window.start <= window.end <= items.size, options.min_copies == 2
-  claim every candidate in result {
-    candidate.region.is_sound(items) and options.are_met_by(candidate.region)
-  }
+  claim every candidate in result { is_finished(items, candidate.region, options) }
 
   var candidates = List<Candidate<T>>(), history = History.new(window)
   for seed in seeds {
@@ -64,7 +63,7 @@ pub fn find_candidates<T: Key + Copy>(
   candidates
 }
 
-// Returns the region that a seed grows into, if the options accept it, and records the attempt.
+// Returns the region that a seed grows into, if it passes, and records the attempt.
 fn attempt<T: Key + Copy>(
   items: [T],
   window: Span,
@@ -72,7 +71,7 @@ fn attempt<T: Key + Copy>(
   options: Options,
   edit history: History,
 ) -> Region<T>? {
-  claim if result is some(region) { region.is_sound(items) and options.are_met_by(region) }
+  claim if result is some(region) { is_finished(items, region, options) }
 
   Probe { is_promising, passed } = probe(items, window, seed, options)
   if not is_promising {
@@ -88,7 +87,7 @@ fn attempt<T: Key + Copy>(
   }
 
   history.add_attempt(aligned)
-  if options.accepts(region) { region } else { none }
+  if passes(items, region, options) { region } else { none }
 }
 
 fn spanning<T>(span: Span, region: Region<T>) -> Span {

@@ -5,6 +5,7 @@
 import ./align { Span }
 import ./candidates { Candidate }
 import ./describe { Alignment, describe }
+import ./finish { is_finished, passes }
 import ./options { Options }
 import ./seeds { Seed, max_occurrences, widen }
 import ./taken { free_spans }
@@ -21,14 +22,14 @@ fn is_run(seed: Seed, options: Options) -> Bool {
 }
 
 // Returns what's free of the runs, where that's an exact repeat that meets the options.
-pub fn free_exact_repeats<T: Equal + Copy>(
+pub fn free_exact_repeats<T: Key + Copy>(
   items: [T],
   is_taken: [Bool],
   take runs: List<Seed>,
   options: Options,
 ) -> List<Candidate<T>> {
   claim every candidate in result {
-    candidate.region.is_sound(items) and options.are_met_by(candidate.region)
+    is_finished(items, candidate.region, Options { ..options, min_copies: 2 })
   }
 
   var candidates = List<Candidate<T>>(), pending = runs
@@ -38,7 +39,7 @@ pub fn free_exact_repeats<T: Equal + Copy>(
       if not is_run(part, options) { continue }
       alignment = Alignment { start: span.start, end: span.end, gaps: [] }
       region = describe(items, items[span.start..part.start], alignment)
-      if options.accepts(region) {
+      if options.accepts(region) and passes(items, region, Options { ..options, min_copies: 2 }) {
         candidates.push(Candidate { rank: region.score(), region, origin: span })
       } else {
         pending.append(runs_among(repeats_of_run(items, part, options), options))

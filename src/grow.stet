@@ -2,6 +2,7 @@
 import ./align { Direction, Limits, Progress, Reach, Span, align, extend, progress_of }
 import ./cuts { has_better_cut }
 import ./describe { describe }
+import ./finish { is_finished, passes }
 import ./options { Options }
 import ./region { Region, edit_cost }
 import ./seeds { Seed }
@@ -122,8 +123,7 @@ pub fn widen<T: Key + Copy>(
 ) {
   from items
 
-  claim if (old region).is_sound(items) { region.is_sound(items) }
-  claim if options.are_met_by(old region) { options.are_met_by(region) }
+  claim if is_finished(items, old region, options) { is_finished(items, region, options) }
   claim min(room.start, old region.start) <= region.start
   claim region.end <= max(room.end, old region.end)
 
@@ -141,7 +141,7 @@ fn wider<T: Key + Copy>(
   options: Options,
   reach: Reach,
 ) -> Region<T>? {
-  claim if result is some(next) { next.is_sound(items) and options.are_met_by(next) }
+  claim if result is some(next) { is_finished(items, next, options) }
   claim if result is some(next) { room.start <= next.start and next.end <= room.end }
 
   patience = patience_for(if reach is :cautious { 0 } else { region.size() })
@@ -173,7 +173,11 @@ fn wider<T: Key + Copy>(
   next = mend(items, widened, options)
   is_in_place =
     room.holds(span_of(next)) and (reach is :cautious or span_of(next).holds(span_of(region)))
-  if is_in_place and next.score() > region.score() and options.accepts(next) { next } else { none }
+  if is_in_place and next.score() > region.score() and passes(items, next, options) {
+    next
+  } else {
+    none
+  }
 }
 
 // Extends what's known, if that raises its gain. The items begin with the part that's `redone`.

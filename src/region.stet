@@ -95,6 +95,17 @@ pub spec fn Region.is_sound<T: Equal + Copy>(self, items: [T]) -> Bool {
   @describes(items) and every size in 1..@unit.size { not is_power(@unit, size) }
 }
 
+// Whether the region's first and last items match the unit, with no edit at them or beyond them.
+pub spec fn Region.ends_match<T: Equal + Copy>(self, items: [T]) -> Bool {
+  [first, .., last] = @copies else return false
+  @start < @end <= items.size
+    and 0 < last.covers <= @unit.size
+    and items[@start] == @unit[0]
+    and items[@end - 1] == @unit[last.covers - 1]
+    and (every step in first.edits { step.offset > 0 })
+    and every step in last.edits { offset_after(step) < last.covers }
+}
+
 pub spec fn UnitCopy.describes<T: Equal + Copy>(self, unit: [T], items: [T]) -> Bool {
   @start <= @end <= items.size
     and @covers <= unit.size

@@ -15,6 +15,7 @@ const shared_copies = 2
 // way.
 pub fn falls_short<T>(region: Region<T>, options: Options) -> Bool {
   claim result or region.full_copies() >= options.min_copies
+  claim result or options.min_copies == 2 or not has_better_cut(region, options)
 
   region.full_copies() < options.min_copies
     or (options.min_copies > 2 and has_better_cut(region, options))
