@@ -7,7 +7,7 @@ import ./src/align { Span }
 import ./src/candidates { Candidate, find_candidates, seeds_in }
 import ./src/exact { free_exact_repeats, runs_among }
 import ./src/finish { is_finished }
-import ./src/grow { widen }
+import ./src/grow { simplified, widen }
 import ./src/options as settings
 import ./src/region as regions
 import ./src/seeds { Seed }
@@ -75,10 +75,18 @@ pub fn find<T: Key + Copy>(items: [T], options: Options = Options {}) -> List<Re
         continue
       }
 
-      // Its search may have stopped at a neighbor that turned out not to keep its items.
       own = Span { start: found.start, end: found.end }
       var region = found
       if free_room(taken_spans, own, items.size) is some(room) {
+        if simplified(items, region, any_repeat) is some(shorter) {
+          queue.push(
+            Candidate { rank: min(rank, shorter.score()), region: shorter, origin },
+            is_ahead,
+          )
+          continue
+        }
+
+        // Its search may have stopped at a neighbor that turned out not to keep its items.
         widen(items, room, edit region, any_repeat, :cautious)
       }
 

@@ -42,8 +42,9 @@ pub data Limits { options: Options, patience: Size, reach: Reach = :eager }
 
 // An eager extension goes on as long as that doesn't lower its gain, and the others have to raise
 // it. A cautious one also can't spend the errors that the known part has to spare, so it doesn't
-// get far into a neighbor.
-pub type Reach = eager | gainful | cautious
+// get far into a neighbor. A whole one ignores the gain, and looks for the fewest edits that take
+// in all the items, counting one for each that it doesn't reach.
+pub type Reach = eager | gainful | cautious | whole
 
 // The gaps' positions count from where the extension began.
 pub data Extension { progress: Progress, gaps: List<Gap> }
@@ -140,6 +141,10 @@ inline fn nth<T>(items: [T], index: Size, direction: Direction) -> read T {
 }
 
 fn is_better(progress: Progress, best: Progress, period: Size, limits: Limits) -> Bool {
+  if limits.reach is :whole {
+    return progress.size - progress.edits > best.size - best.edits
+  }
+
   options = limits.options
   wins_tie = limits.reach is :eager and progress.size > best.size
   options.allows_edits(progress.edits, progress.size)

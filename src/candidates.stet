@@ -5,7 +5,8 @@
 // often.
 import ./align { Span }
 import ./finish { is_finished, passes }
-import ./grow { Probe, grow, grow_onward, has_strayed, probe, score_to_beat }
+import ./grow { Probe, grow, grow_onward, has_strayed, probe }
+import ./multiples { score_to_beat }
 import ./options { Options }
 import ./region { Region }
 import ./seeds { Seed, find_seeds }

@@ -6,6 +6,7 @@ import ./vote { correction }
 
 // Whether the region meets the options, has a match at each end, and can't plainly be improved.
 pub fn passes<T: Key + Copy>(items: [T], region: Region<T>, options: Options) -> Bool {
+  require region.end <= items.size
   claim if result and region.is_sound(items) { is_finished(items, region, options) }
 
   options.accepts(region)

@@ -1,16 +1,13 @@
 // Grows a seed into a region, by aligning and voting in turn.
-import ./align { Direction, Limits, Progress, Reach, Span, align, extend, progress_of }
+import ./align { Direction, Limits, Progress, Reach, Span, extend, progress_of }
 import ./cuts { has_better_cut }
-import ./describe { describe }
 import ./finish { is_finished, passes }
+import ./fit { fit, patience_for, realign, refit, rotated, span_of, unchanged }
+import ./multiples { score_to_beat, shorter_reading }
 import ./options { Options }
-import ./region { Region, edit_cost }
+import ./region { Region }
 import ./seeds { Seed }
-import ./vote { Guess, correction, vote }
-
-// The unit has nearly always settled after two or three votes, and each one aligns the whole
-// region.
-const max_votes = 8
+import ./vote { Guess, correction, max_votes, vote }
 
 // Unrelated items seldom reach even half of this score.
 const beyond_chance = 32
@@ -170,14 +167,12 @@ fn wider<T: Key + Copy>(
   if not span_of(widened).holds(span_of(region)) { return none }
 
   // Mending can give up a few items. After the final look, nothing would search those again.
-  next = mend(items, widened, options)
+  var next = mend(items, widened, options)
+  if next.score() <= region.score() { return none }
+  while simplified(items, next, options) is some(shorter) { next = shorter }
   is_in_place =
     room.holds(span_of(next)) and (reach is :cautious or span_of(next).holds(span_of(region)))
-  if is_in_place and next.score() > region.score() and passes(items, next, options) {
-    next
-  } else {
-    none
-  }
+  if is_in_place and passes(items, next, options) { next } else { none }
 }
 
 // Extends what's known, if that raises its gain. The items begin with the part that's `redone`.
@@ -191,18 +186,6 @@ fn further<T: Equal>(
 ) -> Progress {
   reached = extend(items, unit, direction, limits, known.less(redone)).progress
   if reached.gain() > known.gain() { reached } else { known }
-}
-
-// The unit as it goes on after this many of its repeated items.
-fn rotated<T: Copy>(unit: [T], covered: Size) -> List<T> {
-  phase = covered % unit.size
-  unit[phase..] + unit[..phase]
-}
-
-// The score that a longer period has to exceed to replace this region. A long unit can be fitted to
-// some of the noise, so it has to pay for its size and then save a quarter of the edits too.
-pub fn score_to_beat<T>(region: Region<T>) -> Int {
-  region.score() + edit_cost * region.edit_count() / 4
 }
 
 // Votes and aligns again for as long as that improves the region.
@@ -250,11 +233,8 @@ fn mend<T: Key + Copy>(items: [T], take region: Region<T>, options: Options) -> 
 // If the region is outvoted or would be better cut, returns the unit to align it with again.
 fn remedy<T: Key + Copy>(region: Region<T>, options: Options) -> Guess<T>? {
   if correction(region, options.max_period) is some(guess) { return guess }
-  if not has_better_cut(region, options) { return none }
-  Guess { unit: rotated(region.unit, region.covered()), anchor: region.end }
+  if has_better_cut(region, options) { unchanged(region) } else { none }
 }
-
-fn span_of<T>(region: Region<T>) -> Span { Span { start: region.start, end: region.end } }
 
 // Returns an explanation of the region's own items that's about as good, and whose period divides
 // the region's.
@@ -276,39 +256,29 @@ fn with_shorter_period<T: Key + Copy>(
   none
 }
 
+// Searches harder for a period that divides the region's and explains it about as well. That's too
+// slow for every seed, so it's for the regions that would be reported.
+pub fn simplified<T: Key + Copy>(items: [T], region: Region<T>, options: Options) -> Region<T>? {
+  claim if result is some(shorter) { is_finished(items, shorter, options) }
+
+  own = span_of(region)
+  for period in 1..=region.period() / 2 {
+    if region.period() % period != 0 { continue }
+    guess = shorter_reading(items, region, period, options) else continue
+
+    // A bolder vote could lengthen the unit again.
+    shorter = mend(items, realign(items, own, region, guess, options), options)
+    if shorter.period() < region.period() and passes(items, shorter, options) { return shorter }
+  }
+
+  none
+}
+
 // The score counts the unit's size, so of two units that need the same edits, the shorter is
 // better.
 fn is_better<T>(a: Region<T>, b: Region<T>, options: Options) -> Bool {
   (options.accepts(a), a.score(), -a.period(), a.size())
     > (options.accepts(b), b.score(), -b.period(), b.size())
-}
-
-// Fits a span that's known to meet the error limit as a whole, though its first part needn't.
-fn realign<T: Key + Copy>(
-  items: [T],
-  span: Span,
-  region: Region<T>,
-  guess: Guess<T>,
-  options: Options,
-) -> Region<T> {
-  refit(items, span, region, guess, Options { ..options, max_error_percent: 33 })
-}
-
-fn refit<T: Key + Copy>(
-  items: [T],
-  window: Span,
-  region: Region<T>,
-  guess: Guess<T>,
-  options: Options,
-) -> Region<T> {
-  fit(items, window, guess, Limits { options, patience: patience_for(region.size()) })
-}
-
-fn fit<T: Key + Copy>(items: [T], window: Span, guess: Guess<T>, limits: Limits) -> Region<T> {
-  claim result.is_sound(items)
-
-  (unit, alignment) = align(items, window, guess.unit, guess.anchor, limits)
-  describe(items, unit, alignment)
 }
 
 // Enough of the window around a seed to hold a few copies, and to reach the score that's asked for.
@@ -329,7 +299,3 @@ fn loosened(options: Options) -> Options {
     min_score: min(options.min_score, beyond_chance),
   }
 }
-
-// The more of a repeat there is, the longer the bad patch that's worth trying to cross. The time
-// for each edit grows with this too, which is why it levels off.
-fn patience_for(size: Int) -> Size { min(3 + size.isqrt(), 24) }

@@ -1,6 +1,10 @@
 // Improves a region's unit by letting its copies vote on each item.
 import ./region { Region }
 
+// The unit has nearly always settled after two or three votes, and each one aligns the whole
+// region.
+pub const max_votes = 8
+
 // A unit, and a position in the input where a copy of it would begin.
 pub data Guess<T> { unit: List<T>, anchor: Size }
 

@@ -115,6 +115,35 @@ fn check_votes(region: Region<u8>, options: Options) {
   }
 }
 
+// The units of this size that are worth trying: all of them if they're short, and otherwise every
+// piece of the longer unit, and of the items unless there are many.
+fn shorter_units(items: [u8], longer: [u8], period: Size) -> Set<List<u8>> {
+  if period <= 5 {
+    return Set.of(plain.all_texts(Set.of(items).keys().utf8_lossy(), period))
+  }
+
+  var units = Set<List<u8>>()
+  for source in [longer + longer, copy items.first_items(100)] {
+    for start in 0..=source.size - period { units.add(copy source[start..start + period]) }
+  }
+
+  units
+}
+
+// Against each shorter unit that meets the options, the longer one has to save more than a quarter
+// of the edits, plus one for every three items that it adds.
+fn check_divisors(items: [u8], longer: [u8], longer_edits: Int, options: Options) {
+  for period in 1..longer.size {
+    if longer.size % period != 0 { continue }
+    for unit in shorter_units(items, longer, period) {
+      edits = plain.distance(items, unit)
+      if 100 * edits > options.max_error_percent * items.size { continue }
+      if items.size - period - 3 * edits < options.min_score { continue }
+      expect 12 * (edits - longer_edits) > 3 * edits + 4 * (longer.size - period)
+    }
+  }
+}
+
 fn check_gap(items: [u8], options: Options) {
   expect not plain.has_exact_repeat(
     items, options.min_copies, options.min_score, options.max_period,
@@ -141,13 +170,15 @@ pub fn check_rules(items: [u8], options: Options) {
     expect own.size - region.unit.size - 3 * edits >= options.min_score
     if options.max_period is some(longest) { expect region.unit.size <= longest }
     expect plain.fewest_edits(own, region.unit)[own.size] == edits
-
-    letters = Set.of(own).keys().utf8_lossy()
-    for period in 1..min(region.unit.size, 6) {
-      if region.unit.size % period != 0 { continue }
-      for unit in plain.all_texts(letters, period) { expect plain.distance(own, unit) > edits }
-    }
+    check_divisors(own, region.unit, edits, options)
   }
 
   check_gap(items[previous_end..], options)
+}
+
+// Each region as its place and its unit, once the rules have been checked.
+pub fn found(text: Str, options: Options = Options {}) -> List<Text> {
+  check_rules(text.bytes, options)
+  regions = tandem.find(text.bytes, options)
+  regions.map(region => "{region.start}..{region.end} {region.unit.utf8_lossy()}")
 }

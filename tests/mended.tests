@@ -1,15 +1,8 @@
 // Texts on which aligning and voting once stopped at a region that broke a rule.
 import random
 import tandem { Options }
-import ./checks { check_rules }
+import ./checks { check_rules, found }
 import ./drawn
-
-// Each region as its place and its unit, once the rules have been checked.
-fn found(text: Str, options: Options) -> List<Text> {
-  check_rules(text.bytes, options)
-  regions = tandem.find(text.bytes, options)
-  regions.map(region => "{region.start}..{region.end} {region.unit.utf8_lossy()}")
-}
 
 test "an item that two of three copies substitute isn't in the unit" {
   text = "aabbabbbababbbbbbaaaabbabbabababbbbbbaaaabaabbbaabbabbbbaaaababababaabababababababab"

@@ -1,0 +1,51 @@
+// Aligns a guess at a unit with the items, and describes the region that comes of it.
+import ./align { Limits, Span, align }
+import ./describe { describe }
+import ./options { Options }
+import ./region { Region }
+import ./vote { Guess }
+
+// Fits a span that's known to meet the error limit as a whole, though its first part needn't.
+pub fn realign<T: Key + Copy>(
+  items: [T],
+  span: Span,
+  region: Region<T>,
+  guess: Guess<T>,
+  options: Options,
+) -> Region<T> {
+  refit(items, span, region, guess, Options { ..options, max_error_percent: 33 })
+}
+
+pub fn refit<T: Key + Copy>(
+  items: [T],
+  window: Span,
+  region: Region<T>,
+  guess: Guess<T>,
+  options: Options,
+) -> Region<T> {
+  fit(items, window, guess, Limits { options, patience: patience_for(region.size()) })
+}
+
+pub fn fit<T: Key + Copy>(items: [T], window: Span, guess: Guess<T>, limits: Limits) -> Region<T> {
+  claim result.is_sound(items)
+
+  (unit, alignment) = align(items, window, guess.unit, guess.anchor, limits)
+  describe(items, unit, alignment)
+}
+
+// The more of a repeat there is, the longer the bad patch that's worth trying to cross. The time
+// for each edit grows with this too, which is why it levels off.
+pub fn patience_for(size: Int) -> Size { min(3 + size.isqrt(), 24) }
+
+// The unit as it goes on after this many of its repeated items.
+pub fn rotated<T: Copy>(unit: [T], covered: Size) -> List<T> {
+  phase = covered % unit.size
+  unit[phase..] + unit[..phase]
+}
+
+// The region's own unit, anchored at its end.
+pub fn unchanged<T: Copy>(region: Region<T>) -> Guess<T> {
+  Guess { unit: rotated(region.unit, region.covered()), anchor: region.end }
+}
+
+pub fn span_of<T>(region: Region<T>) -> Span { Span { start: region.start, end: region.end } }

@@ -1,0 +1,60 @@
+// A multiple of a period is only reported if it's clearly better.
+import random
+import tandem { Options }
+import ./checks { check_rules, found }
+import ./drawn
+
+// The letters all differ, so the shorter unit needs exactly one edit for each changed letter.
+test "a multiple is reported just when it saves enough edits" {
+  (period, times, changes, copies) = (each(11..=20), each(2, 3), each(1, 2), each(2..=20))
+  var longer = "abcdefghijklmnopqrst"[..period].repeat(times).into_bytes()
+  for index in 0..changes { longer[period + 4 + index] = 'X' }
+  items = List.filled(copies, longer).flat_map(unit => unit)
+
+  edits = changes * copies
+  is_clearly_better = 12 * edits > 3 * edits + 4 * (longer.size - period)
+  expect tandem.find(items).map(region => (region.size(), region.period()))
+    == [(items.size, if is_clearly_better { longer.size } else { period })]
+}
+
+// The best stretch of "a" has one edit, and the longer unit beats that. All 13 items have three.
+test "the periods are compared on the same items" {
+  expect found("baaabaaaabbaaa", Options { max_error_percent: 28, min_score: 3 }) == ["1..9 a"]
+}
+
+test "a shorter unit is found even if the copies' vote misses it" {
+  text =
+    "babbaabaabaabbbabaaabbababaabaabbabbbabaaabbababaababaabbbabaaabbababaabaabaabbabaaaabaaaa"
+  expect found(text, Options { min_score: 2 }) == ["0..84 babaaab", "86..90 a"]
+}
+
+// The seeds are fixed, since finding the best shorter unit is a heuristic too.
+test "the rules hold for a noisy multiple with a few changes" {
+  set_time_limit(120s)
+  var rng = random.new(each(0..200))
+  letters = "abcd".bytes[..2 + rng.below(3)]
+  period = 1 + rng.below(12)
+  unit = drawn.word(edit rng, letters, period)
+  var longer = List.filled(2 + rng.below(3), unit).flat_map(piece => piece)
+  for _ in 0..1 + rng.below(3) {
+    longer[rng.below(longer.size)] = letters[rng.below(letters.size)]
+  }
+
+  size = 2 * longer.size + rng.below(4 * longer.size)
+  items = drawn.noisy(edit rng, letters, longer, size, 50)
+  check_rules(items, Options { max_error_percent: rng.below(34) })
+}
+
+// Almost any such text is close to several repeats.
+test "the rules hold for two letters at random, with a high error limit" {
+  set_time_limit(120s)
+  var rng = random.new(each(0..1000))
+  items = drawn.word(edit rng, "ab".bytes, 60)
+  check_rules(items, Options { max_error_percent: 20 + rng.below(14) })
+}
+
+test "a shorter unit isn't voted back up to its multiple" {
+  text = "aababbbabaaabbbaabbaaabaabaaabaaabbbbaababbaababbbbbaaaaabaa"
+  expect tandem.find(text.bytes, Options { max_error_percent: 28 })
+    .all(region => region.period() != 6)
+}
