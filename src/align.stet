@@ -136,7 +136,7 @@ fn count_matches<T: Equal>(items: [T], unit: [T], direction: Direction, path: Pa
   position - path.size
 }
 
-inline fn nth<T>(items: [T], index: Size, direction: Direction) -> read T {
+pub inline fn nth<T>(items: [T], index: Size, direction: Direction) -> read T {
   items[if direction is :forward { index } else { items.size - 1 - index }]
 }
 
