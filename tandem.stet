@@ -4,13 +4,14 @@ pub module
 
 import sorted { SortedMap }
 import ./src/align { Span }
-import ./src/candidates { Candidate, find_candidates, seeds_in }
-import ./src/exact { free_exact_repeats, runs_among }
+import ./src/candidates { Candidate, find_candidates }
+import ./src/exact { free_exact_repeats }
 import ./src/finish { is_finished }
+import ./src/fit { span_of }
 import ./src/grow { simplified, widen }
 import ./src/options as settings
 import ./src/region as regions
-import ./src/seeds { Seed }
+import ./src/runs { Run }
 import ./src/shortfall { Shortfalls, falls_short }
 import ./src/taken { free_room, free_spans }
 
@@ -32,9 +33,16 @@ pub fn find<T: Key + Copy>(items: [T], options: Options = Options {}) -> List<Re
     every i in 0..j { result[i].end <= result[j].start }
   }
 
+  // No exact repeat that meets the options is left wholly outside the regions.
+  claim every run: Run {
+    if run.is_repeat(items, options) {
+      any region in result { region.start < run.end and run.start < region.end }
+    }
+  }
+
   // The minimum number of copies only decides what's reported, so the search never sees it.
   any_repeat = Options { ..options, min_copies: 2 }
-  var left_out = Shortfalls.new(items.size), unchecked = List<Seed>()
+  var left_out = Shortfalls.new(items.size), chosen_at_last_scan: Size? = none
   var chosen = List<Region<T>>(), is_taken = List.filled(items.size, false)
   var taken_spans = SortedMap<Size, Size>()
   var queue = Heap<Candidate<T>>(), searched = Set<Span>()
@@ -46,6 +54,7 @@ pub fn find<T: Key + Copy>(items: [T], options: Options = Options {}) -> List<Re
       every position in region.start..region.end { is_taken[position] }
     }
 
+    invariant are_held(is_taken, chosen)
     invariant every j in 0..chosen.size {
       every i in 0..j {
         chosen[i].end <= chosen[j].start or chosen[j].end <= chosen[i].start
@@ -55,16 +64,25 @@ pub fn find<T: Key + Copy>(items: [T], options: Options = Options {}) -> List<Re
     if windows.pop() is some(window) {
       if searched.has(window) { continue }
       searched.add(window)
-      seeds = seeds_in(items, window, options)
-      unchecked.append(runs_among(seeds, options))
-      for candidate in take find_candidates(items, window, seeds, any_repeat) {
+      for candidate in take find_candidates(items, window, any_repeat) {
         queue.push(candidate, is_ahead)
       }
     } else {
-      Candidate { region: found, rank, origin } = queue.pop(is_ahead) else {
-        if unchecked.is_empty() { break }
-        missed = free_exact_repeats(items, is_taken, replace(edit unchecked, []), options)
-        for candidate in take missed { queue.push(candidate, is_ahead) }
+      Candidate { region: found, rank, origin, is_fixed } = queue.pop(is_ahead) else {
+        missed = free_exact_repeats(items, is_taken, options)
+        if missed.is_empty() { break }
+
+        // Widening or simplifying one can lead to a region that's left out, and then it comes back.
+        is_stuck = chosen_at_last_scan == chosen.size
+        chosen_at_last_scan = chosen.size
+        for region in take missed {
+          span = span_of(region)
+          queue.push(
+            Candidate { rank: region.score(), region, origin: span, is_fixed: is_stuck },
+            is_ahead,
+          )
+        }
+
         continue
       }
 
@@ -75,9 +93,9 @@ pub fn find<T: Key + Copy>(items: [T], options: Options = Options {}) -> List<Re
         continue
       }
 
-      own = Span { start: found.start, end: found.end }
+      own = span_of(found)
       var region = found
-      if free_room(taken_spans, own, items.size) is some(room) {
+      if not is_fixed and free_room(taken_spans, own, items.size) is some(room) {
         if simplified(items, region, any_repeat) is some(shorter) {
           queue.push(
             Candidate { rank: min(rank, shorter.score()), region: shorter, origin },
@@ -116,6 +134,7 @@ pub fn find<T: Key + Copy>(items: [T], options: Options = Options {}) -> List<Re
 
   // Only now is it known which items no region keeps.
   for index in 0..chosen.size {
+    invariant are_held(is_taken, chosen)
     invariant every j in 0..chosen.size {
       every i in 0..j { chosen[i].end <= chosen[j].start }
     }
@@ -130,4 +149,13 @@ pub fn find<T: Key + Copy>(items: [T], options: Options = Options {}) -> List<Re
 
 fn is_ahead<T>(a: Candidate<T>, b: Candidate<T>) -> Bool {
   (-a.rank, a.region.period(), a.region.start) < (-b.rank, b.region.period(), b.region.start)
+}
+
+// Whether each item that's marked as taken is in one of the regions.
+spec fn are_held<T>(is_taken: [Bool], chosen: [Region<T>]) -> Bool {
+  every position in 0..is_taken.size {
+    if is_taken[position] {
+      any region in chosen { region.start <= position < region.end }
+    }
+  }
 }

@@ -19,10 +19,11 @@ const long_alignment = 64
 
 // Of two candidates that overlap, the one with the higher `rank` wins, or else the shorter period.
 // `origin` takes in both the region and its seed. If the region loses, that's where to look again.
-pub data Candidate<T> { region: Region<T>, rank: Int, origin: Span }
+// A fixed one is taken as it stands.
+pub data Candidate<T> { region: Region<T>, rank: Int, origin: Span, is_fixed: Bool = false }
 
 // Returns the window's seeds, with positions that are indexes into all of the items.
-pub fn seeds_in<T: Key + Copy>(items: [T], window: Span, options: Options) -> List<Seed> {
+fn seeds_in<T: Key + Copy>(items: [T], window: Span, options: Options) -> List<Seed> {
   inside = items[window.start..window.end]
   find_seeds(inside, options.max_period else inside.size).map(local => Seed {
     ..local,
@@ -36,14 +37,13 @@ pub fn seeds_in<T: Key + Copy>(items: [T], window: Span, options: Options) -> Li
 pub fn find_candidates<T: Key + Copy>(
   items: [T],
   window: Span,
-  seeds: [Seed],
   options: Options,
 ) -> List<Candidate<T>> {
   require window.start <= window.end <= items.size, options.min_copies == 2
   claim every candidate in result { is_finished(items, candidate.region, options) }
 
   var candidates = List<Candidate<T>>(), history = History.new(window)
-  for seed in seeds {
+  for seed in seeds_in(items, window, options) {
     if history.is_exhausted(seed) or history.explains(items, seed) { continue }
     var pending: List<(Seed, Span)> = [(seed, window)]
     while pending.pop() is some((part, room)) {

@@ -79,7 +79,7 @@ fn root_size<T: Equal>(unit: [T]) -> Size {
   size
 }
 
-fn shorter_period<T: Equal>(unit: [T]) -> Size? {
+pub fn shorter_period<T: Equal>(unit: [T]) -> Size? {
   claim if result is some(size) { is_power(unit, size) }
   claim if result is none {
     every size in 1..unit.size { not is_power(unit, size) }

@@ -3,67 +3,150 @@
 // Growing is a heuristic, which may skip a seed or lead it elsewhere. So once the candidates run
 // out, each exact repeat that's still free becomes a candidate as it stands.
 import ./align { Span }
-import ./candidates { Candidate }
-import ./describe { Alignment, describe }
-import ./finish { is_finished, passes }
+import ./describe { shorter_period }
+import ./finish { is_finished }
 import ./options { Options }
-import ./seeds { Seed, max_occurrences, widen }
-import ./taken { free_spans }
+import ./region { Region, UnitCopy, is_power, tiles }
+import ./runs { Run, find_runs }
+import ./taken { free_spans, is_free }
 
-// Returns the seeds that have enough exact copies, and are long enough to be worth keeping track
-// of.
-pub fn runs_among(seeds: [Seed], options: Options) -> List<Seed> {
-  seeds.filter(seed => is_run(seed, options))
-}
-
-fn is_run(seed: Seed, options: Options) -> Bool {
-  seed.size() / seed.period + 1 >= options.min_copies
-    and seed.period + seed.size() >= options.min_score
-}
-
-// Returns what's free of the runs, where that's an exact repeat that meets the options.
+// Returns exact repeats that meet the options and have no item taken, unless there are none.
 pub fn free_exact_repeats<T: Key + Copy>(
   items: [T],
   is_taken: [Bool],
-  take runs: List<Seed>,
   options: Options,
-) -> List<Candidate<T>> {
-  claim every candidate in result {
-    is_finished(items, candidate.region, Options { ..options, min_copies: 2 })
+) -> List<Region<T>> {
+  require is_taken.size == items.size
+  claim every region in result { options.are_met_by(region) }
+  claim every region in result {
+    is_finished(items, region, Options { ..options, min_copies: 2 })
   }
 
-  var candidates = List<Candidate<T>>(), pending = runs
-  while pending.pop() is some(run) {
-    for span in free_spans(is_taken, Span { start: run.start - run.period, end: run.end }) {
-      part = run.within(span.start, span.end) else continue
-      if not is_run(part, options) { continue }
-      alignment = Alignment { start: span.start, end: span.end, gaps: [] }
-      region = describe(items, items[span.start..part.start], alignment)
-      if options.accepts(region) and passes(items, region, Options { ..options, min_copies: 2 }) {
-        candidates.push(Candidate { rank: region.score(), region, origin: span })
-      } else {
-        pending.append(runs_among(repeats_of_run(items, part, options), options))
+  claim if result.is_empty() {
+    every run: Run {
+      if run.is_repeat(items, options) {
+        any position in run.start..run.end { is_taken[position] }
       }
     }
   }
 
-  candidates
-}
+  var runs = List<Run>()
+  gaps = free_spans(is_taken, Span { start: 0, end: items.size })
+  for index, gap in gaps {
+    invariant every run in runs { run.is_repeat(items, options) }
+    invariant if runs.is_empty() {
+      every i in 0..index {
+        every run: Run { not (run.is_repeat(items, options) and run.is_in(gaps[i])) }
+      }
+    }
 
-// The seeds miss two copies of a unit such as "acacacacacaca", in which each fragment recurs too
-// often. If they have the score, that run has it too or is within a period of it. So this takes a
-// run that falls short, and tries it as the first of two copies.
-fn repeats_of_run<T: Equal>(items: [T], run: Seed, options: Options) -> List<Seed> {
-  if run.size() < max_occurrences * run.period { return [] }
-  size = run.period + run.size()
-  middle = run.end - size / 2
-  var seeds = List<Seed>()
-  for period in options.min_score - run.period..=min(size, options.max_period else size) {
-    twin = middle + period
-    if twin < items.size and items[twin] == items[middle] {
-      seeds.push(widen(items, Seed { period, start: twin, end: twin + 1 }))
+    runs.append(find_runs(items, gap, options))
+  }
+
+  prove every run: Run {
+    if runs.is_empty() and run.is_repeat(items, options) {
+      not is_free(is_taken, Span { start: run.start, end: run.end })
     }
   }
 
-  seeds
+  // A repeat is also found at multiples of its period.
+  var regions = List<Region<T>>(), seen = Set<Span>()
+  for index, run in runs {
+    invariant every region in regions { options.are_met_by(region) }
+    invariant every region in regions {
+      is_finished(items, region, Options { ..options, min_copies: 2 })
+    }
+
+    invariant regions.is_empty() == (index == 0) and seen.is_empty() == (index == 0)
+
+    span = Span { start: run.start, end: run.end }
+    if seen.has(span) { continue }
+    seen.add(span)
+    regions.push(region_of(items, shortest(items, run, options), options))
+  }
+
+  regions
+}
+
+// The same items, as copies of a unit that isn't itself an exact repeat.
+fn shortest<T: Equal>(items: [T], run: Run, options: Options) -> Run {
+  proved require run.is_repeat(items, options)
+  claim result.is_repeat(items, options)
+  claim every size in 1..result.period {
+    not is_power(items[result.start..result.start + result.period], size)
+  }
+
+  var period = run.period
+  while shorter_period(items[run.start..run.start + period]) is some(shorter) {
+    invariant Run { ..run, period }.is_repeat(items, options)
+
+    proof divisor_repeats(items[run.start..run.end], period, shorter)
+    period = shorter
+  }
+
+  Run { ..run, period }
+}
+
+fn region_of<T: Key + Copy>(items: [T], run: Run, options: Options) -> Region<T> {
+  proved require run.is_repeat(items, options)
+  proved require every size in 1..run.period {
+    not is_power(items[run.start..run.start + run.period], size)
+  }
+
+  claim options.are_met_by(result)
+  claim is_finished(items, result, Options { ..options, min_copies: 2 })
+
+  Run { start, end, period } = run
+  unit = items[start..start + period]
+  var copies = List<UnitCopy<T>>(), position = start
+  spec var full = 0
+  while position < end {
+    invariant tiles(copies, start, position) and position <= end
+    invariant every piece in copies {
+      piece.describes(unit, items) and piece.edits.is_empty() and piece.covers > 0
+    }
+
+    invariant every i in 0..copies.size {
+      copies[i].covers == period or (i == copies.size - 1 and position == end)
+    }
+
+    invariant items[position..min(position + period, end)] == unit[..min(period, end - position)]
+    invariant copies.count(piece => piece.covers == period) == full
+    invariant full * period == position - start
+      or (position == end and end - start < (full + 1) * period)
+
+    covers = min(period, end - position)
+    copies.push(UnitCopy { start: position, end: position + covers, covers, edits: [] })
+    position += covers
+    spec full += Int(covers == period)
+  }
+
+  prove full >= options.min_copies
+  Region { start, end, unit: copy unit, copies }
+}
+
+// If the items repeat a unit that's whole copies of a shorter one, they repeat that one too.
+proof fn divisor_repeats<T: Equal>(items: [T], period: Int, shorter: Int) {
+  require 0 < period <= items.size and items[..items.size - period] == items[period..]
+  require is_power(items[..period], shorter)
+  claim items[..items.size - shorter] == items[shorter..]
+
+  prove every i in 0..items.size { items[i] == items[i % shorter] } by {
+    wraps(items, period, i)
+    wraps(items[..period], shorter, i % period)
+    prove i % period % shorter == i % shorter
+  }
+
+  prove every i in 0..items.size - shorter { items[i] == items[i + shorter] } by {
+    prove (i + shorter) % shorter == i % shorter
+  }
+}
+
+proof fn wraps<T: Equal>(items: [T], period: Int, index: Int) {
+  require 0 < period <= items.size and items[..items.size - period] == items[period..]
+  require 0 <= index < items.size
+  claim items[index] == items[index % period]
+  decreases index
+
+  if index >= period { wraps(items, period, index - period) }
 }

@@ -123,6 +123,7 @@ pub fn widen<T: Key + Copy>(
   claim if is_finished(items, old region, options) { is_finished(items, region, options) }
   claim min(room.start, old region.start) <= region.start
   claim region.end <= max(room.end, old region.end)
+  claim reach is :cautious or span_of(region).holds(span_of(old region))
 
   // In a second round, the start can use errors that the new end has to spare. More rounds would
   // creep through a neighbor a few copies at a time, and each one aligns the whole region.
@@ -140,6 +141,7 @@ fn wider<T: Key + Copy>(
 ) -> Region<T>? {
   claim if result is some(next) { is_finished(items, next, options) }
   claim if result is some(next) { room.start <= next.start and next.end <= room.end }
+  claim if result is some(next) { reach is :cautious or span_of(next).holds(span_of(region)) }
 
   patience = patience_for(if reach is :cautious { 0 } else { region.size() })
   limits = Limits { options, patience, reach }

@@ -7,6 +7,9 @@ import ./align { Span }
 import ./matches { match_sizes }
 import ./options { Options }
 
+// This many items seldom recur by chance, even in a long gene.
+const max_sample = 16
+
 // The items in `start..end`, as copies of their first `period`.
 pub data Run { start: Size, end: Size, period: Size }
 
@@ -71,7 +74,7 @@ fn runs_in_band<T: Equal>(items: [T], span: Span, band: Band, options: Options) 
     every run: Run { not run.is_sought(items, span, band, options) }
   }
 
-  spacing = matches_needed(band.shortest, options)
+  spacing = matches_needed(band.shortest, options) - sample_size(band, options) + 1
   var runs = List<Run>(), anchor = span.start + spacing - 1
   while anchor + band.shortest < span.end {
     invariant every run in runs { run.is_repeat(items, options) and run.is_in(span) }
@@ -98,7 +101,18 @@ fn matches_needed(period: Size, options: Options) -> Int {
   max((options.min_copies - 1) * period, options.min_score)
 }
 
-// Returns a repeat in which the anchor matches the item a period later, if there is one.
+// The anchors are close enough for each repeat to have this many of those items from one of them
+// on.
+fn sample_size(band: Band, options: Options) -> Size {
+  min((matches_needed(band.shortest, options) + 1) / 2, max_sample)
+}
+
+// Whether the run's items from the anchor on match those a period later, for this many at least.
+spec fn Run.matches_from(self, anchor: Int, size: Int) -> Bool {
+  @start <= anchor and anchor + size <= @end - @period
+}
+
+// Returns a repeat, if there's one in which the anchor's sample recurs a period later.
 fn run_at<T: Equal>(items: [T], span: Span, anchor: Size, band: Band, options: Options) -> Run? {
   require span.start <= anchor, anchor + band.shortest < span.end <= items.size
   require band.longest * options.min_copies <= span.end - span.start
@@ -107,12 +121,23 @@ fn run_at<T: Equal>(items: [T], span: Span, anchor: Size, band: Band, options: O
   claim if result is none {
     every run: Run {
       if run.is_sought(items, span, band, options) {
-        not (run.start <= anchor < run.end - run.period)
+        not run.matches_from(anchor, sample_size(band, options))
       }
     }
   }
 
-  longest = min(band.longest, span.end - anchor - 1)
+  // Nearly every anchor stops here.
+  size = sample_size(band, options)
+  longest = min(band.longest, span.end - anchor - size)
+  if longest < band.shortest { return none }
+  prove every run: Run {
+    if run.is_sought(items, span, band, options) and run.matches_from(anchor, size) {
+      run.period <= longest and recurs_at(items, anchor, size, run.period)
+    }
+  }
+
+  if not recurs(items, anchor, size, Band { ..band, longest }) { return none }
+
   count = longest - band.shortest + 1
   ahead =
     match_sizes(items[anchor..span.end], items[anchor + band.shortest..span.end], count, :forward)
@@ -120,7 +145,7 @@ fn run_at<T: Equal>(items: [T], span: Span, anchor: Size, band: Band, options: O
     match_sizes(items[span.start..anchor], items[span.start..anchor + longest], count, :backward)
   for period in band.shortest..longest + 1 {
     invariant every run: Run {
-      if run.is_sought(items, span, band, options) and run.start <= anchor < run.end - run.period {
+      if run.is_sought(items, span, band, options) and run.matches_from(anchor, 1) {
         run.period >= period
       }
     }
@@ -132,4 +157,26 @@ fn run_at<T: Equal>(items: [T], span: Span, anchor: Size, band: Band, options: O
   }
 
   none
+}
+
+// Whether this many items from `start` on recur at one of the band's periods.
+fn recurs<T: Equal>(items: [T], start: Size, size: Size, band: Band) -> Bool {
+  require start + band.longest + size <= items.size
+  claim result
+    or every period in band.shortest..=band.longest { not recurs_at(items, start, size, period) }
+
+  sample = items[start..start + size]
+  for period in band.shortest..=band.longest {
+    if items[start + period..start + period + size] == sample { return true }
+  }
+
+  false
+}
+
+spec fn recurs_at<T: Equal>(items: [T], start: Int, size: Int, period: Int) -> Bool {
+  0 <= start
+    and 0 <= size
+    and 0 <= period
+    and start + period + size <= items.size
+    and items[start + period..start + period + size] == items[start..start + size]
 }

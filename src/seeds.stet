@@ -33,7 +33,7 @@ const nowhere = -1
 
 // In a unit such as "acacaca", each fragment recurs before a whole period has passed. So a fragment
 // is also paired with the next few occurrences, in case one of them is an exact copy away.
-pub const max_occurrences = 4
+const max_occurrences = 4
 
 // For each item, where it last occurred before.
 fn earlier_items<T: Key + Copy>(items: [T]) -> List<Int> {
@@ -100,7 +100,7 @@ fn add_seeds<T: Equal>(
   }
 }
 
-pub fn widen<T: Equal>(items: [T], seed: Seed) -> Seed {
+fn widen<T: Equal>(items: [T], seed: Seed) -> Seed {
   period = seed.period
   var start = seed.start, end = seed.end
   while start > period and items[start - 1] == items[start - 1 - period] { start -= 1 }

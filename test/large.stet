@@ -49,6 +49,16 @@ fn has_regions(
   found == expected
 }
 
+// Each run of one letter is just too short, and matches the others at a great many periods.
+fn finds_no_near_miss() -> Bool {
+  var text = ""
+  for digit in 0..10 { text.add("a".repeat(size / 10 - 1) + "{digit}") }
+  options = Options { max_error_percent: 0, min_score: size / 10 }
+  is_right = tandem.find(text.bytes, options).is_empty()
+  if not is_right { Log.line("near misses: expected no region") }
+  is_right
+}
+
 fn main() -> u8 {
   var rng = random.new(1)
   half = random_bases(edit rng, size / 2)
@@ -62,6 +72,7 @@ fn main() -> u8 {
     has_periods("too few copies", noisy_copies(edit rng, half[..7]), [], min_copies: 150_000),
     has_regions(("abcdef", "abef"), (100_000, 100_000), 2, [(6, 600_002), (4, 399_998)]),
     has_regions(("abcdexy", "abcde"), (80_000, 88_000), 88_000, [(5, size)]),
+    finds_no_near_miss(),
   ]
 
   if results.has(false) { 1 } else { 0 }
