@@ -6,10 +6,10 @@
 // work depends on the items and edits that are passed, and hardly on the period.
 import ./describe { Alignment, Gap, GapKind }
 import ./options { Options }
-import ./region { UnitCopy, edit_cost }
+import ./region { UnitCopy, edit_cost, max_total }
 
 // The positions in `start..end`.
-pub data Span { start: Size, end: Size }
+pub data Span { start: Size, end: Size } where start <= end
 
 pub fn Span.holds(self, other: Span) -> Bool { @start <= other.start and other.end <= @end }
 
@@ -20,7 +20,21 @@ pub data Progress { size: Size = 0, covered: Size = 0, edits: Size = 0 }
 
 pub fn Progress.gain(self) -> Int { @size - edit_cost * @edits }
 
+pub fn Progress.is_under(self, limit: Int) -> Bool {
+  @size <= limit and @covered <= limit and @edits <= limit
+}
+
+// Whether this is as far as a path could get from `known`, through this many items. One with more
+// edits would be hopeless.
+pub spec fn Progress.can_follow(self, known: Progress, item_count: Int) -> Bool {
+  known.size <= @size <= known.size + item_count
+    and known.edits <= @edits <= known.edits + known.size + item_count + 256
+    and known.covered <= @covered <= known.covered + item_count + @edits - known.edits
+}
+
 pub fn Progress.less(self, piece: Progress) -> Progress {
+  require piece.size <= @size, piece.covered <= @covered, piece.edits <= @edits
+
   Progress {
     size: @size - piece.size,
     covered: @covered - piece.covered,
@@ -28,7 +42,7 @@ pub fn Progress.less(self, piece: Progress) -> Progress {
   }
 }
 
-pub fn progress_of<T>(copies: [UnitCopy<T>]) -> Progress {
+pub inline fn progress_of<T>(copies: [UnitCopy<T>]) -> Progress {
   Progress {
     size: copies.sum(piece => piece.end - piece.start),
     covered: copies.sum(piece => piece.covers),
@@ -36,9 +50,11 @@ pub fn progress_of<T>(copies: [UnitCopy<T>]) -> Progress {
   }
 }
 
-// `patience` is how many edits a path may fall behind the best one, or exceed the error limit by,
-// before it's dropped.
-pub data Limits { options: Options, patience: Size, reach: Reach = :eager }
+// How many edits a path may fall behind the best one, or exceed the error limit by, before it's
+// dropped.
+pub type Patience = Size where it <= 255
+
+pub data Limits { options: Options, patience: Patience, reach: Reach = :eager }
 
 // An eager extension goes on as long as that doesn't lower its gain, and the others have to raise
 // it. A cautious one also can't spend the errors that the known part has to spare, so it doesn't
@@ -53,6 +69,24 @@ pub data Extension { progress: Progress, gaps: List<Gap> }
 data Link { gap: Gap, previous: Size? }
 data Path { size: Size, covered: Size, last_link: Size? }
 
+// Whether each link leads to an earlier one, and each gap is among the items.
+spec fn are_linked(links: [Link], item_count: Int) -> Bool {
+  every i in 0..links.size {
+    links[i].gap.position <= item_count and (links[i].previous else -1) < i
+  }
+}
+
+// Whether each path is among the items, and is no further ahead in the unit than its edits allow.
+spec fn are_within(front: [Path?], item_count: Int, edits: Int, link_count: Int) -> Bool {
+  every slot in front {
+    if slot is some(path) {
+      path.size <= item_count
+        and path.covered <= path.size + edits
+        and (path.last_link else -1) < link_count
+    }
+  }
+}
+
 // Finds the stretch of a window that best fits a unit, given a position `anchor` near the stretch's
 // end at which a copy would begin. Returns the unit too, rotated to begin where the stretch does.
 pub fn align<T: Equal + Copy>(
@@ -62,6 +96,8 @@ pub fn align<T: Equal + Copy>(
   anchor: Size,
   limits: Limits,
 ) -> (List<T>, Alignment) {
+  claim never panics
+  claim result.0.size == unit.size and window.start <= result.1.start <= result.1.end <= window.end
   require unit.size > 0, window.start <= anchor <= window.end <= items.size
 
   back = extend(items[window.start..anchor], unit, :backward, limits).progress
@@ -90,13 +126,29 @@ pub fn extend<T: Equal>(
   limits: Limits,
   known: Progress = Progress {},
 ) -> Extension {
-  require unit.size > 0
+  require unit.size > 0, known.is_under(4 * max_total)
+  claim never panics
+  claim result.progress.can_follow(known, items.size)
+  claim every gap in result.gaps { gap.position <= items.size }
 
   var links = List<Link>(), next = List<Path?>()
   var front: List<Path?> = [Path { size: 0, covered: 0, last_link: none }]
   var best = known, best_link: Size? = none, top_gain = known.gain(), edits = known.edits
   loop {
-    for edit slot in front {
+    invariant known.edits <= edits <= known.edits + known.size + items.size + 256
+    invariant best.can_follow(known, items.size) and (best_link else -1) < links.size
+    invariant known.gain() <= top_gain <= known.size + items.size
+    invariant are_linked(links, items.size)
+    invariant are_within(front, items.size, edits - known.edits, links.size)
+
+    for index in 0..front.size {
+      invariant best.can_follow(known, items.size) and (best_link else -1) < links.size
+      invariant known.gain() <= top_gain <= known.size + items.size
+      invariant are_within(front, items.size, edits - known.edits, links.size)
+      invariant edits < known.edits + known.size + items.size + 256
+        or every i in 0..index { front[i] is none }
+
+      edit slot = front[index]
       edit path = slot else continue
       matched = count_matches(items, unit, direction, path)
       path.size += matched
@@ -118,7 +170,14 @@ pub fn extend<T: Equal>(
 
     first = front.find_where(path => path is not none) else break
     last = front.find_last_where(path => path is not none) else break
-    add_edit(front[first..last + 1], unit.size, items.size, edit next, edit links)
+    add_edit(
+      front[first..last + 1],
+      unit.size,
+      items.size,
+      edit next,
+      edit links,
+      proof_only(edits - known.edits),
+    )
     swap(edit front, edit next)
     edits += 1
   }
@@ -127,6 +186,9 @@ pub fn extend<T: Equal>(
 }
 
 fn count_matches<T: Equal>(items: [T], unit: [T], direction: Direction, path: Path) -> Size {
+  require unit.size > 0, path.size <= items.size
+  claim path.size + result <= items.size
+
   var position = path.size, offset = path.covered % unit.size
   while position < items.size and nth(items, position, direction) == nth(unit, offset, direction) {
     position += 1
@@ -140,7 +202,7 @@ pub inline fn nth<T>(items: [T], index: Size, direction: Direction) -> read T {
   items[if direction is :forward { index } else { items.size - 1 - index }]
 }
 
-fn is_better(progress: Progress, best: Progress, period: Size, limits: Limits) -> Bool {
+inline fn is_better(progress: Progress, best: Progress, period: Size, limits: Limits) -> Bool {
   if limits.reach is :whole {
     return progress.size - progress.edits > best.size - best.edits
   }
@@ -156,7 +218,7 @@ fn is_enough(progress: Progress, period: Size, options: Options) -> Bool {
   progress.gain() - period >= options.min_score and progress.covered >= 2 * period
 }
 
-fn is_hopeless(progress: Progress, known: Progress, top_gain: Int, limits: Limits) -> Bool {
+inline fn is_hopeless(progress: Progress, known: Progress, top_gain: Int, limits: Limits) -> Bool {
   ignored = if limits.reach is :cautious { known } else { Progress {} }
   edits = progress.edits - ignored.edits - limits.patience
   top_gain - progress.gain() > edit_cost * limits.patience
@@ -171,9 +233,19 @@ fn add_edit(
   item_count: Size,
   edit next: List<Path?>,
   edit links: List<Link>,
+  edits: ProofOnly<Int>,
 ) {
+  require period > 0
+  proved require are_linked(links, item_count) and are_within(front, item_count, edits, links.size)
+  proved require 0 <= edits and item_count + edits <= 16 * max_total
+  claim are_linked(links, item_count) and are_within(next, item_count, edits + 1, links.size)
+  claim links.size >= old links.size
+
   next.clear()
   for diagonal in -1..min(front.size + 2, period) - 1 {
+    invariant are_linked(links, item_count) and are_within(next, item_count, edits + 1, links.size)
+    invariant links.size >= old links.size
+
     // On a tie, the first of these stays. So a substitution is preferred to a gap.
     var best: Path? = none, gap: Gap? = none
     if path_on(front, diagonal, period) is some(path) and path.size < item_count {
@@ -213,6 +285,12 @@ inline fn path_on(front: [Path?], diagonal: Int, period: Size) -> Path? {
 }
 
 fn gaps_up_to(links: [Link], last: Size?) -> List<Gap> {
+  proved require every i in 0..links.size { (links[i].previous else -1) < i }
+  proved require (last else -1) < links.size
+  claim every gap in result {
+    any link in links { link.gap == gap }
+  }
+
   var gaps = List<Gap>(), link = last
   while link is some(index) {
     gaps.push(links[index].gap)

@@ -1,5 +1,5 @@
 // Aligns a guess at a unit with the items, and describes the region that comes of it.
-import ./align { Limits, Span, align }
+import ./align { Limits, Patience, Span, align }
 import ./describe { describe }
 import ./options { Options }
 import ./region { Region }
@@ -35,7 +35,7 @@ pub fn fit<T: Key + Copy>(items: [T], window: Span, guess: Guess<T>, limits: Lim
 
 // The more of a repeat there is, the longer the bad patch that's worth trying to cross. The time
 // for each edit grows with this too, which is why it levels off.
-pub fn patience_for(size: Int) -> Size { min(3 + size.isqrt(), 24) }
+pub fn patience_for(size: Size) -> Patience { min(3 + size.isqrt(), 24) }
 
 // The unit as it goes on after this many of its repeated items.
 pub fn rotated<T: Copy>(unit: [T], covered: Size) -> List<T> {

@@ -18,7 +18,7 @@ pub data Options {
   max_period: Size? = none,
 }
 
-pub fn Options.allows_edits(self, edits: Int, size: Int) -> Bool {
+pub inline fn Options.allows_edits(self, edits: Int, size: Int) -> Bool {
   edits * 100 <= size * @max_error_percent
 }
 

@@ -4,6 +4,10 @@
 // still gains, and large enough that unrelated items lose, even with only four kinds of item.
 pub const edit_cost = 3
 
+// No region covers more of its unit's items than this, or has more edits. A list has at most 2^48
+// items, and this leaves room to add and multiply without overflow.
+pub const max_total = 1 << 50
+
 // An insertion goes before the unit's item, and the other two replace or remove that item.
 pub type Change<T> = substitute(T) | insert(T) | delete
 

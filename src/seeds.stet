@@ -17,8 +17,15 @@ pub fn Seed.within(self, start: Size, end: Size) -> Seed? {
 
 // Returns the most convincing seeds first, which are those that match for the most periods.
 pub fn find_seeds<T: Key + Copy>(items: [T], max_period: Size) -> List<Seed> {
+  claim never panics
+  claim every seed in result { seed.end <= items.size }
+
   var seeds = List<Seed>(), earlier = earlier_items(items), fragment_size: Size = 1
   while earlier.any(position => position != nowhere) {
+    invariant points_back(earlier) and fragment_size > 0
+    invariant earlier.is_empty() or earlier.size + fragment_size <= items.size + 1
+    invariant every seed in seeds { seed.end <= items.size }
+
     add_seeds(items, earlier, fragment_size, max_period, edit seeds)
     earlier = earlier_doubles(earlier, fragment_size)
     fragment_size *= 2
@@ -31,14 +38,23 @@ pub fn find_seeds<T: Key + Copy>(items: [T], max_period: Size) -> List<Seed> {
 // In a list of earlier occurrences, this marks a fragment that has none.
 const nowhere = -1
 
+spec fn points_back(earlier: [Int]) -> Bool {
+  every position in 0..earlier.size { nowhere <= earlier[position] < position }
+}
+
 // In a unit such as "acacaca", each fragment recurs before a whole period has passed. So a fragment
 // is also paired with the next few occurrences, in case one of them is an exact copy away.
 const max_occurrences = 4
 
 // For each item, where it last occurred before.
 fn earlier_items<T: Key + Copy>(items: [T]) -> List<Int> {
+  claim result.size == items.size and points_back(result)
+
   var last_seen = Map<T, Int>(), earlier = List<Int>()
   for position, item in items {
+    invariant earlier.size == position and points_back(earlier)
+    invariant every _, last in last_seen { nowhere <= last < position }
+
     edit last = last_seen.get_or_insert(item, nowhere)
     earlier.push(last)
     last = position
@@ -50,9 +66,14 @@ fn earlier_items<T: Key + Copy>(items: [T]) -> List<Int> {
 // Given where each fragment of one size last occurred, returns that for fragments of twice the
 // size.
 fn earlier_doubles(earlier: [Int], half: Size) -> List<Int> {
+  proved require points_back(earlier)
+  claim result.size == max(earlier.size - half, 0) and points_back(result)
+
   // A fragment is named by its first occurrence, so a double is a pair of names.
   var names = List<Int>(), recurs = List.filled(earlier.size, false)
   for position, before in earlier {
+    invariant names.size == position and every name in names { 0 <= name < position }
+
     names.push(if before == nowhere { position } else { names[before] })
     if before != nowhere { recurs[names[before]] = true }
   }
@@ -60,12 +81,26 @@ fn earlier_doubles(earlier: [Int], half: Size) -> List<Int> {
   count = max(earlier.size - half, 0)
   var by_first_half = List<Int>()
   for position in 0..count {
+    invariant every seen in by_first_half { 0 <= seen < position }
+    invariant every j in 0..by_first_half.size {
+      every i in 0..j { by_first_half[i] < by_first_half[j] }
+    }
+
     if recurs[names[position]] { by_first_half.push(position) }
   }
 
   by_first_half.sort_by_int(position => names[position])
+  prove every j in 0..by_first_half.size {
+    every i in 0..j {
+      names[by_first_half[i]] != names[by_first_half[j]] or by_first_half[i] < by_first_half[j]
+    }
+  }
+
   var doubles = List.filled(count, nowhere), by_second_half = List.filled(earlier.size, nowhere)
-  for position in by_first_half {
+  for index, position in by_first_half {
+    invariant doubles.size == count and points_back(doubles)
+    invariant every seen in by_second_half { seen == nowhere or by_first_half[..index].has(seen) }
+
     before = replace(edit by_second_half[names[position + half]], position)
     if before != nowhere and names[before] == names[position] { doubles[position] = before }
   }
@@ -81,10 +116,16 @@ fn add_seeds<T: Equal>(
   max_period: Size,
   edit seeds: List<Seed>,
 ) {
+  require fragment_size > 0, earlier.size + fragment_size <= items.size + 1
+  proved require points_back(earlier)
+  claim every seed in seeds { (old seeds).has(seed) or seed.end <= items.size }
+
   var matched_until = List.filled(min(max_period, items.size) + 1, 0)
   for position, nearest in earlier {
     var before = nearest
     for tries in 0..max_occurrences {
+      invariant nowhere <= before < position
+
       period = position - before
       if before == nowhere or period > max_period { break }
       if tries > 0 and period >= 2 * fragment_size { break }
@@ -101,6 +142,9 @@ fn add_seeds<T: Equal>(
 }
 
 fn widen<T: Equal>(items: [T], seed: Seed) -> Seed {
+  require seed.end <= items.size
+  claim result.end <= items.size
+
   period = seed.period
   var start = seed.start, end = seed.end
   while start > period and items[start - 1] == items[start - 1 - period] { start -= 1 }
