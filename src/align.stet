@@ -42,7 +42,12 @@ pub fn Progress.less(self, piece: Progress) -> Progress {
   }
 }
 
-pub inline fn progress_of<T>(copies: [UnitCopy<T>]) -> Progress {
+pub fn progress_of<T>(copies: [UnitCopy<T>]) -> Progress {
+  proved require every piece in copies { piece.start <= piece.end }
+  proved require copies.sum(piece => piece.end - piece.start) <= max_total
+  proved require copies.sum(piece => piece.covers) <= max_total
+  proved require copies.sum(piece => piece.edits.size) <= max_total
+
   Progress {
     size: copies.sum(piece => piece.end - piece.start),
     covered: copies.sum(piece => piece.covers),

@@ -5,6 +5,7 @@
 // often.
 import ./align { Span }
 import ./finish { is_finished, passes }
+import ./fit { lies_in, span_of }
 import ./grow { Probe, grow, grow_onward, has_strayed, probe }
 import ./multiples { score_to_beat }
 import ./options { Options }
@@ -22,8 +23,28 @@ const long_alignment = 64
 // A fixed one is taken as it stands.
 pub data Candidate<T> { region: Region<T>, rank: Int, origin: Span, is_fixed: Bool = false }
 
+pub fn Candidate.exact(take region: Region<T>, is_fixed: Bool) -> Candidate<T> {
+  proved require region.is_in_bounds()
+
+  Candidate { rank: region.score(), origin: span_of(region), region, is_fixed }
+}
+
+// A simpler reading of the candidate that had this rank and origin. It can't rank any higher.
+pub fn Candidate.in_place_of(rank: Int, origin: Span, take region: Region<T>) -> Candidate<T> {
+  proved require region.is_in_bounds()
+
+  Candidate { rank: min(rank, region.score()), origin, region }
+}
+
+pub spec fn Candidate.is_valid<T: Key + Copy>(self, items: [T], options: Options) -> Bool {
+  is_finished(items, @region, options) and @origin.end <= items.size
+}
+
 // Returns the window's seeds, with positions that are indexes into all of the items.
 fn seeds_in<T: Key + Copy>(items: [T], window: Span, options: Options) -> List<Seed> {
+  require window.end <= items.size
+  claim every seed in result { seed.is_in(window) }
+
   inside = items[window.start..window.end]
   find_seeds(inside, options.max_period else inside.size).map(local => Seed {
     ..local,
@@ -39,14 +60,23 @@ pub fn find_candidates<T: Key + Copy>(
   window: Span,
   options: Options,
 ) -> List<Candidate<T>> {
-  require window.start <= window.end <= items.size, options.min_copies == 2
-  claim every candidate in result { is_finished(items, candidate.region, options) }
+  require window.end <= items.size, options.min_copies == 2
+  claim never panics
+  claim every candidate in result { candidate.is_valid(items, options) }
 
   var candidates = List<Candidate<T>>(), history = History.new(window)
   for seed in seeds_in(items, window, options) {
+    invariant history.window == window
+    invariant every candidate in candidates { candidate.is_valid(items, options) }
+
     if history.is_exhausted(seed) or history.explains(items, seed) { continue }
     var pending: List<(Seed, Span)> = [(seed, window)]
     while pending.pop() is some((part, room)) {
+      invariant history.window == window
+      invariant every candidate in candidates { candidate.is_valid(items, options) }
+
+      invariant every waiting in pending { waiting.0.is_in(waiting.1) and window.holds(waiting.1) }
+
       region = attempt(items, room, part, options, edit history) else continue
 
       // A region can drift away from its seed toward a better stretch, so what it leaves of the
@@ -72,7 +102,12 @@ fn attempt<T: Key + Copy>(
   options: Options,
   edit history: History,
 ) -> Region<T>? {
-  claim if result is some(region) { is_finished(items, region, options) }
+  require seed.is_in(window), history.window.holds(window), window.end <= items.size
+  claim if result is some(region) {
+    is_finished(items, region, options) and lies_in(items, region, window)
+  }
+
+  claim history.window == old history.window
 
   Probe { is_promising, passed } = probe(items, window, seed, options)
   if not is_promising {
@@ -91,20 +126,22 @@ fn attempt<T: Key + Copy>(
   if passes(items, region, options) { region } else { none }
 }
 
-fn spanning<T>(span: Span, region: Region<T>) -> Span {
+inline fn spanning<T>(span: Span, region: Region<T>) -> Span {
   Span { start: min(span.start, region.start), end: max(span.end, region.end) }
 }
 
 data Summary { span: Span, period: Size, rank: Int, score_to_beat: Int }
 
-// For each position from `start` on, how many long alignments have passed it, and the index of the
+// For each position in the window, how many long alignments have passed it, and the index of the
 // best candidate that holds it.
-type History { start: Size, attempts: List<u8>, best: List<Size?>, summaries: List<Summary> }
+type History { window: Span, attempts: List<u8>, best: List<Size?>, summaries: List<Summary> }
+  where attempts.size == window.end - window.start and best.size == attempts.size
+  claim every slot in @best { (slot else -1) < @summaries.size }
 
 fn History.new(window: Span) -> History {
   size = window.end - window.start
   History {
-    start: window.start,
+    window,
     attempts: List.filled(size, u8(0)),
     best: List.filled(size, none),
     summaries: [],
@@ -112,8 +149,10 @@ fn History.new(window: Span) -> History {
 }
 
 fn History.add_attempt(edit self, span: Span) {
+  require @window.holds(span)
+
   if span.end - span.start < long_alignment { return }
-  for edit count in @attempts[span.start - @start..span.end - @start] {
+  for edit count in @attempts[span.start - @window.start..span.end - @window.start] {
     if count < max_attempts { count += 1 }
   }
 }
@@ -121,6 +160,9 @@ fn History.add_attempt(edit self, span: Span) {
 // Records a candidate, and returns its rank. That's its score, unless it's only a little better
 // than a candidate in the same place with a shorter period, in which case it ties with that one.
 fn History.add_candidate<T>(edit self, region: Region<T>) -> Int {
+  require @window.start <= region.start < region.end <= @window.end
+  proved require region.is_in_bounds()
+
   var rank = region.score()
   if @best_at((region.start + region.end) / 2) is some(rival)
       and rival.period < region.period()
@@ -128,9 +170,8 @@ fn History.add_candidate<T>(edit self, region: Region<T>) -> Int {
     rank = min(rank, rival.rank)
   }
 
-  span = Span { start: region.start, end: region.end }
   @add_summary(Summary {
-    span,
+    span: span_of(region),
     period: region.period(),
     rank,
     score_to_beat: score_to_beat(region),
@@ -140,7 +181,13 @@ fn History.add_candidate<T>(edit self, region: Region<T>) -> Int {
 }
 
 fn History.add_summary(edit self, summary: Summary) {
-  for position in summary.span.start - @start..summary.span.end - @start {
+  require @window.holds(summary.span)
+
+  for position in summary.span.start - @window.start..summary.span.end - @window.start {
+    invariant @best.size == @attempts.size
+      and every slot in @best { (slot else -1) <= @summaries.size }
+    invariant every later in position..@best.size { (@best[later] else -1) < @summaries.size }
+
     if @best[position] is some(index) and @summaries[index].rank >= summary.rank { continue }
     @best[position] = @summaries.size
   }
@@ -148,16 +195,24 @@ fn History.add_summary(edit self, summary: Summary) {
   @summaries.push(summary)
 }
 
-fn History.best_at(self, position: Size) -> Summary? { @summaries[try @best[position - @start]] }
+fn History.best_at(self, position: Size) -> Summary? {
+  require @window.start <= position < @window.end
+
+  @summaries[try @best[position - @window.start]]
+}
 
 fn History.is_exhausted(self, seed: Seed) -> Bool {
-  @attempts[seed.start - @start] >= max_attempts
-    and @attempts[seed.end - 1 - @start] >= max_attempts
+  require seed.is_in(@window)
+
+  @attempts[seed.start - @window.start] >= max_attempts
+    and @attempts[seed.end - 1 - @window.start] >= max_attempts
 }
 
 // Whether the seed lies in a candidate, and offers neither a shorter period nor a longer one under
 // which that candidate's errors recur.
 fn History.explains<T: Equal>(self, items: [T], seed: Seed) -> Bool {
+  require seed.is_in(@window), @window.end <= items.size
+
   Summary { span, period, .. } = @best_at(seed.start) else return false
   if seed.start - seed.period < span.start or seed.end > span.end { return false }
   if seed.period <= period { return seed.period == period }

@@ -6,12 +6,23 @@ import ./region { Region }
 // Whether such a cut leaves two full copies within the error limit. With a minimum of two, a region
 // may go on to a match to complete its second copy, so the new end has to be a match too.
 pub fn has_better_cut<T>(region: Region<T>, options: Options) -> Bool {
+  proved require region.is_in_bounds()
+  claim never panics
+  claim not result or region.copies.any(piece => not piece.edits.is_empty())
+
   whole = progress_of(region.copies)
 
   // Cutting off a match never helps, so only the ends of each run of matches are tried.
   var run_start = Progress {}, covered: Size = 0
-  for piece in region.copies {
-    for step in piece.edits {
+  for index, piece in region.copies {
+    invariant covered == region.copies[..index].sum(done => done.covers)
+    invariant run_start.edits == region.copies[..index].sum(done => done.edits.size)
+    invariant run_start.size <= whole.size and run_start.covered <= covered
+
+    for count, step in piece.edits {
+      invariant run_start.edits == region.copies[..index].sum(done => done.edits.size) + count
+      invariant run_start.size <= whole.size and run_start.covered <= covered + piece.covers
+
       run_end = Progress {
         size: step.position - region.start,
         covered: covered + step.offset,
@@ -33,7 +44,7 @@ pub fn has_better_cut<T>(region: Region<T>, options: Options) -> Bool {
 }
 
 // Whether the region would be better if it began or ended with this run, which may be empty.
-fn is_better_from(
+inline fn is_better_from(
   run_start: Progress,
   run_end: Progress,
   whole: Progress,

@@ -10,6 +10,7 @@ pub type GapKind = inserted | deleted
 pub data Alignment { start: Size, end: Size, gaps: List<Gap> }
 
 pub fn describe<T: Equal + Copy>(items: [T], unit: [T], alignment: Alignment) -> Region<T> {
+  claim never panics
   require unit.size > 0, alignment.start <= alignment.end <= items.size
   claim result.is_sound(items)
   claim result.start == alignment.start and result.end == alignment.end
@@ -17,6 +18,14 @@ pub fn describe<T: Equal + Copy>(items: [T], unit: [T], alignment: Alignment) ->
   root = unit[..root_size(unit)]
   var copies = List<UnitCopy<T>>(), position = alignment.start, next_gap: Size = 0
   while position < alignment.end {
+    invariant next_gap <= alignment.gaps.size
+    invariant copies.sum(piece => piece.end - piece.start) == position - alignment.start
+    invariant copies.sum(piece => piece.covers) <= position - alignment.start + next_gap
+    invariant copies.sum(piece => piece.edits.size) <= position - alignment.start + next_gap
+    invariant every piece in copies {
+      alignment.start <= piece.start and piece.is_in_bounds(root.size, alignment.end)
+    }
+
     piece = read_copy(items[..alignment.end], position, root, alignment.gaps, edit next_gap)
     position = piece.end
     copies.push(piece)
@@ -36,6 +45,8 @@ fn read_copy<T: Equal + Copy>(
   require start <= items.size
   claim result.start == start and result.describes(unit, items)
   claim result.covers == unit.size or result.end == items.size
+  claim result.is_in_bounds(unit.size, items.size) and next_gap <= max(old next_gap, gaps.size)
+  claim max(result.covers, result.edits.size) <= result.end - start + next_gap - old next_gap
 
   var edits = List<Edit<T>>(), position = start, offset: Size = 0
   while offset < unit.size and position < items.size {
@@ -43,6 +54,10 @@ fn read_copy<T: Equal + Copy>(
     invariant applied(unit, edits, offset) == items[start..position]
     invariant are_placed(unit, edits, start)
     invariant every step in edits { step.is_true_to(unit, items) }
+    invariant UnitCopy { start, end: position, covers: offset, edits }.is_in_bounds(
+      unit.size, items.size,
+    )
+    invariant max(offset, edits.size) <= position - start + next_gap - old next_gap
 
     if gaps.get(next_gap) is some(gap) and gap.position == position {
       next_gap += 1

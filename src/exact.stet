@@ -4,7 +4,7 @@
 // out, each exact repeat that's still free becomes a candidate as it stands.
 import ./align { Span }
 import ./describe { shorter_period }
-import ./finish { is_finished }
+import ./finish { is_beyond_improvement, is_finished }
 import ./options { Options }
 import ./region { Region, UnitCopy, is_power, tiles }
 import ./runs { Run, find_runs }
@@ -110,6 +110,9 @@ fn region_of<T: Key + Copy>(items: [T], run: Run, options: Options) -> Region<T>
       copies[i].covers == period or (i == copies.size - 1 and position == end)
     }
 
+    invariant copies.sum(piece => piece.end - piece.start) == position - start
+    invariant copies.sum(piece => piece.covers) == position - start
+    invariant every piece in copies { start <= piece.start and piece.is_in_bounds(period, end) }
     invariant items[position..min(position + period, end)] == unit[..min(period, end - position)]
     invariant copies.count(piece => piece.covers == period) == full
     invariant full * period == position - start
@@ -122,7 +125,10 @@ fn region_of<T: Key + Copy>(items: [T], run: Run, options: Options) -> Region<T>
   }
 
   prove full >= options.min_copies
-  Region { start, end, unit: copy unit, copies }
+  region = Region { start, end, unit: copy unit, copies }
+  prove region.is_sound(items) and region.ends_match(items)
+  proof is_beyond_improvement(region, Options { ..options, min_copies: 2 })
+  region
 }
 
 // If the items repeat a unit that's whole copies of a shorter one, they repeat that one too.

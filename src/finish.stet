@@ -7,7 +7,9 @@ import ./vote { correction }
 // Whether the region meets the options, has a match at each end, and can't plainly be improved.
 pub fn passes<T: Key + Copy>(items: [T], region: Region<T>, options: Options) -> Bool {
   require region.end <= items.size
-  claim if result and region.is_sound(items) { is_finished(items, region, options) }
+  proved require region.is_sound(items)
+  claim never panics
+  claim if result { is_finished(items, region, options) }
 
   options.accepts(region)
     and has_matching_ends(items, region)
@@ -15,7 +17,7 @@ pub fn passes<T: Key + Copy>(items: [T], region: Region<T>, options: Options) ->
     and not has_better_cut(region, options)
 }
 
-fn has_matching_ends<T: Equal>(items: [T], region: Region<T>) -> Bool {
+inline fn has_matching_ends<T: Equal>(items: [T], region: Region<T>) -> Bool {
   [first, .., last] = region.copies else return false
   last.covers > 0
     and items[region.start] == region.unit[0]
@@ -29,6 +31,22 @@ pub spec fn is_finished<T: Key + Copy>(items: [T], region: Region<T>, options: O
   region.is_sound(items)
     and options.are_met_by(region)
     and region.ends_match(items)
-    and correction(region, options.max_period) is none
-    and not has_better_cut(region, options)
+    and is_upheld(region, options.max_period)
+    and is_best_uncut(region, options)
+}
+
+// These two only say that the region passed a check. That the checks are right is tested.
+pub spec fn is_upheld<T: Key + Copy>(region: Region<T>, max_period: Size?) -> Bool {
+  opaque
+  region.is_in_bounds() and correction(region, max_period) is none
+}
+
+pub spec fn is_best_uncut<T>(region: Region<T>, options: Options) -> Bool {
+  opaque
+  region.is_in_bounds() and not has_better_cut(region, options)
+}
+
+pub proof fn is_beyond_improvement<T: Key + Copy>(region: Region<T>, options: Options) {
+  require region.is_in_bounds() and every piece in region.copies { piece.edits.is_empty() }
+  claim is_upheld(region, options.max_period) and is_best_uncut(region, options)
 }

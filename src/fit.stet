@@ -13,6 +13,10 @@ pub fn realign<T: Key + Copy>(
   guess: Guess<T>,
   options: Options,
 ) -> Region<T> {
+  require guess.unit.size > 0, span.start <= guess.anchor <= span.end <= items.size
+  proved require region.is_in_bounds()
+  claim lies_in(items, result, span)
+
   refit(items, span, region, guess, Options { ..options, max_error_percent: 33 })
 }
 
@@ -23,11 +27,16 @@ pub fn refit<T: Key + Copy>(
   guess: Guess<T>,
   options: Options,
 ) -> Region<T> {
+  require guess.unit.size > 0, window.start <= guess.anchor <= window.end <= items.size
+  proved require region.is_in_bounds()
+  claim lies_in(items, result, window)
+
   fit(items, window, guess, Limits { options, patience: patience_for(region.size()) })
 }
 
 pub fn fit<T: Key + Copy>(items: [T], window: Span, guess: Guess<T>, limits: Limits) -> Region<T> {
-  claim result.is_sound(items)
+  require guess.unit.size > 0, window.start <= guess.anchor <= window.end <= items.size
+  claim lies_in(items, result, window)
 
   (unit, alignment) = align(items, window, guess.unit, guess.anchor, limits)
   describe(items, unit, alignment)
@@ -39,13 +48,26 @@ pub fn patience_for(size: Size) -> Patience { min(3 + size.isqrt(), 24) }
 
 // The unit as it goes on after this many of its repeated items.
 pub fn rotated<T: Copy>(unit: [T], covered: Size) -> List<T> {
+  require unit.size > 0
+  claim result.size == unit.size
+
   phase = covered % unit.size
   unit[phase..] + unit[..phase]
 }
 
 // The region's own unit, anchored at its end.
 pub fn unchanged<T: Copy>(region: Region<T>) -> Guess<T> {
+  proved require region.is_in_bounds()
+  claim result.unit.size > 0 and result.anchor == region.end
+
   Guess { unit: rotated(region.unit, region.covered()), anchor: region.end }
 }
 
-pub fn span_of<T>(region: Region<T>) -> Span { Span { start: region.start, end: region.end } }
+pub inline fn span_of<T>(region: Region<T>) -> Span {
+  Span { start: region.start, end: region.end }
+}
+
+// Whether the region is true to the items, and inside the window.
+pub spec fn lies_in<T: Equal + Copy>(items: [T], region: Region<T>, window: Span) -> Bool {
+  region.is_sound(items) and window.start <= region.start and region.end <= window.end <= items.size
+}

@@ -2,10 +2,10 @@
 import ./align { Direction, Limits, Progress, Reach, Span, extend, progress_of }
 import ./cuts { has_better_cut }
 import ./finish { is_finished, passes }
-import ./fit { fit, patience_for, realign, refit, rotated, span_of, unchanged }
+import ./fit { fit, lies_in, patience_for, realign, refit, rotated, span_of, unchanged }
 import ./multiples { score_to_beat, shorter_reading }
 import ./options { Options }
-import ./region { Region }
+import ./region { Region, max_total }
 import ./seeds { Seed }
 import ./vote { Guess, correction, max_votes, vote }
 
@@ -23,7 +23,8 @@ pub data Probe { is_promising: Bool, passed: Span }
 
 // Most seeds are chance matches. This rejects them in time that doesn't depend on the period.
 pub fn probe<T: Equal>(items: [T], window: Span, seed: Seed, options: Options) -> Probe {
-  require window.start <= seed.start - seed.period, seed.end <= window.end <= items.size
+  require seed.is_in(window), window.end <= items.size
+  claim window.holds(result.passed)
 
   Seed { period, start, end } = seed
   loose = loosened(options)
@@ -43,8 +44,8 @@ pub fn probe<T: Equal>(items: [T], window: Span, seed: Seed, options: Options) -
 
 // Returns the best region that the seed leads to, which the options may or may not accept.
 pub fn grow<T: Key + Copy>(items: [T], window: Span, seed: Seed, options: Options) -> Region<T> {
-  require window.start <= seed.start - seed.period, seed.end <= window.end <= items.size
-  claim result.is_sound(items)
+  require seed.is_in(window), window.end <= items.size
+  claim lies_in(items, result, window)
 
   guess = first_guess(items, seed)
   patience = patience_for(seed.size())
@@ -78,15 +79,15 @@ pub fn grow_onward<T: Key + Copy>(
   seed: Seed,
   options: Options,
 ) -> Region<T> {
-  require window.start <= seed.start - seed.period, seed.end <= window.end <= items.size
-  claim result.is_sound(items)
+  require seed.is_in(window), window.end <= items.size
+  claim lies_in(items, result, window)
 
   onward = Span { ..window, start: seed.start - seed.period }
   limits = Limits { options, patience: patience_for(seed.size()) }
   refine(items, onward, fit(items, onward, first_guess(items, seed), limits), options)
 }
 
-fn first_guess<T: Copy>(items: [T], seed: Seed) -> Guess<T> {
+inline fn first_guess<T: Copy>(items: [T], seed: Seed) -> Guess<T> {
   Guess { unit: copy items[seed.end - seed.period..seed.end], anchor: seed.end }
 }
 
@@ -97,7 +98,8 @@ fn refine<T: Key + Copy>(
   take first: Region<T>,
   options: Options,
 ) -> Region<T> {
-  claim if (old first).is_sound(items) { result.is_sound(items) }
+  proved require lies_in(items, first, window)
+  claim lies_in(items, result, window)
 
   var best = settle(items, window, first, options)
   while with_shorter_period(items, best, options) is some(shorter) {
@@ -120,9 +122,8 @@ pub fn widen<T: Key + Copy>(
 ) {
   from items
 
-  claim if is_finished(items, old region, options) { is_finished(items, region, options) }
-  claim min(room.start, old region.start) <= region.start
-  claim region.end <= max(room.end, old region.end)
+  proved require is_finished(items, region, options) and lies_in(items, region, room)
+  claim is_finished(items, region, options) and lies_in(items, region, room)
   claim reach is :cautious or span_of(region).holds(span_of(old region))
 
   // In a second round, the start can use errors that the new end has to spare. More rounds would
@@ -139,8 +140,12 @@ fn wider<T: Key + Copy>(
   options: Options,
   reach: Reach,
 ) -> Region<T>? {
-  claim if result is some(next) { is_finished(items, next, options) }
-  claim if result is some(next) { room.start <= next.start and next.end <= room.end }
+  proved require is_finished(items, region, options) and lies_in(items, region, room)
+  claim never panics
+  claim if result is some(next) {
+    is_finished(items, next, options) and lies_in(items, next, room)
+  }
+
   claim if result is some(next) { reach is :cautious or span_of(next).holds(span_of(region)) }
 
   patience = patience_for(if reach is :cautious { 0 } else { region.size() })
@@ -149,15 +154,23 @@ fn wider<T: Key + Copy>(
 
   // The best way past an end can line that end's last full copy up differently, so the final look
   // aligns it again.
-  head = progress_of(if reach is :cautious { [] } else { region.copies[..1] })
-  tail =
-    progress_of(if reach is :cautious { [] } else { region.copies[region.full_copies() - 1..] })
+  (first, last) = if reach is :cautious {
+    (0, region.copies.size)
+  } else {
+    (1, region.full_copies() - 1)
+  }
+
+  proof copies_split(region, first, last)
+  head = progress_of(region.copies[..first])
+  tail = progress_of(region.copies[last..])
   before = items[room.start..region.start + head.size]
   back = further(before, region.unit, :backward, limits, own, head)
   onward = rotated(region.unit, own.covered - tail.covered)
   both = further(items[region.end - tail.size..room.end], onward, :forward, limits, back, tail)
   if both == own { return none }
 
+  prove room.start <= region.start - (back.size - own.size) <= region.start + head.size
+  prove region.end - tail.size <= region.end + both.size - back.size <= room.end
   span = Span {
     start: region.start - (back.size - own.size),
     end: region.end + both.size - back.size,
@@ -170,11 +183,27 @@ fn wider<T: Key + Copy>(
 
   // Mending can give up a few items. After the final look, nothing would search those again.
   var next = mend(items, widened, options)
-  if next.score() <= region.score() { return none }
+  if not outscores(next, region) { return none }
   while simplified(items, next, options) is some(shorter) { next = shorter }
   is_in_place =
     room.holds(span_of(next)) and (reach is :cautious or span_of(next).holds(span_of(region)))
   if is_in_place and passes(items, next, options) { next } else { none }
+}
+
+// The copies before `first` and those from `last` on are together no more than the whole region.
+proof fn copies_split<T>(region: Region<T>, first: Int, last: Int) {
+  require region.is_in_bounds() and 0 <= first <= last <= region.copies.size
+
+  spec head = region.copies[..first]
+  spec tail = region.copies[last..]
+  claim 0 <= head.sum(piece => piece.end - piece.start)
+    and 0 <= tail.sum(piece => piece.end - piece.start)
+  claim head.sum(piece => piece.end - piece.start) + tail.sum(piece => piece.end - piece.start)
+    <= region.end - region.start
+  claim head.sum(piece => piece.covers) + tail.sum(piece => piece.covers)
+    <= region.copies.sum(piece => piece.covers)
+  claim head.sum(piece => piece.edits.size) + tail.sum(piece => piece.edits.size)
+    <= region.copies.sum(piece => piece.edits.size)
 }
 
 // Extends what's known, if that raises its gain. The items begin with the part that's `redone`.
@@ -186,6 +215,10 @@ fn further<T: Equal>(
   known: Progress,
   redone: Progress,
 ) -> Progress {
+  require unit.size > 0, known.is_under(4 * max_total)
+  require redone.size <= known.size, redone.covered <= known.covered, redone.edits <= known.edits
+  claim result == known or result.can_follow(known.less(redone), items.size)
+
   reached = extend(items, unit, direction, limits, known.less(redone)).progress
   if reached.gain() > known.gain() { reached } else { known }
 }
@@ -197,7 +230,9 @@ fn settle<T: Key + Copy>(
   take region: Region<T>,
   options: Options,
 ) -> Region<T> {
-  claim if (old region).is_sound(items) { result.is_sound(items) }
+  proved require lies_in(items, region, window)
+  claim never panics
+  claim lies_in(items, result, window)
 
   var best = region
   for _ in 0..max_votes {
@@ -219,13 +254,15 @@ fn settle<T: Key + Copy>(
 // A vote tries several changes at once, so a sure one can be turned down along with a doubtful one,
 // and so can better ends. This makes only the sure changes, even if the region then has to shrink.
 fn mend<T: Key + Copy>(items: [T], take region: Region<T>, options: Options) -> Region<T> {
-  claim if (old region).is_sound(items) { result.is_sound(items) }
+  proved require region.is_sound(items)
+  claim never panics
+  claim lies_in(items, result, span_of(old region))
 
   // Each pass shortens the region or raises its score, so the loop ends.
   var best = region
   while remedy(best, options) is some(guess) {
     next = realign(items, span_of(best), best, guess, options)
-    if next.size() >= best.size() and next.score() <= best.score() { break }
+    if next.size() >= best.size() and not outscores(next, best) { break }
     best = next
   }
 
@@ -234,6 +271,9 @@ fn mend<T: Key + Copy>(items: [T], take region: Region<T>, options: Options) -> 
 
 // If the region is outvoted or would be better cut, returns the unit to align it with again.
 fn remedy<T: Key + Copy>(region: Region<T>, options: Options) -> Guess<T>? {
+  proved require region.is_in_bounds()
+  claim if result is some(guess) { guess.is_for(region) }
+
   if correction(region, options.max_period) is some(guess) { return guess }
   if has_better_cut(region, options) { unchanged(region) } else { none }
 }
@@ -245,7 +285,9 @@ fn with_shorter_period<T: Key + Copy>(
   region: Region<T>,
   options: Options,
 ) -> Region<T>? {
-  claim if result is some(shorter) { shorter.is_sound(items) }
+  proved require region.is_sound(items)
+  claim never panics
+  claim if result is some(shorter) { lies_in(items, shorter, span_of(region)) }
 
   own = span_of(region)
   for period in 1..=region.period() / 2 {
@@ -261,6 +303,8 @@ fn with_shorter_period<T: Key + Copy>(
 // Searches harder for a period that divides the region's and explains it about as well. That's too
 // slow for every seed, so it's for the regions that would be reported.
 pub fn simplified<T: Key + Copy>(items: [T], region: Region<T>, options: Options) -> Region<T>? {
+  proved require region.is_sound(items) and region.start < region.end
+  claim never panics
   claim if result is some(shorter) { is_finished(items, shorter, options) }
 
   own = span_of(region)
@@ -276,15 +320,21 @@ pub fn simplified<T: Key + Copy>(items: [T], region: Region<T>, options: Options
   none
 }
 
+fn outscores<T>(a: Region<T>, b: Region<T>) -> Bool {
+  proved require a.is_in_bounds() and b.is_in_bounds()
+
+  a.score() > b.score()
+}
+
 // The score counts the unit's size, so of two units that need the same edits, the shorter is
 // better.
-fn is_better<T>(a: Region<T>, b: Region<T>, options: Options) -> Bool {
+inline fn is_better<T>(a: Region<T>, b: Region<T>, options: Options) -> Bool {
   (options.accepts(a), a.score(), -a.period(), a.size())
     > (options.accepts(b), b.score(), -b.period(), b.size())
 }
 
 // Enough of the window around a seed to hold a few copies, and to reach the score that's asked for.
-fn surroundings(window: Span, seed: Seed, options: Options) -> Span {
+inline fn surroundings(window: Span, seed: Seed, options: Options) -> Span {
   margin = 2 * (seed.period + options.min_score) + 32
   Span {
     start: max(seed.start - seed.period - margin, window.start),

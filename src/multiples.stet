@@ -2,7 +2,7 @@
 import ./align { Limits }
 import ./fit { fit, patience_for, rotated, span_of, unchanged }
 import ./options { Options }
-import ./region { Region, edit_cost }
+import ./region { Region, edit_cost, max_total }
 import ./vote { Guess, max_votes, vote }
 
 // How many pieces of a longer unit are tried as the shorter one.
@@ -10,7 +10,7 @@ const max_pieces = 8
 
 // The score that a longer period has to exceed to replace this region. A long unit can be fitted to
 // some of the noise, so it has to pay for its size and then save a quarter of the edits too.
-pub fn score_to_beat<T>(region: Region<T>) -> Int {
+pub inline fn score_to_beat<T>(region: Region<T>) -> Int {
   region.score() + edit_cost * region.edit_count() / 4
 }
 
@@ -22,6 +22,11 @@ pub fn shorter_reading<T: Key + Copy>(
   period: Size,
   options: Options,
 ) -> Guess<T>? {
+  require period > 0, region.period() % period == 0, region.start < region.end
+  proved require region.is_sound(items)
+  claim never panics
+  claim if result is some(guess) { guess.is_for(region) }
+
   // A shorter unit differs from nearly every copy that has no edits.
   allowed = most_edits(region, period, options)
   if region.full_copies() - region.edit_count() - 1 > allowed or allowed < 0 { return none }
@@ -45,7 +50,7 @@ pub fn shorter_reading<T: Key + Copy>(
 
 // The most edits with which this period would meet the options over all of the region's items, and
 // the region's score wouldn't beat it.
-fn most_edits<T>(region: Region<T>, period: Size, options: Options) -> Int {
+inline fn most_edits<T>(region: Region<T>, period: Size, options: Options) -> Int {
   to_stand = 4 * (edit_cost * region.edit_count() + region.period() - period) / (3 * edit_cost)
   within_limit = region.size() * options.max_error_percent / 100
   with_score = (region.size() - period - options.min_score).floor_div(edit_cost)
@@ -63,6 +68,10 @@ fn read_whole<T: Key + Copy>(
   unit: [T],
   max_edits: Size,
 ) -> Reading<T> {
+  require unit.size > 0, region.start < region.end, max_edits <= max_total
+  proved require region.is_sound(items)
+  claim result.guess.is_for(region)
+
   limits = Limits {
     options: Options { max_error_percent: min((100 * max_edits).ceil_div(region.size()), 33) },
     patience: patience_for(region.size()),
@@ -72,6 +81,8 @@ fn read_whole<T: Key + Copy>(
   var guess = Guess { unit: copy unit, anchor: region.end }
   var best = Reading { guess, edits: region.size() }
   for _ in 0..max_votes {
+    invariant guess.is_for(region) and best.guess.is_for(region)
+
     fitted = fit(items, span_of(region), guess, limits)
     edits = fitted.edit_count() + region.size() - fitted.size()
     if edits >= best.edits or fitted.period() > unit.size { break }

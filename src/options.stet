@@ -23,6 +23,7 @@ pub inline fn Options.allows_edits(self, edits: Int, size: Int) -> Bool {
 }
 
 pub fn Options.accepts<T>(self, region: Region<T>) -> Bool {
+  proved require region.is_in_bounds()
   claim result == @are_met_by(region)
 
   region.full_copies() >= @min_copies

@@ -42,15 +42,15 @@ pub fn Region.partial_copy(self) -> read UnitCopy<T>? {
 }
 
 // How many items the repeated unit has before it's edited.
-pub fn Region.covered(self) -> Int { @copies.sum(piece => piece.covers) }
+pub inline fn Region.covered(self) -> Int { @copies.sum(piece => piece.covers) }
 
 // The number of copies, with a partial one as a fraction.
 pub fn Region.copy_count(self) -> F64 { F64(@covered()) / F64(@unit.size) }
 
-pub fn Region.edit_count(self) -> Int { @copies.sum(piece => piece.edits.size) }
+pub inline fn Region.edit_count(self) -> Int { @copies.sum(piece => piece.edits.size) }
 
 // How much the repeat explains: the region's size, less the unit's size, less 3 for each edit.
-pub fn Region.score(self) -> Int { @size() - @unit.size - edit_cost * @edit_count() }
+pub inline fn Region.score(self) -> Int { @size() - @unit.size - edit_cost * @edit_count() }
 
 // Applies the edits to the repeated unit, which gives the input's items in `start..end`.
 pub fn Region.rebuild<T: Equal + Copy>(self) -> List<T> {
@@ -96,7 +96,28 @@ pub spec fn Region.describes<T: Equal + Copy>(self, items: [T]) -> Bool {
 
 // Whether the region is true to the items, and has a unit that isn't itself an exact repeat.
 pub spec fn Region.is_sound<T: Equal + Copy>(self, items: [T]) -> Bool {
-  @describes(items) and every size in 1..@unit.size { not is_power(@unit, size) }
+  @describes(items)
+    and @is_in_bounds()
+    and every size in 1..@unit.size { not is_power(@unit, size) }
+}
+
+// What the search relies on to index and count safely: each part lies inside what holds it, and no
+// total is anywhere near overflowing.
+pub spec fn Region.is_in_bounds(self) -> Bool {
+  0 < @unit.size
+    and @start <= @end <= max_total / 4
+    and @copies.sum(piece => piece.end - piece.start) == @end - @start
+    and @copies.sum(piece => piece.covers) <= max_total
+    and @copies.sum(piece => piece.edits.size) <= max_total
+    and every piece in @copies {
+      @start <= piece.start and piece.is_in_bounds(@unit.size, @end)
+    }
+}
+
+pub spec fn UnitCopy.is_in_bounds(self, period: Int, end: Int) -> Bool {
+  @start <= @end <= end and @covers <= period and every step in @edits {
+    @start <= step.position < end and step.offset < period and offset_after(step) <= @covers
+  }
 }
 
 // Whether the region's first and last items match the unit, with no edit at them or beyond them.
@@ -159,7 +180,7 @@ pub spec fn applied<T: Copy>(unit: [T], edits: [Edit<T>], size: Int) -> [T] {
   }
 }
 
-spec fn offset_after<T: Copy>(step: Edit<T>) -> Int {
+pub spec fn offset_after<T>(step: Edit<T>) -> Int {
   if step.change is :insert(_) { step.offset } else { step.offset + 1 }
 }
 

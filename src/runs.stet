@@ -97,13 +97,13 @@ fn runs_in_band<T: Equal>(items: [T], span: Span, band: Band, options: Options) 
 }
 
 // How many items in a row have to be the same as those a period later.
-fn matches_needed(period: Size, options: Options) -> Int {
+inline fn matches_needed(period: Size, options: Options) -> Int {
   max((options.min_copies - 1) * period, options.min_score)
 }
 
 // The anchors are close enough for each repeat to have this many of those items from one of them
 // on.
-fn sample_size(band: Band, options: Options) -> Size {
+inline fn sample_size(band: Band, options: Options) -> Size {
   min((matches_needed(band.shortest, options) + 1) / 2, max_sample)
 }
 

@@ -2,11 +2,15 @@
 //
 // Fragments of 1, 2, 4, 8 and more items are each paired with their nearest earlier occurrence.
 // Short ones find short or noisy units, and long ones find units that are repetitive inside.
+import ./align { Span }
 
 // The items in `start..end` are the same as those `period` before them.
 pub data Seed { period: Size, start: Size, end: Size } where 0 < period <= start < end
 
 pub fn Seed.size(self) -> Size { @end - @start }
+
+// Whether both sides of the match are in the span.
+pub fn Seed.is_in(self, span: Span) -> Bool { span.start <= @start - @period and @end <= span.end }
 
 // The part of the match that has both of its sides in `start..end`.
 pub fn Seed.within(self, start: Size, end: Size) -> Seed? {

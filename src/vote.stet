@@ -1,5 +1,5 @@
 // Improves a region's unit by letting its copies vote on each item.
-import ./region { Region }
+import ./region { Region, max_total }
 
 // The unit has nearly always settled after two or three votes, and each one aligns the whole
 // region.
@@ -7,6 +7,11 @@ pub const max_votes = 8
 
 // A unit, and a position in the input where a copy of it would begin.
 pub data Guess<T> { unit: List<T>, anchor: Size }
+
+// Whether the guess can be aligned with the region's own items.
+pub spec fn Guess.is_for(self, region: Region<T>) -> Bool {
+  @unit.size > 0 and region.start <= @anchor <= region.end
+}
 
 // The share of the copies that an insertion has to exceed to join the unit. Nearby errors move an
 // insertion about, so one that most copies have can get under half of the votes at any one offset.
@@ -20,6 +25,9 @@ pub table Quorum | one_in: Int {
 // unit. If two items tie, the one that isn't in the unit wins. It fits these copies just as well,
 // and may fit the items beyond them better.
 pub fn vote<T: Key + Copy>(region: Region<T>, period: Size, quorum: Quorum = :half) -> Guess<T> {
+  proved require region.is_in_bounds()
+  claim never panics
+  claim result.unit.size > 0 and result.anchor == region.end
   require period > 0, region.period() % period == 0
 
   items = winning_items(region, period, :challenger)
@@ -29,20 +37,31 @@ pub fn vote<T: Key + Copy>(region: Region<T>, period: Size, quorum: Quorum = :ha
 // If the copies outvote the region's unit anywhere, returns it with just those places put right. A
 // tie changes nothing, and an insertion is passed over if it would make the unit too long.
 pub fn correction<T: Key + Copy>(region: Region<T>, max_period: Size?) -> Guess<T>? {
+  proved require region.is_in_bounds()
+  claim never panics
+  claim if result is some(guess) { guess.unit.size > 0 and guess.anchor == region.end }
+
   if region.edit_count() == 0 { return none }
   items = winning_items(region, region.period(), :unit)
-  var insertions = winning_insertions(region, region.period(), :half), size = region.period()
-  for edit inserted in insertions {
-    if max_period is some(longest) and inserted.size > longest - size { inserted.clear() }
-    size += inserted.size
+  var insertions = winning_insertions(region, region.period(), :half)
+  if max_period is some(longest) {
+    var room = longest - region.period()
+    for edit inserted in insertions {
+      if inserted.size <= room { room -= inserted.size } else { inserted.clear() }
+    }
   }
 
-  is_upheld = size == region.period() and items == region.unit.map(item => some(item))
+  is_upheld =
+    insertions.all(inserted => inserted.is_empty()) and items == region.unit.map(item => some(item))
   if is_upheld { none } else { elected(region, items, insertions) }
 }
 
 // Puts each offset's winners together, starting from where the region stops.
 fn elected<T: Copy>(region: Region<T>, items: [T?], insertions: [List<T>]) -> Guess<T> {
+  require 0 < items.size <= region.period(), insertions.size == items.size
+  proved require region.is_in_bounds()
+  claim result.unit.size > 0 and result.anchor == region.end
+
   period = items.size
   phase = region.covered() % period
   var unit = List<T>()
@@ -62,15 +81,33 @@ type TieWinner = unit | challenger
 
 // For each offset, the item that most copies have there, or none if most of them delete it.
 fn winning_items<T: Key + Copy>(region: Region<T>, period: Size, ties: TieWinner) -> List<T?> {
+  require period > 0
+  proved require region.is_in_bounds()
+  claim result.size == period
+
   // Every copy is first counted as agreeing with the unit, and its edits then move those votes.
   var votes = Map<(Size, T?), Int>()
   covered = region.covered()
   for offset, item in region.unit {
+    invariant are_tallies(votes, period, offset * (covered / region.period() + 1))
+
     votes.get_or_insert((offset % period, item), 0) += voters(covered, region.period(), offset)
   }
 
-  for piece in region.copies {
-    for step in piece.edits {
+  for index, piece in region.copies {
+    invariant are_tallies(
+      votes,
+      period,
+      2 * max_total + 2 * region.copies[..index].sum(done => done.edits.size),
+    )
+
+    for count, step in piece.edits {
+      invariant are_tallies(
+        votes,
+        period,
+        2 * max_total + 2 * (region.copies[..index].sum(done => done.edits.size) + count),
+      )
+
       if step.change is :insert(_) { continue }
       votes.get_or_insert((step.offset % period, region.unit[step.offset]), 0) -= 1
       votes.increment((step.offset % period, step.change.item()))
@@ -94,9 +131,17 @@ fn winning_insertions<T: Key + Copy>(
   period: Size,
   quorum: Quorum,
 ) -> List<List<T>> {
+  require period > 0
+  proved require region.is_in_bounds()
+  claim result.size == period
+
   var votes = Map<(Size, List<T>), Int>()
   for piece in region.copies {
+    invariant every key, _ in votes { key.0 < period }
+
     for edits in piece.edits.chunks_by(step => step.offset) {
+      invariant every key, _ in votes { key.0 < period }
+
       inserted =
         edits.filter(step => step.change is :insert(_)).filter_map(step => step.change.item())
       if not inserted.is_empty() { votes.increment((edits[0].offset % period, inserted)) }
@@ -107,7 +152,7 @@ fn winning_insertions<T: Key + Copy>(
   var winners = List.filled(period, List<T>()), most_votes = List.filled(period, 1)
   covered = region.covered()
   for (offset, inserted), count in votes {
-    if count > most_votes[offset] and count * quorum.one_in > voters(covered, period, offset) {
+    if count > most_votes[offset] and count > voters(covered, period, offset) / quorum.one_in {
       winners[offset] = inserted
       most_votes[offset] = count
     }
@@ -117,4 +162,11 @@ fn winning_insertions<T: Key + Copy>(
 }
 
 // How many copies reach an offset, in a region that covers this many of the repeated unit's items.
-fn voters(covered: Int, period: Size, offset: Size) -> Int { (covered - offset).ceil_div(period) }
+inline fn voters(covered: Int, period: Size, offset: Size) -> Int {
+  (covered - offset).ceil_div(period)
+}
+
+// Whether each vote is for an offset in the unit, and no count is further than this from zero.
+spec fn are_tallies<K: Key>(votes: Map<(Size, K), Int>, period: Int, limit: Int) -> Bool {
+  every key, count in votes { key.0 < period and -limit <= count <= limit }
+}
