@@ -42,6 +42,8 @@ pub fn find<T: Key + Copy>(items: [T], options: Options = Options {}) -> List<Re
   // Only now is it known which items no region keeps.
   for index in 0..found.size {
     invariant every region in found { is_finished(items, region, options) }
+
+    // This widening gives up no items, so it can't uncover a repeat.
     invariant meet_every_repeat(items, found, options)
     invariant every j in 0..found.size {
       every i in 0..j { found[i].end <= found[j].start }

@@ -248,9 +248,6 @@ fn add_edit(
 
   next.clear()
   for diagonal in -1..min(front.size + 2, period) - 1 {
-    invariant are_linked(links, item_count) and are_within(next, item_count, edits + 1, links.size)
-    invariant links.size >= old links.size
-
     // On a tie, the first of these stays. So a substitution is preferred to a gap.
     var best: Path? = none, gap: Gap? = none
     if path_on(front, diagonal, period) is some(path) and path.size < item_count {

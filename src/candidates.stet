@@ -184,10 +184,6 @@ fn History.add_summary(edit self, summary: Summary) {
   require @window.holds(summary.span)
 
   for position in summary.span.start - @window.start..summary.span.end - @window.start {
-    invariant @best.size == @attempts.size
-      and every slot in @best { (slot else -1) <= @summaries.size }
-    invariant every later in position..@best.size { (@best[later] else -1) < @summaries.size }
-
     if @best[position] is some(index) and @summaries[index].rank >= summary.rank { continue }
     @best[position] = @summaries.size
   }

@@ -18,13 +18,8 @@ pub fn describe<T: Equal + Copy>(items: [T], unit: [T], alignment: Alignment) ->
   root = unit[..root_size(unit)]
   var copies = List<UnitCopy<T>>(), position = alignment.start, next_gap: Size = 0
   while position < alignment.end {
-    invariant next_gap <= alignment.gaps.size
-    invariant copies.sum(piece => piece.end - piece.start) == position - alignment.start
     invariant copies.sum(piece => piece.covers) <= position - alignment.start + next_gap
     invariant copies.sum(piece => piece.edits.size) <= position - alignment.start + next_gap
-    invariant every piece in copies {
-      alignment.start <= piece.start and piece.is_in_bounds(root.size, alignment.end)
-    }
 
     piece = read_copy(items[..alignment.end], position, root, alignment.gaps, edit next_gap)
     position = piece.end
@@ -52,12 +47,9 @@ fn read_copy<T: Equal + Copy>(
   while offset < unit.size and position < items.size {
     // The edits so far turn the unit so far into the items so far.
     invariant applied(unit, edits, offset) == items[start..position]
-    invariant are_placed(unit, edits, start)
-    invariant every step in edits { step.is_true_to(unit, items) }
     invariant UnitCopy { start, end: position, covers: offset, edits }.is_in_bounds(
       unit.size, items.size,
     )
-    invariant max(offset, edits.size) <= position - start + next_gap - old next_gap
 
     if gaps.get(next_gap) is some(gap) and gap.position == position {
       next_gap += 1

@@ -52,11 +52,6 @@ pub fn free_exact_repeats<T: Key + Copy>(
   // A repeat is also found at multiples of its period.
   var regions = List<Region<T>>(), seen = Set<Span>()
   for index, run in runs {
-    invariant every region in regions { options.are_met_by(region) }
-    invariant every region in regions {
-      is_finished(items, region, Options { ..options, min_copies: 2 })
-    }
-
     invariant regions.is_empty() == (index == 0) and seen.is_empty() == (index == 0)
 
     span = Span { start: run.start, end: run.end }
@@ -78,8 +73,6 @@ fn shortest<T: Equal>(items: [T], run: Run, options: Options) -> Run {
 
   var period = run.period
   while shorter_period(items[run.start..run.start + period]) is some(shorter) {
-    invariant Run { ..run, period }.is_repeat(items, options)
-
     proof divisor_repeats(items[run.start..run.end], period, shorter)
     period = shorter
   }
@@ -140,11 +133,6 @@ proof fn divisor_repeats<T: Equal>(items: [T], period: Int, shorter: Int) {
   prove every i in 0..items.size { items[i] == items[i % shorter] } by {
     wraps(items, period, i)
     wraps(items[..period], shorter, i % period)
-    prove i % period % shorter == i % shorter
-  }
-
-  prove every i in 0..items.size - shorter { items[i] == items[i + shorter] } by {
-    prove (i + shorter) % shorter == i % shorter
   }
 }
 

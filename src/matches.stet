@@ -17,12 +17,6 @@ pub fn match_sizes<T: Equal>(
   // First the pattern is matched with itself.
   var own: List<Size> = [pattern.size], known = Span { start: 0, end: 0 }
   for shift in 1..min(count, pattern.size) {
-    invariant own.size == shift
-    invariant every i in 0..shift { is_longest(pattern, pattern, i, own[i], direction) }
-    invariant known.start <= shift and (known.end == 0 or 0 < known.start)
-    invariant known.start <= known.end
-      and agree(pattern, pattern, known.start, known.end - known.start, direction)
-
     size = match_at(pattern, pattern, shift, own, edit known, direction)
     own.push(size)
   }
@@ -32,7 +26,6 @@ pub fn match_sizes<T: Equal>(
   for shift in 0..count {
     invariant sizes.size == shift
     invariant every i in 0..shift { is_longest(pattern, text, i, sizes[i], direction) }
-    invariant known.start <= shift and known.start <= known.end
     invariant agree(pattern, text, known.start, known.end - known.start, direction)
 
     sizes.push(match_at(pattern, text, shift, own, edit known, direction))

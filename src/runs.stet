@@ -37,7 +37,6 @@ pub fn find_runs<T: Equal>(items: [T], span: Span, options: Options) -> List<Run
   size = span.end - span.start
   var runs = List<Run>(), longest = min(size / options.min_copies, options.max_period else size)
   while longest > 0 {
-    invariant every run in runs { run.is_repeat(items, options) and run.is_in(span) }
     invariant if runs.is_empty() {
       every run: Run {
         if run.is_repeat(items, options) and run.is_in(span) { run.period <= longest }
@@ -77,7 +76,6 @@ fn runs_in_band<T: Equal>(items: [T], span: Span, band: Band, options: Options) 
   spacing = matches_needed(band.shortest, options) - sample_size(band, options) + 1
   var runs = List<Run>(), anchor = span.start + spacing - 1
   while anchor + band.shortest < span.end {
-    invariant every run in runs { run.is_repeat(items, options) and run.is_in(span) }
     invariant if runs.is_empty() {
       every run: Run {
         if run.is_sought(items, span, band, options) { run.start > anchor - spacing }

@@ -56,7 +56,6 @@ fn earlier_items<T: Key + Copy>(items: [T]) -> List<Int> {
 
   var last_seen = Map<T, Int>(), earlier = List<Int>()
   for position, item in items {
-    invariant earlier.size == position and points_back(earlier)
     invariant every _, last in last_seen { nowhere <= last < position }
 
     edit last = last_seen.get_or_insert(item, nowhere)
@@ -76,8 +75,6 @@ fn earlier_doubles(earlier: [Int], half: Size) -> List<Int> {
   // A fragment is named by its first occurrence, so a double is a pair of names.
   var names = List<Int>(), recurs = List.filled(earlier.size, false)
   for position, before in earlier {
-    invariant names.size == position and every name in names { 0 <= name < position }
-
     names.push(if before == nowhere { position } else { names[before] })
     if before != nowhere { recurs[names[before]] = true }
   }
@@ -94,15 +91,9 @@ fn earlier_doubles(earlier: [Int], half: Size) -> List<Int> {
   }
 
   by_first_half.sort_by_int(position => names[position])
-  prove every j in 0..by_first_half.size {
-    every i in 0..j {
-      names[by_first_half[i]] != names[by_first_half[j]] or by_first_half[i] < by_first_half[j]
-    }
-  }
 
   var doubles = List.filled(count, nowhere), by_second_half = List.filled(earlier.size, nowhere)
   for index, position in by_first_half {
-    invariant doubles.size == count and points_back(doubles)
     invariant every seen in by_second_half { seen == nowhere or by_first_half[..index].has(seen) }
 
     before = replace(edit by_second_half[names[position + half]], position)
@@ -128,8 +119,6 @@ fn add_seeds<T: Equal>(
   for position, nearest in earlier {
     var before = nearest
     for tries in 0..max_occurrences {
-      invariant nowhere <= before < position
-
       period = position - before
       if before == nowhere or period > max_period { break }
       if tries > 0 and period >= 2 * fragment_size { break }

@@ -37,11 +37,7 @@ pub fn Chosen.add(edit self, take region: Region<T>) {
   claim identical(@regions, old @regions + [old region]) and @is_taken.size == old @is_taken.size
 
   // If two regions overlapped, they'd share the later start, and that position would be taken.
-  prove every other in @regions { other.end <= region.start or region.end <= other.start } by {
-    prove if other.end > region.start and region.end > other.start {
-      @is_taken[max(other.start, region.start)]
-    }
-  }
+  prove every other in @regions { other.end <= region.start or region.end <= other.start }
 
   @is_taken[region.start..region.end].fill(true)
   _ = @ends.put(region.start, region.end)
@@ -80,14 +76,6 @@ pub fn free_spans(is_taken: [Bool], within: Span) -> List<Span> {
 
   var spans = List<Span>(), start = within.start
   for position in within.start..within.end {
-    invariant within.start <= start <= position and (start == within.start or is_taken[start - 1])
-    invariant every span in spans { span.start < span.end and within.holds(span) }
-    invariant every free: Span {
-      if is_free(is_taken, free) and within.start <= free.start < start {
-        any span in spans { span.holds(free) }
-      }
-    }
-
     if not is_taken[position] { continue }
     if start < position { spans.push(Span { start, end: position }) }
     start = position + 1

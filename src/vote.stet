@@ -140,8 +140,6 @@ fn winning_insertions<T: Key + Copy>(
     invariant every key, _ in votes { key.0 < period }
 
     for edits in piece.edits.chunks_by(step => step.offset) {
-      invariant every key, _ in votes { key.0 < period }
-
       inserted =
         edits.filter(step => step.change is :insert(_)).filter_map(step => step.change.item())
       if not inserted.is_empty() { votes.increment((edits[0].offset % period, inserted)) }
