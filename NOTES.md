@@ -8,6 +8,13 @@
 - **May a repeat reach the minimum on the items of a neighbor that's left out?** Here it mostly
   can't, since that makes up copies. After `abcdexy` 18 times, `abcde` 20 times is reported with a
   minimum of 20, and goes on through its neighbor to 38 copies. With a minimum of 30 it's left out.
+- **Does rule 4 count a shorter period that breaks my options?** Here it doesn't. If the shorter
+  unit would go over the error limit or under the minimum score on the region's items, the multiple
+  is reported, since otherwise nothing would be.
+- **Which rule gives way where two conflict?** Rules 4 and 6 come before rule 11: a region isn't
+  widened if its unit would then be outvoted or a needless multiple, and the right unit wouldn't
+  keep its items. Rule 10 comes before rules 4 and 7: an exact repeat is reported as it stands if
+  its wider or simpler reading is left out.
 
 ## Rules that must always hold
 1. If I apply the listed edits to the repeated unit, I get exactly the items in the region.
@@ -47,5 +54,8 @@
   24 in a large one.
 - Items between two copies are listed as insertions at the start of the later one.
 - If the copies are split evenly over an item, the unit may have either reading.
+- Items that most copies insert stay listed as insertions if the longest period has no room for
+  them.
+- A shorter period that replaces its multiple can have a lower score, and cover fewer of the items.
 - An option outside its range is a panic. `ErrorPercent.of`, `Score.of` and `CopyCount.of` test a
   number that comes from outside.

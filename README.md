@@ -62,8 +62,9 @@ With only two kinds of item, almost anything is within 20% of a repeat, so lower
 ## How it works
 It proposes periods from the spacing of recurring fragments (src/seeds.stet), aligns each stretch
 against a unit that wraps around (src/align.stet), and lets the copies vote on the unit
-(src/vote.stet) until that stops helping (src/grow.stet). Any exact repeat that this misses is then
-added as it stands (src/exact.stet), and each region is widened into the items that are left.
+(src/vote.stet) until that stops helping (src/grow.stet). A region gives way to a shorter period
+that explains it about as well (src/multiples.stet). The items that are left are then searched for
+exact repeats (src/runs.stet, src/exact.stet), and each region is widened into them.
 
 Time and memory grow about in step with the input, whatever the period. A million letters of a gene
 take 1 to 10 seconds and a few hundred MB.
@@ -73,26 +74,46 @@ in about a third of their items or more. That happens with long units near the d
 Very rarely, it also misses a noisy repeat that only just meets the options, beside a similar one.
 
 ## What's proved
-For every input and every choice of options, when `find` returns:
+For every input and every choice of options, `find` doesn't panic, and when it returns:
 - A region's copies follow each other from its start to its end, and applying their edits to the
   unit gives exactly the region's items. That's also what `rebuild` returns.
+- Each edit's `position` is where it falls among those items, and a substitution changes its item.
 - Every region has at least two full copies, meets the error limit, and meets the other options.
+- Every region begins and ends with an item that matches its unit.
 - No unit is an exact repeat of a shorter one.
 - Regions are in order, and share no item.
+- Every exact repeat that meets the options shares at least one item with a region.
 
-The proofs are checked for bytes, Chars, Strs and Ints, and the one about `rebuild` for bytes. They
-don't say that anything is found, or that `find` never panics. The options, and that a widened
-region stays clear of its neighbors, are checked on every call, and a failing candidate is dropped.
+Where the proofs stop:
+- They're checked for bytes, Chars, Strs and Ints, and the one about `rebuild` for bytes. They take
+  on trust some claims of Stet's own libraries.
+- They don't say that `find` ends, or how long it takes. Running out of memory doesn't count as a
+  panic, and nor does having 2^48 regions.
+- They don't say that a noisy repeat is found, or that all of an exact one is.
+- The methods of a `Region` that you build or change yourself can panic.
+
+## What's checked on every call
+A region that was grown or widened has to pass a last check (src/finish.stet), or else it's dropped
+or stays as it was. That's how the options and the matching ends are guaranteed. It's also proved
+that every region passes these two parts of the check, but that they're right is only tested:
+- At no offset of the unit does another item, or a deletion, have more copies than the unit's item.
+  Nor do most copies insert the same items there, unless `max_period` has no room for them.
+- No cut at either end raises the score and leaves two full copies within the error limit. With a
+  minimum of two, that's only for cuts that end with a match. A cut keeps the edits as they're
+  listed. Aligning what's left afresh scored higher in 2 of a million drawn texts.
 
 ## What's only tested
-- That no shorter unit whose size divides the period explains a region with as few edits. This is
-  compared with every such unit of up to five items, on all short texts and on random ones.
-- That the edits are as few as the unit allows, and that each edit's `position` is right, on the
-  same texts.
-- That with a minimum of three copies or more, no cut at either end raises a region's score and
-  leaves two full copies within the error limit, on the same texts.
-- That no exact repeat that meets the options is left between the regions, on those texts and on
-  longer, crowded ones.
+The first three are tried on all short texts, and on drawn ones of up to a few thousand items, with
+every option set.
+- That a multiple of a period is only reported if it's clearly better. This is compared with every
+  unit of up to five items whose size divides the period, and with longer ones that are cut from the
+  unit or the region. **It doesn't always hold**, since finding the best shorter unit is a
+  heuristic. In a million noisy texts, mostly of two to four letters, 70 had a multiple that was
+  better by too little, and one had a multiple that was no better at all.
+- That the edits are as few as the unit allows.
+- That the unit isn't outvoted and no cut is better, by counting each vote and trying each cut.
+- That a multiple which is clearly better is reported, on exact repeats on both sides of the margin.
+- That of two overlapping repeats, the higher score keeps the shared items, on a few examples.
 - That of two similar repeats planted side by side, neither is lost or cut short, even if the
   minimum leaves the other out.
 - That repeats planted in random genes are found, with the right unit and ends, and that a higher
