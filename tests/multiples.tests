@@ -58,3 +58,18 @@ test "a shorter unit isn't voted back up to its multiple" {
   expect tandem.find(text.bytes, Options { max_error_percent: 28 })
     .all(region => region.period() != 6)
 }
+
+// A unit of 14 needs 30 edits, and "aaababa" needs only one more.
+test "a multiple that's no better isn't reported, even if the first vote on its half goes badly" {
+  text = "baaaabaaaaabababababaaababaaaabbabaababbbaabaaaababaabaabaabaaaabaaaaa"
+    + "babaaaabaaaaababaaababaaabaaaababaaababaaabaaaaababaaababaaababaaaabab"
+    + "aaabababaaabbabaaababaabaaaabbabaaabababaaababaabbabaaaaaba"
+  expect found(text, Options { max_error_percent: 31 }) == ["2..199 aaabab"]
+}
+
+// The unit "ababaaba" needs 13 edits, and "abaa" needs 19.
+test "nor is one that's better by too little" {
+  text = "ababaabbaababaabaaaaaaabaababaabaababaaabaaaaaaabaababaabaabaabaaabaaaaaabaababaabaab"
+    + "abaabaaaaaaabaaababa"
+  expect found(text) == ["0..103 abaa"]
+}
