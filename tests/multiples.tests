@@ -73,3 +73,14 @@ test "nor is one that's better by too little" {
     + "abaabaaaaaaabaaababa"
   expect found(text) == ["0..103 abaa"]
 }
+
+// With this much noise, the copies can be lined up in many ways, and each way votes differently.
+test "the rules hold for long and very noisy repeats of two letters" {
+  set_time_limit(120s)
+  var rng = random.new(each(0..3000))
+  period = 2 + rng.below(7)
+  unit = drawn.word(edit rng, "ab".bytes, period)
+  longer = drawn.noisy(edit rng, "ab".bytes, unit, 2 * period, 12) + unit
+  items = drawn.noisy(edit rng, "ab".bytes, longer, 200, 12)
+  check_rules(items, Options { max_error_percent: 25 + rng.below(9) })
+}
