@@ -1,12 +1,15 @@
 // Decides between a period and its multiple.
 import ./align { Limits }
-import ./fit { fit, patience_for, rotated, span_of, unchanged }
+import ./fit { fit, patience_for, span_of, unchanged }
 import ./options { Options }
 import ./region { Region, edit_cost, max_total }
-import ./vote { Guess, max_votes, vote }
+import ./vote { Guess, max_votes, runners_up, vote }
 
-// How many pieces of a longer unit are tried as the shorter one.
+// How many pieces of a longer unit are tried as the shorter one, and as many of its region.
 const max_pieces = 8
+
+// How many of the best units that aren't good enough are then changed an item at a time.
+const max_near_misses = 3
 
 // The score that a longer period has to exceed to replace this region. A long unit can be fitted to
 // some of the noise, so it has to pay for its size and then save a quarter of the edits too.
@@ -31,18 +34,74 @@ pub fn shorter_reading<T: Key + Copy>(
   allowed = most_edits(region, period, options)
   if region.full_copies() - region.edit_count() - 1 > allowed or allowed < 0 { return none }
 
-  // Voting can get stuck on a unit that's nearly good enough, and then it starts again from others.
   nearly = allowed + 2 * allowed.isqrt() + 2
   voted = read_whole(items, region, vote(region, period).unit, nearly)
   if voted.edits <= allowed { return voted.guess }
-  if voted.edits > nearly { return none }
-  var tried = List<List<T>>()
-  for index in 0..max_pieces {
-    piece = copy rotated(region.unit, index * region.period() / max_pieces)[..period]
-    if tried.has(piece) { continue }
-    reading = read_whole(items, region, piece, nearly)
-    if reading.edits <= allowed { return reading.guess }
-    tried.push(piece)
+  if voted.edits > 2 * nearly { return none }
+
+  // Voting can get stuck on a poor unit, so it starts again from others.
+  var readings: List<Reading<T>> = [voted]
+  for piece in pieces(items, region, period) {
+    invariant every reading in readings { reading.guess.is_for(region) }
+
+    next = read_whole(items, region, piece, nearly)
+    if next.edits <= allowed { return next.guess }
+    readings.push_unique(next)
+  }
+
+  // An item that loses its vote can still save edits, once the copies are lined up with it.
+  readings.retain(reading => reading.edits <= nearly)
+  readings.sort_by_int(reading => reading.edits)
+  for reading in readings.first_items(max_near_misses) {
+    var best = reading
+    for _ in 0..max_votes {
+      invariant best.guess.is_for(region)
+
+      best = nearby_reading(items, region, best, nearly) else break
+      if best.edits <= allowed { return best.guess }
+    }
+  }
+
+  none
+}
+
+// Units of this size, cut from all along the region's unit and its items.
+fn pieces<T: Key + Copy>(items: [T], region: Region<T>, period: Size) -> List<List<T>> {
+  require 0 < period <= region.period()
+  proved require region.is_sound(items)
+  claim every piece in result { piece.size == period }
+
+  var units = List<List<T>>()
+  for source in [region.unit + region.unit[..period], copy items[region.start..region.end]] {
+    invariant every piece in units { piece.size == period }
+
+    if source.size < period { continue }
+    for index in 0..max_pieces {
+      invariant every piece in units { piece.size == period }
+
+      start = index * (source.size - period) / max_pieces
+      units.push_unique(copy source[start..start + period])
+    }
+  }
+
+  units
+}
+
+// A better reading, from a unit that differs from this one's in one item.
+fn nearby_reading<T: Key + Copy>(
+  items: [T],
+  region: Region<T>,
+  reading: Reading<T>,
+  max_edits: Size,
+) -> Reading<T>? {
+  require region.start < region.end, max_edits <= max_total
+  proved require region.is_sound(items) and reading.guess.is_for(region)
+  claim if result is some(next) { next.guess.is_for(region) }
+
+  fitted = fit(items, span_of(region), reading.guess, whole_limits(region, max_edits))
+  for unit in runners_up(fitted) {
+    next = read_whole(items, region, unit, max_edits)
+    if next.edits < reading.edits { return next }
   }
 
   none
@@ -72,12 +131,7 @@ fn read_whole<T: Key + Copy>(
   proved require region.is_sound(items)
   claim result.guess.is_for(region)
 
-  limits = Limits {
-    options: Options { max_error_percent: min((100 * max_edits).ceil_div(region.size()), 33) },
-    patience: patience_for(region.size()),
-    reach: :whole,
-  }
-
+  limits = whole_limits(region, max_edits)
   var guess = Guess { unit: copy unit, anchor: region.end }
   var best = Reading { guess, edits: region.size() }
   for _ in 0..max_votes {
@@ -92,4 +146,12 @@ fn read_whole<T: Key + Copy>(
   }
 
   best
+}
+
+inline fn whole_limits<T>(region: Region<T>, max_edits: Size) -> Limits {
+  Limits {
+    options: Options { max_error_percent: min((100 * max_edits).ceil_div(region.size()), 33) },
+    patience: patience_for(region.size()),
+    reach: :whole,
+  }
 }

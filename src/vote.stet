@@ -5,6 +5,8 @@ import ./region { Region, max_total }
 // region.
 pub const max_votes = 8
 
+const max_runners_up = 8
+
 // A unit, and a position in the input where a copy of it would begin.
 pub data Guess<T> { unit: List<T>, anchor: Size }
 
@@ -54,6 +56,32 @@ pub fn correction<T: Key + Copy>(region: Region<T>, max_period: Size?) -> Guess<
   is_upheld =
     insertions.all(inserted => inserted.is_empty()) and items == region.unit.map(item => some(item))
   if is_upheld { none } else { elected(region, items, insertions) }
+}
+
+// Returns the region's unit with one item changed, for each of the most common substitutions. Each
+// begins where the region stops.
+pub fn runners_up<T: Key + Copy>(region: Region<T>) -> List<List<T>> {
+  proved require region.is_in_bounds()
+  claim never panics
+  claim every unit in result { unit.size > 0 }
+
+  period = region.period()
+  var votes = Map<(Size, T), Int>()
+  for piece in region.copies {
+    for step in piece.edits {
+      if step.change is :substitute(item) { votes.increment((step.offset, item)) }
+    }
+  }
+
+  var ranked = votes.entry_list()
+  ranked.sort_by_int(entry => entry.value)
+  phase = region.covered() % period
+  ranked.last_items(max_runners_up).reversed().map(entry => {
+    List.filled_by(period, index => {
+      offset = (phase + index) % period
+      if offset == entry.key.0 { copy entry.key.1 } else { copy region.unit[offset] }
+    })
+  })
 }
 
 // Puts each offset's winners together, starting from where the region stops.

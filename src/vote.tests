@@ -59,3 +59,9 @@ test "a correction doesn't make the unit too long" {
   expect corrected(text, "abdefgij", 9) == "abcdefgij"
   expect corrected(text, "abdefgij", 8) is none
 }
+
+test "the runners-up come most common first, and begin where the region stops" {
+  region =
+    aligned("abcdefgh" + "abcdeYgh" + "aXcdefgh" + "abcdeYgh" + "abcdefgh" + "abc", "abcdefgh")
+  expect runners_up(region).map(unit => unit.utf8_lossy()) == ["deYghabc", "defghaXc"]
+}
