@@ -1,6 +1,33 @@
 // A clear repeat is found with its own unit, whatever that unit is made of.
+import random
 import tandem { Options }
+import ../src/plain
 import ./checks { found }
+import ./drawn
+
+const bases = "ACGT"
+
+// If the unit makes a clear repeat that meets the options, some region has to explain the items
+// nearly as well. One with a shorter period is let off a quarter of its edits, as rule 4 allows.
+fn check_recovered(items: [u8], unit: [u8], options: Options) {
+  planted = plain.best_stretch(items, unit)
+  score = planted.gain() - unit.size
+  is_clear = planted.covered >= options.min_copies * unit.size
+    and 9 * score >= 10 * options.min_score
+    and 200 * planted.edits <= options.max_error_percent * planted.size
+  if not is_clear { return }
+
+  expect tandem.find(items, options).any(region => {
+    allowance = if region.period() < unit.size { 3 * region.edit_count() / 4 } else { 0 }
+    10 * (region.score() + allowance) >= 9 * score
+  })
+}
+
+// A unit that's a noisy repeat of a shorter one.
+fn repetitive_unit(edit rng: random.Rng, inner_size: Size, size: Size) -> List<u8> {
+  inner = drawn.word(edit rng, bases.bytes, inner_size)
+  drawn.noisy(edit rng, bases.bytes, inner, size, 24)
+}
 
 // Each unit is close to a repeat of "GA" or "AC", which scores much less.
 test "a unit that's repetitive inside isn't lost" {
@@ -16,4 +43,26 @@ test "nor is it reported as the repeat inside it" {
 test "nor is an exact repeat cut down to a run inside it" {
   options = Options { max_error_percent: 10, min_score: 20 }
   expect found("cabccccccccccc".repeat(5), options) == ["0..70 cabccccccccccc"]
+}
+
+// The seeds are fixed here and below, since the search is a heuristic.
+test "a unit is found however many shorter repeats it resembles" {
+  set_time_limit(120s)
+  var rng = random.new(each(0..500))
+  (inner_size, size) = (1 + rng.below(6), 12 + rng.below(30))
+  unit = repetitive_unit(edit rng, inner_size, size)
+  items = drawn.noisy(edit rng, bases.bytes, unit, 8 * unit.size, 300)
+  max_error_percent = each(10, 20, 33)
+  for min_score in [1, 20, items.size / 2] {
+    check_recovered(items, unit, Options { min_score, max_error_percent })
+  }
+}
+
+// No two copies match for as long as one part.
+test "a unit of several long, similar parts is found through the noise" {
+  set_time_limit(120s)
+  var rng = random.new(each(0..40))
+  unit = repetitive_unit(edit rng, 171, 4 * 171)
+  items = drawn.noisy(edit rng, bases.bytes, unit, 10 * unit.size, 75)
+  check_recovered(items, unit, Options { min_score: 20 })
 }
