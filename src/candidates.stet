@@ -15,6 +15,11 @@ import ./seeds { Seed, find_seeds }
 // Seeds come most convincing first, so later ones rarely do better than this many have.
 const max_attempts = 4
 
+// In a unit that's repetitive inside, the seeds of the inner period come first, and can use up
+// those attempts. The unit's own seeds are much longer, so a few more are kept for any seed that's
+// half as long again as those before it.
+const spare_attempts = 2
+
 // Shorter alignments are cheap and happen by chance, so they don't count as attempts.
 const long_alignment = 64
 
@@ -69,7 +74,7 @@ pub fn find_candidates<T: Key + Copy>(
     invariant history.window == window
     invariant every candidate in candidates { candidate.is_valid(items, options) }
 
-    if history.is_exhausted(seed) or history.explains(items, seed) { continue }
+    if not history.is_worth_growing(items, seed) { continue }
     var pending: List<(Seed, Span)> = [(seed, window)]
     while pending.pop() is some((part, room)) {
       invariant history.window == window
@@ -111,7 +116,7 @@ fn attempt<T: Key + Copy>(
 
   Probe { is_promising, passed } = probe(items, window, seed, options)
   if not is_promising {
-    history.add_attempt(passed)
+    history.add_attempt(seed, passed)
     return none
   }
 
@@ -122,7 +127,7 @@ fn attempt<T: Key + Copy>(
     aligned = spanning(aligned, region)
   }
 
-  history.add_attempt(aligned)
+  history.add_attempt(seed, aligned)
   if passes(items, region, options) { region } else { none }
 }
 
@@ -132,28 +137,32 @@ inline fn spanning<T>(span: Span, region: Region<T>) -> Span {
 
 data Summary { span: Span, period: Size, rank: Int, score_to_beat: Int }
 
-// For each position in the window, how many long alignments have passed it, and the index of the
-// best candidate that holds it.
-type History { window: Span, attempts: List<u8>, best: List<Size?>, summaries: List<Summary> }
-  where attempts.size == window.end - window.start and best.size == attempts.size
+// How many long alignments have passed a position, and the size of the longest seed among theirs.
+data Effort { attempts: u8 = 0, longest_seed: Size = 0 }
+
+// For each position in the window, the effort that it has had, and the index of the best candidate
+// that holds it.
+type History { window: Span, efforts: List<Effort>, best: List<Size?>, summaries: List<Summary> }
+  where efforts.size == window.end - window.start and best.size == efforts.size
   claim every slot in @best { (slot else -1) < @summaries.size }
 
 fn History.new(window: Span) -> History {
   size = window.end - window.start
   History {
     window,
-    attempts: List.filled(size, u8(0)),
+    efforts: List.filled(size, Effort {}),
     best: List.filled(size, none),
     summaries: [],
   }
 }
 
-fn History.add_attempt(edit self, span: Span) {
+fn History.add_attempt(edit self, seed: Seed, span: Span) {
   require @window.holds(span)
 
   if span.end - span.start < long_alignment { return }
-  for edit count in @attempts[span.start - @window.start..span.end - @window.start] {
-    if count < max_attempts { count += 1 }
+  for edit effort in @efforts[span.start - @window.start..span.end - @window.start] {
+    if effort.attempts < max_attempts + spare_attempts { effort.attempts += 1 }
+    effort.longest_seed = max(effort.longest_seed, seed.size())
   }
 }
 
@@ -197,11 +206,15 @@ fn History.best_at(self, position: Size) -> Summary? {
   @summaries[try @best[position - @window.start]]
 }
 
-fn History.is_exhausted(self, seed: Seed) -> Bool {
-  require seed.is_in(@window)
+fn History.is_worth_growing<T: Equal>(self, items: [T], seed: Seed) -> Bool {
+  require seed.is_in(@window), @window.end <= items.size
 
-  @attempts[seed.start - @window.start] >= max_attempts
-    and @attempts[seed.end - 1 - @window.start] >= max_attempts
+  first = @efforts[seed.start - @window.start]
+  last = @efforts[seed.end - 1 - @window.start]
+  attempts = min(first.attempts, last.attempts)
+  stands_out = attempts > 0 and 2 * seed.size() > 3 * min(first.longest_seed, last.longest_seed)
+  if stands_out { return attempts < max_attempts + spare_attempts }
+  attempts < max_attempts and not @explains(items, seed)
 }
 
 // Whether the seed lies in a candidate, and offers neither a shorter period nor a longer one under

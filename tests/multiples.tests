@@ -25,7 +25,10 @@ test "the periods are compared on the same items" {
 test "a shorter unit is found even if the copies' vote misses it" {
   text =
     "babbaabaabaabbbabaaabbababaabaabbabbbabaaabbababaababaabbbabaaabbababaabaabaabbabaaaabaaaa"
-  expect found(text, Options { min_score: 2 }) == ["0..84 babaaab", "86..90 a"]
+  expect found(text, Options { min_score: 2, max_period: 14 }) == ["0..84 babaaab", "86..90 a"]
+
+  // A unit of 22 needs 5 edits in place of 13, so it's clearly better.
+  expect found(text, Options { min_score: 2 }) == ["0..87 babaabaabaabbbabaaabba", "87..90 a"]
 }
 
 // The seeds are fixed, since finding the best shorter unit is a heuristic too.
