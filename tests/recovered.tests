@@ -66,3 +66,9 @@ test "a unit of several long, similar parts is found through the noise" {
   items = drawn.noisy(edit rng, bases.bytes, unit, 10 * unit.size, 75)
   check_recovered(items, unit, Options { min_score: 20 })
 }
+
+// The first and third copies are the same, so the search starts from twice the period.
+test "three copies aren't read as six poor ones" {
+  unit = "abcdefghAbCDefgh"
+  expect found(unit + "abcd-fgh-bCDe-gh" + unit) == ["0..48 {unit}"]
+}
