@@ -72,3 +72,15 @@ test "three copies aren't read as six poor ones" {
   unit = "abcdefghAbCDefgh"
   expect found(unit + "abcd-fgh-bCDe-gh" + unit) == ["0..48 {unit}"]
 }
+
+test "a unit of similar parts is found in a few copies, whichever of them has the errors" {
+  set_time_limit(120s)
+  var rng = random.new(each(0..300))
+  part = drawn.word(edit rng, "abcdefghijklmnop".bytes, 15 + rng.below(20))
+  var unit = List.filled(2 + rng.below(2), part).flat_map(piece => piece)
+  for _ in 0..unit.size / 6 { unit[rng.below(unit.size)] = 'X' }
+  var copies = List.filled(3 + rng.below(3), unit)
+  damaged = each(0..copies.size)
+  for _ in 0..4 { copies[damaged][rng.below(unit.size)] = '-' }
+  check_recovered(copies.flat_map(piece => piece), unit, Options {})
+}
