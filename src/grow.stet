@@ -279,7 +279,7 @@ fn remedy<T: Key + Copy>(region: Region<T>, options: Options) -> Guess<T>? {
 }
 
 // Returns an explanation of the region's own items that's about as good, and whose period divides
-// the region's.
+// the region's. If the options don't accept the region, it's the best explanation that they do.
 fn with_shorter_period<T: Key + Copy>(
   items: [T],
   region: Region<T>,
@@ -290,14 +290,21 @@ fn with_shorter_period<T: Key + Copy>(
   claim if result is some(shorter) { lies_in(items, shorter, span_of(region)) }
 
   own = span_of(region)
+  var best: Region<T>? = none
   for period in 1..=region.period() / 2 {
+    invariant if best is some(earlier) { lies_in(items, earlier, own) }
+
     if region.period() % period != 0 { continue }
     shorter = settle(items, own, refit(items, own, region, vote(region, period), options), options)
     if shorter.period() >= region.period() or not options.accepts(shorter) { continue }
-    if not options.accepts(region) or region.score() <= score_to_beat(shorter) { return shorter }
+    if options.accepts(region) {
+      if region.score() <= score_to_beat(shorter) { return shorter }
+    } else if best is not some(earlier) or shorter.score() > score_to_beat(earlier) {
+      best = shorter
+    }
   }
 
-  none
+  best
 }
 
 // Searches harder for a period that divides the region's and explains it about as well. That's too
