@@ -84,3 +84,9 @@ test "a unit of similar parts is found in a few copies, whichever of them has th
   for _ in 0..4 { copies[damaged][rng.below(unit.size)] = '-' }
   check_recovered(copies.flat_map(piece => piece), unit, Options {})
 }
+
+test "a unit as long as the longest period is found, though its copies have insertions" {
+  options = Options { max_period: 10 }
+  expect found("abcdefghij" + "aXbcdefghij" + "aYbcdefghij", options) == ["0..32 abcdefghij"]
+  expect found("abcdefghij" + "abXcdefghij" + "abcd", options) == ["0..25 abcdefghij"]
+}
