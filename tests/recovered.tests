@@ -90,3 +90,12 @@ test "a unit as long as the longest period is found, though its copies have inse
   expect found("abcdefghij" + "aXbcdefghij" + "aYbcdefghij", options) == ["0..32 abcdefghij"]
   expect found("abcdefghij" + "abXcdefghij" + "abcd", options) == ["0..25 abcdefghij"]
 }
+
+test "a longest period doesn't hide a repeat whose unit fits, however few its copies" {
+  set_time_limit(120s)
+  var rng = random.new(each(0..300))
+  unit = List.filled_by(20 + rng.below(80), index => u8(index))
+  var items = List.filled(each(2, 3, 4), unit).flat_map(piece => piece) + unit[..10]
+  for index in 0..3 { items.insert(1 + rng.below(items.size - 1), u8(200 + index)) }
+  check_recovered(items, unit, Options { max_period: unit.size + each(0, 1) })
+}
