@@ -51,7 +51,14 @@ fn seeds_in<T: Key + Copy>(items: [T], window: Span, options: Options) -> List<S
   claim every seed in result { seed.is_in(window) }
 
   inside = items[window.start..window.end]
-  find_seeds(inside, options.max_period else inside.size).map(local => Seed {
+  longest = min(options.max_period else inside.size, inside.size)
+
+  // Copies with insertions are further apart than their unit is long, so longer periods are tried
+  // too. They come last, or a repeat that's really too long would use up the attempts inside it.
+  inserted = (longest * options.max_error_percent).ceil_div(100)
+  var seeds = find_seeds(inside, min(longest + inserted, inside.size))
+  seeds.sort_by_int(seed => Int(seed.period > longest))
+  seeds.map(local => Seed {
     ..local,
     start: window.start + local.start,
     end: window.start + local.end,

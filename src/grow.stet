@@ -7,7 +7,7 @@ import ./multiples { score_to_beat, shorter_reading }
 import ./options { Options }
 import ./region { Region, max_total }
 import ./seeds { Seed }
-import ./vote { Guess, correction, max_votes, vote }
+import ./vote { Guess, correction, max_votes, shortened, vote }
 
 // Unrelated items seldom reach even half of this score.
 const beyond_chance = 32
@@ -102,6 +102,11 @@ fn refine<T: Key + Copy>(
   claim lies_in(items, result, window)
 
   var best = settle(items, window, first, options)
+  if shortened(best, options.max_period) is some(guess) {
+    next = settle(items, window, refit(items, window, best, guess, options), options)
+    if is_better(next, best, options) { best = next }
+  }
+
   while with_shorter_period(items, best, options) is some(shorter) {
     // Voting can lengthen a unit again, and this loop only ends if the period keeps falling.
     settled = settle(items, window, shorter, options)

@@ -1,5 +1,5 @@
 // Improves a region's unit by letting its copies vote on each item.
-import ./region { Region, max_total }
+import ./region { Change, Region, max_total }
 
 // The unit has nearly always settled after two or three votes, and each one aligns the whole
 // region.
@@ -56,6 +56,44 @@ pub fn correction<T: Key + Copy>(region: Region<T>, max_period: Size?) -> Guess<
   is_upheld =
     insertions.all(inserted => inserted.is_empty()) and items == region.unit.map(item => some(item))
   if is_upheld { none } else { elected(region, items, insertions) }
+}
+
+// If the region's unit is too long, returns it without the items that are cheapest to drop. It's
+// none if that would take an item that most copies agree on.
+pub fn shortened<T: Key + Copy>(region: Region<T>, max_period: Size?) -> Guess<T>? {
+  proved require region.is_in_bounds()
+  claim never panics
+  claim if result is some(guess) { guess.unit.size > 0 and guess.anchor == region.end }
+
+  period = region.period()
+  covered = region.covered()
+  excess = period - try max_period
+  if excess <= 0 { return none }
+
+  // For each offset, the edits that stand in for the unit's item.
+  var dissent = List.filled(period, List<Change<T>>())
+  for piece in region.copies {
+    for step in piece.edits {
+      if step.change is not :insert(_) { dissent[step.offset].push(step.change) }
+    }
+  }
+
+  var doubtful = List<Size>()
+  for offset, changes in dissent {
+    invariant every earlier in doubtful { earlier < period }
+
+    if 2 * changes.size >= voters(covered, period, offset) { doubtful.push(offset) }
+  }
+
+  // Dropping an item does away with its deletions, and turns its substitutions into insertions.
+  if doubtful.size < excess { return none }
+  doubtful.sort_by_int(offset => {
+    dissent[offset].size + dissent[offset].count(change => change is :delete)
+  })
+
+  var items = region.unit.map(item => some(item))
+  for offset in doubtful.last_items(excess) { items[offset] = none }
+  elected(region, items, List.filled(period, List<T>()))
 }
 
 // Returns the region's unit with one item changed, for each of the most common substitutions. Each

@@ -65,3 +65,10 @@ test "the runners-up come most common first, and begin where the region stops" {
     aligned("abcdefgh" + "abcdeYgh" + "aXcdefgh" + "abcdeYgh" + "abcdefgh" + "abc", "abcdefgh")
   expect runners_up(region).map(unit => unit.utf8_lossy()) == ["deYghabc", "defghaXc"]
 }
+
+test "a unit that's too long loses its most doubtful item, but never one that most copies have" {
+  region = aligned("abcXdefgh" + "abcdefYh", "abcXdefgh")
+  expect shortened(region, 8)?.unit == "abcdefgh".bytes
+  expect shortened(region, 7)?.unit == "abcdefh".bytes
+  expect shortened(region, each(6, 9)) is none and shortened(region, none) is none
+}

@@ -25,7 +25,7 @@ test "an item that most copies insert joins the unit, as far as the longest peri
 test "a region doesn't keep a start that lowers its score" {
   expect found("fachhgachiachhiagchh", Options { min_score: 2, max_period: 4 }) == ["6..16 achi"]
   text = "ijcciaehgcdjhdcaegdjaaccaegdjbaccaeagdj"
-  expect found(text, Options { min_score: 2, max_period: 8 }) == ["14..39 caegdjaa"]
+  expect found(text, Options { min_score: 2, max_period: 8 }) == ["14..39 caegdjac"]
 }
 
 // A longest period that's a little too short keeps the first vote from being taken.

@@ -97,5 +97,23 @@ test "a longest period doesn't hide a repeat whose unit fits, however few its co
   unit = List.filled_by(20 + rng.below(80), index => u8(index))
   var items = List.filled(each(2, 3, 4), unit).flat_map(piece => piece) + unit[..10]
   for index in 0..3 { items.insert(1 + rng.below(items.size - 1), u8(200 + index)) }
-  check_recovered(items, unit, Options { max_period: unit.size + each(0, 1) })
+
+  // Copies that are split evenly over an item may get either reading, which can cost an edit.
+  planted = plain.best_stretch(items, unit)
+  [region] = tandem.find(items, Options { max_period: unit.size + each(0, 1) })
+    else panic("expected one region")
+  expect region.size() - 3 * region.edit_count() >= planted.gain() - 3
+}
+
+// The outer unit has 310 items, and its copies differ enough to give it many seeds.
+test "a repeat that's just too long doesn't hide a noisy one inside it" {
+  set_time_limit(120s)
+  var rng = random.new(each(0..40))
+  inner = drawn.noisy(edit rng, bases.bytes, drawn.word(edit rng, bases.bytes, 20), 200, 30)
+  outer = inner + drawn.word(edit rng, "abcdefghijklmnop".bytes, 310 - inner.size)
+  items = drawn.noisy(edit rng, bases.bytes, outer, 10 * outer.size, 1000)
+  regions = tandem.find(items, Options { min_score: 20, max_period: 300 })
+  for middle in 100..items.size by outer.size {
+    expect regions.any(region => region.start <= middle < region.end)
+  }
 }
