@@ -1,0 +1,22 @@
+// The search takes time in step with its input. A quadratic one would run far past these limits.
+import tandem { Options }
+
+// A log of loops within loops, each of which runs this many times. An item says how many of them
+// end there, so for two it's 0 1 0 2 0 1 0 3 and so on.
+fn nested_loops(times: Int, size: Size) -> List<u8> {
+  List.filled_by(size, index => {
+    var rest = index + 1, ended: u8 = 0
+    while rest % times == 0 {
+      rest /= times
+      ended += 1
+    }
+
+    ended
+  })
+}
+
+// The unit of four is too long, and its half only fits a few items at a time.
+test "nested loops that are just over the longest period are searched quickly" {
+  set_time_limit(60s)
+  expect not tandem.find(nested_loops(2, 300_000), Options { max_period: 3 }).is_empty()
+}
