@@ -20,3 +20,12 @@ test "nested loops that are just over the longest period are searched quickly" {
   set_time_limit(60s)
   expect not tandem.find(nested_loops(2, 300_000), Options { max_period: 3 }).is_empty()
 }
+
+test "so are any nested loops, wherever the longest period falls among theirs" {
+  set_time_limit(60s)
+  items = nested_loops(each(2, 3), 180_000)
+  options = Options { max_period: each(2, 3, 7, 8), max_error_percent: each(10, 20) }
+  for region in tandem.find(items, options) {
+    expect region.rebuild() == items[region.start..region.end]
+  }
+}
