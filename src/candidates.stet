@@ -92,9 +92,12 @@ pub fn find_candidates<T: Key + Copy>(
       region = attempt(items, room, part, options, edit history) else continue
 
       // A region can drift away from its seed toward a better stretch, so what it leaves of the
-      // seed gets another try beside it.
+      // seed gets another try beside it. That counts as an attempt, or a seed could work its way
+      // back from the far end of a long repeat, and align all of it each time.
       for side in [Span { ..room, end: region.start }, Span { ..room, start: region.end }] {
-        if part.within(side.start, side.end) is some(rest) { pending.push((rest, side)) }
+        if part.within(side.start, side.end) is some(rest) and not history.is_exhausted(rest) {
+          pending.push((rest, side))
+        }
       }
 
       origin = spanning(Span { start: part.start - part.period, end: part.end }, region)
@@ -213,14 +216,30 @@ fn History.best_at(self, position: Size) -> Summary? {
   @summaries[try @best[position - @window.start]]
 }
 
-fn History.is_worth_growing<T: Equal>(self, items: [T], seed: Seed) -> Bool {
-  require seed.is_in(@window), @window.end <= items.size
+// The lesser of the efforts at the seed's two ends.
+fn History.effort_at(self, seed: Seed) -> Effort {
+  require seed.is_in(@window)
 
   first = @efforts[seed.start - @window.start]
   last = @efforts[seed.end - 1 - @window.start]
-  attempts = min(first.attempts, last.attempts)
-  stands_out = attempts > 0 and 2 * seed.size() > 3 * min(first.longest_seed, last.longest_seed)
-  if stands_out { return attempts < max_attempts + spare_attempts }
+  Effort {
+    attempts: min(first.attempts, last.attempts),
+    longest_seed: min(first.longest_seed, last.longest_seed),
+  }
+}
+
+// Whether even the spare attempts are used up.
+fn History.is_exhausted(self, seed: Seed) -> Bool {
+  require seed.is_in(@window)
+
+  @effort_at(seed).attempts >= max_attempts + spare_attempts
+}
+
+fn History.is_worth_growing<T: Equal>(self, items: [T], seed: Seed) -> Bool {
+  require seed.is_in(@window), @window.end <= items.size
+
+  Effort { attempts, longest_seed } = @effort_at(seed)
+  if attempts > 0 and 2 * seed.size() > 3 * longest_seed { return not @is_exhausted(seed) }
   attempts < max_attempts and not @explains(items, seed)
 }
 

@@ -104,7 +104,7 @@ fn refine<T: Key + Copy>(
   var best = settle(items, window, first, options)
   if shortened(best, options.max_period) is some(guess) {
     next = settle(items, window, refit(items, window, best, guess, options), options)
-    if is_better(next, best, options) { best = next }
+    if is_better(next, best, options) and can_stand_for(next, best) { best = next }
   }
 
   while with_shorter_period(items, best, options) is some(shorter) {
@@ -304,8 +304,8 @@ fn with_shorter_period<T: Key + Copy>(
     if shorter.period() >= region.period() or not options.accepts(shorter) { continue }
     if options.accepts(region) {
       if region.score() <= score_to_beat(shorter) { return shorter }
-    } else if best is not some(earlier) or shorter.score() > score_to_beat(earlier) {
-      best = shorter
+    } else if can_stand_for(shorter, region) {
+      if best is not some(earlier) or shorter.score() > score_to_beat(earlier) { best = shorter }
     }
   }
 
@@ -330,6 +330,13 @@ pub fn simplified<T: Key + Copy>(items: [T], region: Region<T>, options: Options
   }
 
   none
+}
+
+// Whether a reading has enough of the items to replace a region that the options don't accept. A
+// scrap has seeds of its own, and if it lost here, all between it and this seed would be searched
+// again.
+fn can_stand_for<T>(reading: Region<T>, region: Region<T>) -> Bool {
+  2 * reading.size() >= region.size()
 }
 
 fn outscores<T>(a: Region<T>, b: Region<T>) -> Bool {
