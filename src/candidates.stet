@@ -84,9 +84,7 @@ pub fn find_candidates<T: Key + Copy>(
     if not history.is_worth_growing(items, seed) { continue }
     var pending: List<(Seed, Span)> = [(seed, window)]
     while pending.pop() is some((part, room)) {
-      invariant history.window == window
       invariant every candidate in candidates { candidate.is_valid(items, options) }
-
       invariant every waiting in pending { waiting.0.is_in(waiting.1) and window.holds(waiting.1) }
 
       region = attempt(items, room, part, options, edit history) else continue

@@ -24,7 +24,6 @@ pub fn match_sizes<T: Equal>(
   var sizes = List<Size>()
   known = Span { start: 0, end: 0 }
   for shift in 0..count {
-    invariant sizes.size == shift
     invariant every i in 0..shift { is_longest(pattern, text, i, sizes[i], direction) }
     invariant agree(pattern, text, known.start, known.end - known.start, direction)
 

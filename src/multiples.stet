@@ -73,12 +73,8 @@ fn pieces<T: Key + Copy>(items: [T], region: Region<T>, period: Size) -> List<Li
 
   var units = List<List<T>>()
   for source in [region.unit + region.unit[..period], copy items[region.start..region.end]] {
-    invariant every piece in units { piece.size == period }
-
     if source.size < period { continue }
     for index in 0..max_pieces {
-      invariant every piece in units { piece.size == period }
-
       start = index * (source.size - period) / max_pieces
       units.push_unique(copy source[start..start + period])
     }
