@@ -1,6 +1,15 @@
 # Notes
 
 ## Open questions about the spec
+- **Are two copies a repeat if they only differ where they meet?** Here they aren't, however long
+  they are. `abcdefg-abcdefg` and `abcdefgXbcdefg` are read as less than two copies of one unit, and
+  aren't reported, though `abcdefga-bcdefg` is. The alternative is two copies with one edit. That
+  would catch "I want to uh I want to", and also any three words that recur after one other.
+- **Is it enough that rule 4 nearly always holds?** The shorter unit is found by a search that can
+  miss it, and README.md says how often. To be sure, every unit of that size would have to be tried,
+  which is only affordable for a few items.
+- **Should rule 9 cover a cut whose items are then aligned afresh?** Here the edits stay as they're
+  listed. The other reading scores higher in about one drawn text in a million.
 - **Should going on through a similar neighbor depend on which comes first?** It does. `calw` 35
   times and then `castlw` 20 times is one region, since the longer copies don't lower its score. The
   other way round it's two, since that region would begin with a long stretch over the error limit.
@@ -51,11 +60,11 @@
   with it, unless that one is exact or its unit is at most half as long. What it has outside that
   place is searched again, and if that's reported, it only goes back in where that raises its score.
 - An interruption splits a region in two if it's longer than a few items in a small repeat, or about
-  24 in a large one.
+  36 in a large one.
 - Items between two copies are listed as insertions at the start of the later one.
 - If the copies are split evenly over an item, the unit may have either reading.
 - Items that most copies insert stay listed as insertions if the longest period has no room for
-  them.
+  them. A repeat whose unit is a little too long may be reported that way, or left out.
 - A shorter period that replaces its multiple can have a lower score, and cover fewer of the items.
 - An option outside its range is a panic. `ErrorPercent.of`, `Score.of` and `CopyCount.of` test a
   number that comes from outside.

@@ -67,11 +67,18 @@ that explains it about as well (src/multiples.stet). The items that are left are
 exact repeats (src/runs.stet, src/exact.stet), and each region is widened into them.
 
 Time and memory grow about in step with the input, whatever the period. A million letters of a gene
-take 1 to 10 seconds and a few hundred MB.
+take 1 to 10 seconds and a few hundred MB. Items that are close to many different repeats, such as
+two letters at random, can take a minute or more.
 
-The search is a heuristic. It can miss a repeat, or part of one, whose copies differ from each other
-in about a third of their items or more. That happens with long units near the default error limit.
-Very rarely, it also misses a noisy repeat that only just meets the options, beside a similar one.
+Two copies that only differ where they meet, as in `abcdefg-abcdefg`, aren't reported.
+
+The search is a heuristic, so it can also miss a noisy repeat, or part of one:
+- if its copies differ from each other in about a third of their items or more. That happens with
+  long units near the default error limit.
+- now and then, if it only just meets the options. So leave some room in `min_score` and the error
+  limit.
+- now and then, if it has at most a few hundred items and its unit is nearly a repeat itself. The
+  shorter period may then be reported in its place.
 
 ## What's proved
 For every input and every choice of options, `find` doesn't panic, and when it returns:
@@ -100,7 +107,7 @@ that every region passes these two parts of the check, but that they're right is
   Nor do most copies insert the same items there, unless `max_period` has no room for them.
 - No cut at either end raises the score and leaves two full copies within the error limit. With a
   minimum of two, that's only for cuts that end with a match. A cut keeps the edits as they're
-  listed. Aligning what's left afresh scored higher in 2 of a million drawn texts.
+  listed. Aligning what's left afresh scores higher in about one drawn text in a million.
 
 ## What's only tested
 The first three are tried on all short texts, and on drawn ones of up to a few thousand items, with
@@ -108,8 +115,9 @@ every option set.
 - That a multiple of a period is only reported if it's clearly better. This is compared with every
   unit of up to five items whose size divides the period, and with longer ones that are cut from the
   unit or the region. **It doesn't always hold**, since finding the best shorter unit is a
-  heuristic. In a million noisy texts, mostly of two to four letters, 70 had a multiple that was
-  better by too little, and one had a multiple that was no better at all.
+  heuristic. It held for half a million short, noisy multiples. In longer and very noisy texts of
+  two letters, about 1 in 15,000 had a multiple that was better by too little. More rarely still,
+  one was no better at all.
 - That the edits are as few as the unit allows.
 - That the unit isn't outvoted and no cut is better, by counting each vote and trying each cut.
 - That a multiple which is clearly better is reported, on exact repeats on both sides of the margin.
@@ -118,4 +126,6 @@ every option set.
   minimum leaves the other out.
 - That repeats planted in random genes are found, with the right unit and ends, and that a higher
   minimum number of copies either reports such a repeat unchanged or leaves it out.
-- That a million items can be searched.
+- That a unit which is nearly a repeat itself is found whole, and that `max_period` doesn't hide a
+  repeat whose unit fits.
+- That a million items can be searched, and that nested loops don't take quadratic time.
