@@ -87,3 +87,20 @@ test "the rules hold for long and very noisy repeats of two letters" {
   items = drawn.noisy(edit rng, "ab".bytes, longer, 200, 12)
   check_rules(items, Options { max_error_percent: 25 + rng.below(9) })
 }
+
+// The unit of 30 gives way to one of 10, and that to one of 5, but 15 is clearly better than 5.
+test "a clearly better period isn't passed over on the way to a shorter one" {
+  text = "aXcdeabcdeabcdeaXcdeabcdeaXcde".repeat(4)
+  options = Options { max_error_percent: each(20, 33) }
+  check_rules(text.bytes, options)
+  [region] = tandem.find(text.bytes, options) else panic("expected one region")
+  expect (region.start, region.end, region.period()) == (0, 120, 15)
+  expect (region.full_copies(), region.edit_count(), region.score()) == (8, 4, 93)
+}
+
+// The period of 14 isn't clearly better than that of 7, and 7 isn't clearly better than 1.
+test "the shortest period stays if each longer one is ruled out in turn" {
+  text = "TTTTTTATTTTTTC".repeat(3)
+  expect found(text) == ["0..41 T"]
+  expect tandem.find(text.bytes)[0].edit_count() == 5
+}
