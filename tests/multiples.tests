@@ -1,6 +1,7 @@
 // A multiple of a period is only reported if it's clearly better.
 import random
 import tandem { Options }
+import ../src/plain
 import ./checks { check_rules, found }
 import ./drawn
 
@@ -103,4 +104,54 @@ test "the shortest period stays if each longer one is ruled out in turn" {
   text = "TTTTTTATTTTTTC".repeat(3)
   expect found(text) == ["0..41 T"]
   expect tandem.find(text.bytes)[0].edit_count() == 5
+}
+
+// A loop of loops, in which some runs of the inner one have an item changed.
+fn nested_unit(edit rng: random.Rng) -> List<u8> {
+  inner = "abcdefg".bytes[..3 + rng.below(5)]
+  changed = "X".bytes + inner[1..]
+  runs = List.filled_by([6, 12, 18][rng.below(3)], _ => rng.below(3) == 0)
+  runs.flat_map(is_changed => if is_changed { copy changed } else { copy inner })
+}
+
+// The fewest edits with a unit that has the most common item at each of its offsets.
+fn edits_with_period(items: [u8], period: Size) -> Int {
+  unit = List.filled_by(period, offset => {
+    column = List.filled_by(items.size / period, index => items[index * period + offset])
+    column.max_by(item => column.count(other => other == item)) else panic("no copies")
+  })
+
+  plain.distance(items, unit)
+}
+
+data Reading { period: Int, edits: Int }
+
+fn Reading.is_clearly_better(self, shorter: Reading) -> Bool {
+  12 * (shorter.edits - @edits) > 3 * shorter.edits + 4 * (@period - shorter.period)
+}
+
+test "no period that rule 4 allows is clearly better than the one that's reported" {
+  set_time_limit(120s)
+  var rng = random.new(each(0..600))
+  unit = nested_unit(edit rng)
+  items = List.filled(2 + rng.below(5), unit).flat_map(piece => piece)
+  readings = List
+    .filled_by(unit.size, index => Int(index + 1))
+    .filter(period => unit.size % period == 0)
+    .map(period => Reading { period, edits: edits_with_period(items, period) })
+    .filter(reading => 5 * reading.edits <= items.size)
+
+  region = tandem.find(items).max_by(region => region.score()) else panic("expected a region")
+  reported = Reading { period: region.period(), edits: plain.distance(items, region.unit) }
+  for longer in readings.filter(reading => reading.period > reported.period) {
+    divisors =
+      readings.filter(other => other.period < longer.period and longer.period % other.period == 0)
+    is_allowed = divisors.all(shorter => longer.is_clearly_better(shorter))
+
+    // The region may leave out an edit at each end, and is then judged by its score.
+    is_better = longer.is_clearly_better(reported)
+      and 4 * (items.size - longer.period - 3 * longer.edits - region.score())
+        > 3 * region.edit_count()
+    expect not (is_allowed and is_better)
+  }
 }
