@@ -32,7 +32,8 @@
    each substituted, inserted or deleted item is one error.
 4. If a period and its multiple explain a region equally well, I'm only told of the shorter. The
    multiple has to be clearly better: it has to save more than a quarter of the edits, plus one edit
-   for every three items that it adds to the unit.
+   for every three items that it adds to the unit. When a multiple gives way to a shorter period, a
+   clearly better period between them that this rule allows isn't passed over.
 5. Regions don't overlap, and they come in the order of my input. The one with the higher score
    keeps the shared items, and what's left of the other is searched again. So a repeat inside a
    reported unit isn't listed, and I can find it by searching that unit.

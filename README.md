@@ -47,6 +47,10 @@ It may give up some score to complete its second copy, though, since that's what
 at all. Where two would overlap, the higher score wins. A longer period only replaces a shorter one
 if it pays for its size and saves a quarter of the edits too.
 
+A period has to beat each of its divisors in that way. Where that rules out each longer period in
+turn, the shortest stays, even if the longest is clearly better than it. So `TTTTTTATTTTTTC` three
+times has the unit `T`: 14 isn't clearly better than 7, and 7 isn't clearly better than 1.
+
 `min_copies` never stretches a region. A repeat that has too few copies where its score is best is
 left out. It then takes no items, so shorter repeats inside it and its neighbors are still found.
 
@@ -121,6 +125,10 @@ every option set.
 - That the edits are as few as the unit allows.
 - That the unit isn't outvoted and no cut is better, by counting each vote and trying each cut.
 - That a multiple which is clearly better is reported, on exact repeats on both sides of the margin.
+- That when a multiple gives way, a clearly better period between it and the shorter one isn't
+  passed over. **This doesn't always hold either.** In drawn loops of loops, such a period was missed
+  in 1 of 100,000 exact ones, and in about 1 of 3,000 with noise, where the search mostly hadn't
+  found the multiple at all.
 - That of two overlapping repeats, the higher score keeps the shared items, on a few examples.
 - That of two similar repeats planted side by side, neither is lost or cut short, even if the
   minimum leaves the other out.

@@ -107,13 +107,19 @@ fn refine<T: Key + Copy>(
     if is_better(next, best, options) and can_stand_for(next, best) { best = next }
   }
 
-  while with_shorter_period(items, best, options) is some(shorter) {
+  var shorter = with_shorter_period(items, best, options) else return best
+  var period = best.period()
+  loop {
+    invariant lies_in(items, shorter, window)
+
     // Voting can lengthen a unit again, and this loop only ends if the period keeps falling.
     settled = settle(items, window, shorter, options)
-    best = if settled.period() < best.period() { settled } else { shorter }
+    if settled.period() < period { shorter = settled }
+    period = shorter.period()
+    shorter = with_shorter_period(items, shorter, options) else break
   }
 
-  best
+  better_between(items, best, shorter, options) else shorter
 }
 
 // Takes in more of the room around a region, where that raises its score. The unit stays unless
@@ -189,7 +195,7 @@ fn wider<T: Key + Copy>(
   // Mending can give up a few items. After the final look, nothing would search those again.
   var next = mend(items, widened, options)
   if not outscores(next, region) { return none }
-  while simplified(items, next, options) is some(shorter) { next = shorter }
+  if simplified(items, next, options) is some(shorter) { next = shorter }
   is_in_place =
     room.holds(span_of(next)) and (reach is :cautious or span_of(next).holds(span_of(region)))
   if is_in_place and passes(items, next, options) { next } else { none }
@@ -300,7 +306,7 @@ fn with_shorter_period<T: Key + Copy>(
     invariant if best is some(earlier) { lies_in(items, earlier, own) }
 
     if region.period() % period != 0 { continue }
-    shorter = settle(items, own, refit(items, own, region, vote(region, period), options), options)
+    shorter = folded(items, region, period, options)
     if shorter.period() >= region.period() or not options.accepts(shorter) { continue }
     if options.accepts(region) {
       if region.score() <= score_to_beat(shorter) { return shorter }
@@ -312,9 +318,74 @@ fn with_shorter_period<T: Key + Copy>(
   best
 }
 
-// Searches harder for a period that divides the region's and explains it about as well. That's too
-// slow for every seed, so it's for the regions that would be reported.
+// What the region's own items come to if its copies vote on a unit whose size divides its period.
+fn folded<T: Key + Copy>(
+  items: [T],
+  region: Region<T>,
+  period: Size,
+  options: Options,
+) -> Region<T> {
+  require period > 0, region.period() % period == 0
+  proved require region.is_sound(items)
+  claim lies_in(items, result, span_of(region))
+
+  own = span_of(region)
+  settle(items, own, refit(items, own, region, vote(region, period), options), options)
+}
+
+// A multiple gives way by one chain of its divisors, such as 30, 10 and 5. This returns the best of
+// those between the chain's ends, such as 15, that's clearly better and needn't give way itself.
+fn better_between<T: Key + Copy>(
+  items: [T],
+  multiple: Region<T>,
+  shortest: Region<T>,
+  options: Options,
+) -> Region<T>? {
+  proved require multiple.is_sound(items) and shortest.is_in_bounds()
+  claim never panics
+  claim if result is some(region) {
+    is_finished(items, region, options) and lies_in(items, region, span_of(multiple))
+  }
+
+  var best: Region<T>? = none, to_beat = score_to_beat(shortest)
+  for period in shortest.period() + 1..=multiple.period() / 2 {
+    invariant if best is some(region) {
+      is_finished(items, region, options) and lies_in(items, region, span_of(multiple))
+    }
+
+    // A divisor needs as many edits as its multiple, so all that it can save is the unit's size.
+    if multiple.score() + multiple.period() - period <= to_beat { break }
+    if multiple.period() % period != 0 { continue }
+    next = folded(items, multiple, period, options)
+    if next.score() <= to_beat or next.period() >= multiple.period() { continue }
+    if passes(items, next, options) and gives_way_to(items, next, options) is none {
+      to_beat = score_to_beat(next)
+      best = next
+    }
+  }
+
+  best
+}
+
+// Searches harder for a shorter period that the region has to give way to. That's too slow for
+// every seed, so it's for the regions that would be reported.
 pub fn simplified<T: Key + Copy>(items: [T], region: Region<T>, options: Options) -> Region<T>? {
+  proved require region.is_sound(items) and region.start < region.end
+  claim never panics
+  claim if result is some(shorter) { is_finished(items, shorter, options) }
+
+  var shorter = try gives_way_to(items, region, options)
+  while gives_way_to(items, shorter, options) is some(next) {
+    invariant is_finished(items, shorter, options)
+
+    shorter = next
+  }
+
+  better_between(items, region, shorter, options) else shorter
+}
+
+// The first period that divides the region's and explains all of its items about as well.
+fn gives_way_to<T: Key + Copy>(items: [T], region: Region<T>, options: Options) -> Region<T>? {
   proved require region.is_sound(items) and region.start < region.end
   claim never panics
   claim if result is some(shorter) { is_finished(items, shorter, options) }
