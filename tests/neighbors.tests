@@ -101,6 +101,17 @@ test "a neighbor that's left out doesn't make up a repeat's copies" {
   expect in_letters(text, Options { min_copies: each(24, 30, 38) }) == []
 }
 
+test "not even one or two of them" {
+  text = "abcdexy".repeat(18) + "abcde".repeat(20)
+  expect in_letters(text, Options { min_copies: each(21, 22) }) == []
+}
+
+test "a repeat's own copies go as far as its first edit in that neighbor" {
+  text = "abcde".repeat(20) + "abcdexy".repeat(18)
+  expect in_letters(text, Options { min_copies: 21 }) == ["0..224: 38 of abcde, 34 wrong"]
+  expect in_letters(text, Options { min_copies: each(22, 23) }) == []
+}
+
 // Each of the neighbor's copies has two errors and adds one to the score.
 test "a repeat goes on through a neighbor that's left out, if that raises its score" {
   options = Options { min_copies: each(19, 20) }
