@@ -14,9 +14,13 @@
   times and then `castlw` 20 times is one region, since the longer copies don't lower its score. The
   other way round it's two, since that region would begin with a long stretch over the error limit.
   The owner asked that the rule stay, and making both one region would hide the first loop.
-- **May a repeat reach the minimum on the items of a neighbor that's left out?** Here it mostly
-  can't, since that makes up copies. After `abcdexy` 18 times, `abcde` 20 times is reported with a
-  minimum of 20, and goes on through its neighbor to 38 copies. With a minimum of 30 it's left out.
+- **Is a loop "left out" if a repeat with a higher score goes on through it?** Here it is, if it has
+  too few copies. `abcde` 20 times and then `abcdexy` 10 times is one region of 30 copies, but it
+  only passes a minimum of 21, since neither loop ran more often. The other reading would pass it at
+  30, though not if the neighbor ran 18 times.
+- **When does a recurring error in the middle of a repeat become a neighbor?** Here n + 1 edits that
+  recur are only errors if the repeat has n × n copies on each side of them. So three `abXde` between
+  ten `abcde` and ten more count as copies, and eight of them end the first ten.
 - **Does rule 4 count a shorter period that breaks my options?** Here it doesn't. If the shorter
   unit would go over the error limit or under the minimum score on the region's items, the multiple
   is reported, since otherwise nothing would be.
@@ -50,6 +54,9 @@
 10. No exact repeat that meets my options is left wholly outside the reported regions.
 11. A clear repeat with a few errors isn't lost or cut short because of a neighbor that doesn't keep
     its items. It goes as far as gives it the best score among the items that no other region keeps.
+12. A repeat never reaches my minimum of copies on the items of a neighbor that's left out. Only its
+    own copies count, and they end at its first edit among those items. If it has enough of them,
+    it's reported with all the copies that it goes on through. This comes before rule 11.
 
 ## Other rules that a user would notice
 - A region begins and ends with an item that matches its unit.
@@ -60,6 +67,8 @@
 - Where a repeat is left out for too few copies, a lower-scoring one in the same place is left out
   with it, unless that one is exact or its unit is at most half as long. What it has outside that
   place is searched again, and if that's reported, it only goes back in where that raises its score.
+- A neighbor under rule 12 has to meet my other options. A repeat with a unit at least twice as long
+  isn't one if the shorter meets the error limit inside it, since rule 8 keeps that loop in a loop.
 - An interruption splits a region in two if it's longer than a few items in a small repeat, or about
   36 in a large one.
 - Items between two copies are listed as insertions at the start of the later one.

@@ -54,6 +54,10 @@ times has the unit `T`: 14 isn't clearly better than 7, and 7 isn't clearly bett
 `min_copies` never stretches a region. A repeat that has too few copies where its score is best is
 left out. It then takes no items, so shorter repeats inside it and its neighbors are still found.
 
+Only a repeat's own copies count toward `min_copies`. A region may go on through a similar neighbor
+that has too few, but its own copies end at its first edit there. So `abcdexy` 18 times and then
+`abcde` 20 times is 38 copies of `abcde` with a minimum of 20, and nothing with a minimum of 21.
+
 | Option | Default | Meaning |
 |-|-|-|
 | `max_error_percent` | 20 | The most edits, as a percentage of the region's size, from 0 to 33. |
@@ -132,6 +136,12 @@ every option set.
 - That of two overlapping repeats, the higher score keeps the shared items, on a few examples.
 - That of two similar repeats planted side by side, neither is lost or cut short, even if the
   minimum leaves the other out.
+- That a repeat doesn't reach the minimum on a neighbor's items, on drawn pairs of similar loops.
+  **With errors near the border, or few kinds of item, this can be wrong either way.** A neighbor
+  with the lower score is recognized by three exact copies in a row, so one that has none is missed.
+  With 2% of the items wrong, about 1 pair in 200 passed a minimum that was two too high, and 1 in
+  1,000 missed one that was two too low. Errors can also look like a neighbor by chance. Of very noisy
+  repeats in genes, about 1 in 150 failed a minimum of just their own copies, at a `min_score` of 1.
 - That repeats planted in random genes are found, with the right unit and ends, and that a higher
   minimum number of copies either reports such a repeat unchanged or leaves it out.
 - That a unit which is nearly a repeat itself is found whole, and that `max_period` doesn't hide a

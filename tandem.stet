@@ -9,11 +9,12 @@ import ./src/exact { free_exact_repeats }
 import ./src/finish { is_finished }
 import ./src/fit { span_of }
 import ./src/grow { simplified, widen }
+import ./src/neighbors { short_parts }
 import ./src/options as settings
 import ./src/region as regions
 import ./src/runs { Run }
 import ./src/shortfall { Shortfalls, falls_short }
-import ./src/taken { Chosen, free_spans }
+import ./src/taken { Chosen, free_spans, spans_around }
 
 pub type Region<T> = regions.Region<T>
 pub type UnitCopy<T> = regions.UnitCopy<T>
@@ -130,8 +131,12 @@ fn choose<T: Key + Copy>(items: [T], options: Options) -> Chosen<T> {
       if chosen.is_taken[region.start..region.end].has(true) {
         // What's left of it may still be a repeat, or hold smaller ones.
         windows = free_spans(chosen.is_taken, origin)
-      } else if falls_short(region, options) or left_out.makes_up_copies(region, own, options) {
-        left_out.add(own, region.period(), rank)
+      } else if falls_short(region, options) {
+        left_out.add(region, [own], rank)
+      } else if short_parts(items, region, left_out.neighbors(region), options) is some(parts) {
+        // A neighbor that it went on through may have enough copies after all.
+        left_out.add(region, parts, rank)
+        windows = spans_around(parts, span_of(region))
       } else {
         chosen.add(region)
       }

@@ -11,6 +11,8 @@ import ./region { UnitCopy, edit_cost, max_total }
 // The positions in `start..end`.
 pub data Span { start: Size, end: Size } where start <= end
 
+pub fn Span.size(self) -> Size { @end - @start }
+
 pub fn Span.holds(self, other: Span) -> Bool { @start <= other.start and other.end <= @end }
 
 pub type Direction = forward | backward

@@ -5,11 +5,10 @@
 import ./align { Span }
 import ./cuts { has_better_cut }
 import ./finish { is_best_uncut }
+import ./fit { span_of }
+import ./neighbors { Neighbor }
 import ./options { Options }
 import ./region { Region }
-
-// Similar neighbors share a copy or two, and a repeat may count those even if they have errors.
-const shared_copies = 2
 
 // Whether the region has fewer copies than were asked for, where its score is best. It may have
 // given up score to hold two copies and have a match at each end, and reached a third copy on the
@@ -23,7 +22,8 @@ pub fn falls_short<T>(region: Region<T>, options: Options) -> Bool {
     or (options.min_copies > 2 and has_better_cut(region, options))
 }
 
-data Shortfall { span: Span, period: Size, rank: Int }
+// `edits` has the positions of its edits, in order.
+data Shortfall { span: Span, period: Size, rank: Int, edits: List<Size> }
 
 // The repeats that were left out, and for each position the index of the latest one that holds it.
 pub type Shortfalls { pub readonly item_count: Size, repeats: List<Shortfall>, latest: List<Size?> }
@@ -35,26 +35,44 @@ pub fn Shortfalls.new(item_count: Size) -> Shortfalls {
   Shortfalls { item_count, repeats: [], latest: List.filled(item_count, none) }
 }
 
-pub fn Shortfalls.add(edit self, span: Span, period: Size, rank: Int) {
-  require span.end <= @item_count
+// Records these spans of a region as repeats that were left out.
+pub fn Shortfalls.add<T>(edit self, region: Region<T>, spans: [Span], rank: Int) {
+  proved require every span in spans { span.end <= @item_count }
+  claim @item_count == old @item_count
 
-  @latest[span.start..span.end].fill(@repeats.size)
-  @repeats.push(Shortfall { span, period, rank })
+  positions = edit_positions(region)
+  for span in spans {
+    @latest[span.start..span.end].fill(@repeats.size)
+    edits = copy positions_in(positions, span)
+    @repeats.push(Shortfall { span, period: region.period(), rank, edits })
+  }
 }
 
-// Whether a region that was widened from `own` only reaches the minimum by passing off the items of
-// a repeat that was left out as its imperfect copies.
-pub fn Shortfalls.makes_up_copies<T>(self, region: Region<T>, own: Span, options: Options) -> Bool {
+// The repeats that were left out and hold any of the region's edits. One that has more edits than
+// the region in the items that they share has only gone on through it, and those aren't its items.
+pub fn Shortfalls.neighbors<T>(self, region: Region<T>) -> List<Neighbor> {
   require region.end <= @item_count
   proved require region.is_in_bounds()
 
-  borrowed = region.copies.count(
-    piece => (piece.end <= own.start or piece.start >= own.end)
-      and not piece.edits.is_empty()
-      and @latest[piece.start] is not none
-  )
+  positions = edit_positions(region)
+  holders = Set.of(positions.filter_map(position => @latest[position]))
+  holders.filter_map(index => {
+    rival = @repeats[index]
+    if positions_in(rival.edits, span_of(region)).size > positions_in(positions, rival.span).size {
+      return none
+    }
 
-  region.full_copies() - borrowed + shared_copies < options.min_copies
+    Neighbor { span: rival.span, period: rival.period }
+  })
+}
+
+fn edit_positions<T>(region: Region<T>) -> List<Size> {
+  region.copies.flat_map(piece => piece.edits.map(step => step.position))
+}
+
+fn positions_in(positions: [Size], span: Span) -> [Size] {
+  rest = positions[positions.partition_point(position => position < span.start)..]
+  rest[..rest.partition_point(position => position < span.end)]
 }
 
 // If the region is a worse reading of a repeat that was left out, returns where that repeat is. An

@@ -85,6 +85,21 @@ pub fn free_spans(is_taken: [Bool], within: Span) -> List<Span> {
   spans
 }
 
+// What's left of `whole` without these parts of it, which are in order.
+pub fn spans_around(parts: [Span], whole: Span) -> List<Span> {
+  proved require every part in parts { part.end <= whole.end }
+  claim every span in result { span.end <= whole.end }
+
+  var spans = List<Span>(), start = whole.start
+  for part in parts {
+    if start < part.start { spans.push(Span { start, end: part.start }) }
+    start = part.end
+  }
+
+  if start < whole.end { spans.push(Span { start, end: whole.end }) }
+  spans
+}
+
 pub spec fn is_free(is_taken: [Bool], span: Span) -> Bool {
   span.start < span.end <= is_taken.size
     and every position in span.start..span.end { not is_taken[position] }

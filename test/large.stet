@@ -72,6 +72,8 @@ fn main() -> u8 {
     has_periods("too few copies", noisy_copies(edit rng, half[..7]), [], min_copies: 150_000),
     has_regions(("abcdef", "abef"), (100_000, 100_000), 2, [(6, 600_002), (4, 399_998)]),
     has_regions(("abcdexy", "abcde"), (80_000, 88_000), 88_000, [(5, size)]),
+    has_regions(("abcdexy", "abcde"), (80_000, 88_000), 88_001, []),
+    has_regions(("abcdef", "abcde"), (90_000, 88_000), 90_001, []),
     finds_no_near_miss(),
   ]
 

@@ -1,6 +1,7 @@
 // Only a repeat's own copies count toward the minimum, and not those on a neighbor's items.
 import random
 import tandem { Options }
+import ./checks { found }
 
 // A loop with a few more steps than another, or with one of them changed. Either may come first.
 fn similar_units(edit rng: random.Rng) -> List<List<u8>> {
@@ -52,4 +53,36 @@ test "an error in each loop changes neither answer" {
 
   expect not tandem.find(items, Options { min_copies: most }).is_empty()
   expect tandem.find(items, Options { min_copies: most + 1 }).is_empty()
+}
+
+test "a neighbor doesn't need the higher score to keep its copies from counting" {
+  text = "abcde".repeat(20) + "abcdexy".repeat(10)
+  expect found(text, Options { min_copies: each(2, 21) }) == ["0..168 abcde"]
+  expect found(text, Options { min_copies: each(22, 30) }) == []
+}
+
+test "a neighbor that has enough copies isn't left out for too few, so they still count" {
+  text = "abcdef".repeat(15) + "abcde".repeat(20) + "abcdef".repeat(15)
+  expect found(text, Options { min_copies: each(2, 20) }) == ["0..280 abcdef"]
+  expect found(text, Options { min_copies: 22 }) == []
+}
+
+test "an error that recurs a few times in the middle is no neighbor, but a loop there is" {
+  half = "abcde".repeat(10)
+  expect found(half + "abXde".repeat(3) + half, Options { min_copies: 23 }) == ["0..115 abcde"]
+  expect found(half + "abXde".repeat(8) + half, Options { min_copies: 11 }) == []
+}
+
+test "an error in a neighbor's first copies doesn't lend them to the repeat" {
+  text = "abcdef".repeat(20) + "abXdef" + "abXde-" + "abXdef".repeat(8)
+  expect found(text, Options { min_copies: 20 }) == ["0..180 abcdef"]
+  expect found(text, Options { min_copies: 21 }) == []
+}
+
+// The unit "xwxfqdtii" needs one edit in each copy of both loops, and has the best score.
+test "two loops aren't lost with a unit that's halfway between them" {
+  first = "xwxfpqdtii".repeat(6) + "xwxfpqdtid" + "xwxfpqdtii".repeat(5)
+  second = "xwxfmdtii".repeat(6) + "xwxfmdtid" + "xwxfmdtii".repeat(4)
+  expect not tandem.find((first + second).bytes, Options { min_copies: 10 }).is_empty()
+  expect tandem.find((first + second).bytes, Options { min_copies: 13 }).is_empty()
 }
