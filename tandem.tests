@@ -7,7 +7,7 @@ fn found(text: Str, options: Options = Options {}) -> List<Text> {
 }
 
 test "there's nothing to find without two copies" {
-  expect found(each("", "a", "abc", "abcab", "abcdefg-abcdefg")).is_empty()
+  expect found(each("", "a", "abc", "abcab", "abcdefg-abc")).is_empty()
 }
 
 test "an exact repeat has full copies and perhaps a partial one" {
