@@ -70,6 +70,28 @@ pub fn has_exact_repeat(
   false
 }
 
+// Whether the items have two exact copies with one to three items between them, within the limits.
+pub fn has_exact_pair(items: [u8], percent: Int, min_score: Int, max_period: Size?) -> Bool {
+  for period in 1..=min(max_period else items.size, items.size / 2) {
+    for between in 1..=3 {
+      if period - 2 * between < min_score { continue }
+      if 100 * between > percent * (2 * period + between) { continue }
+      var matched = 0
+      for position in period + between..items.size {
+        matched = if items[position] == items[position - period - between] {
+          matched + 1
+        } else {
+          0
+        }
+
+        if matched >= period { return true }
+      }
+    }
+  }
+
+  false
+}
+
 // Part of a text, as `covered` of a repeated unit's items with some edits.
 pub data Stretch { size: Int = 0, covered: Int = 0, edits: Int = 0 }
 

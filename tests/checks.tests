@@ -144,10 +144,10 @@ fn check_divisors(items: [u8], longer: [u8], longer_edits: Int, options: Options
   }
 }
 
-fn check_gap(items: [u8], options: Options) {
-  expect not plain.has_exact_repeat(
-    items, options.min_copies, options.min_score, options.max_period,
-  )
+pub fn check_gap(items: [u8], options: Options) {
+  Options { max_error_percent, min_score, min_copies, max_period } = options
+  expect not plain.has_exact_repeat(items, min_copies, min_score, max_period)
+  expect min_copies > 2 or not plain.has_exact_pair(items, max_error_percent, min_score, max_period)
 }
 
 pub fn check_rules(items: [u8], options: Options) {

@@ -1,7 +1,7 @@
 // No exact repeat that meets the options is left wholly outside the regions.
 import random
 import tandem { Options }
-import ../src/plain
+import ./checks { check_gap }
 
 fn holds_any(text: Str, options: Options, start: Int, end: Int) -> Bool {
   tandem.find(text.bytes, options).any(region => region.start < end and start < region.end)
@@ -33,10 +33,7 @@ fn check_gaps(items: [u8], options: Options) {
   }
 
   gaps.push((previous_end, items.size))
-  Options { min_copies, min_score, max_period, .. } = options
-  for (start, end) in gaps {
-    expect not plain.has_exact_repeat(items[start..end], min_copies, min_score, max_period)
-  }
+  for (start, end) in gaps { check_gap(items[start..end], options) }
 }
 
 // Noisy repeats of two or three letters, one after another. They resemble each other by chance.

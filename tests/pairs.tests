@@ -1,6 +1,8 @@
 // Two copies with a few items between them are a repeat.
+import random
 import tandem { Edit, Options, Region }
 import ./checks { check_rules }
+import ./drawn
 
 fn summary<T>(region: Region<T>, unit: Str) -> Text {
   "{region.start}..{region.end} {unit}, {region.edit_count()} wrong, score {region.score()}"
@@ -71,4 +73,58 @@ test "what's between them is inserted at the start of the second, even if it beg
   [region] = tandem.find("abcdefgab-abcdefg".bytes[..]) else panic("expected one region")
   expect region.copies[1].edits.map(step => (step.offset, step.position))
     == [(0, 7), (0, 8), (0, 9)]
+}
+
+// Two copies of a unit whose items all differ, with other items between and around them.
+fn planted_pair(period: Size, between: Size) -> List<Int> {
+  unit = List.filled_by(period, index => Int(index))
+  [-1, -2, -3] + unit + [-4, -5, -6][..between] + unit + [-7, -8, -9]
+}
+
+test "two exact copies are reported just as they are, if they meet the options" {
+  (period, between) = (each(1..=40), each(1..=3))
+  options = Options { max_error_percent: each(5, 20), max_period: each(none, some(period)) }
+  is_met =
+    period > 2 * between and 100 * between <= options.max_error_percent * (2 * period + between)
+  expect tandem.find(planted_pair(period, between), options)
+      .map(region => (region.start, region.end, region.period(), region.score()))
+    == if is_met {
+      [(3, 3 + 2 * period + between, period, period - 2 * between)]
+    } else {
+      []
+    }
+}
+
+// Each error takes at most three points off the score.
+test "a few errors don't hide them, wherever those fall and however long the unit is" {
+  set_time_limit(120s)
+  var rng = random.new(each(0..1500))
+  (between, errors) = (1 + rng.below(3), 1 + rng.below(3))
+  period = 2 * between + 3 * errors + 2 + rng.below([5, 30, 1000][rng.below(3)])
+  var items = planted_pair(period, between)
+  for index in 0..errors {
+    position = 3 + rng.below(period - 3) + rng.below(2) * (period + between)
+    match rng.below(3) {
+      0 => items[position] = -10 - index
+      1 => items.insert(position, -10 - index)
+      else => items.remove(position)
+    }
+  }
+
+  expect tandem.find(items).any(region => region.score() >= period - 2 * between - 3 * errors)
+}
+
+// With so few letters, the unit may be a repeat itself, and its flanks often match.
+test "the rules hold for two copies of a few letters, whatever the options" {
+  set_time_limit(120s)
+  var rng = random.new(each(0..2000))
+  letters = "abcd".bytes[..2 + rng.below(3)]
+  sizes = [3 + rng.below(20), 1 + rng.below(3), rng.below(8), rng.below(8)]
+  [unit, between, before, after] =
+    sizes.map(size => drawn.word(edit rng, letters, size)) else panic("expected four words")
+  check_rules(before + unit + between + unit + after, Options {
+    max_error_percent: rng.below(34),
+    min_score: max(1, unit.size - 2 * between.size - rng.below(3)),
+    max_period: if rng.below(2) == 0 { none } else { unit.size + 1 - rng.below(3) },
+  })
 }
