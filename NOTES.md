@@ -1,10 +1,6 @@
 # Notes
 
 ## Open questions about the spec
-- **Are two copies a repeat if they only differ where they meet?** Here they aren't, however long
-  they are. `abcdefg-abcdefg` and `abcdefgXbcdefg` are read as less than two copies of one unit, and
-  aren't reported, though `abcdefga-bcdefg` is. The alternative is two copies with one edit. That
-  would catch "I want to uh I want to", and also any three words that recur after one other.
 - **Is it enough that rule 4 nearly always holds?** The shorter unit is found by a search that can
   miss it, and README.md says how often. To be sure, every unit of that size would have to be tried,
   which is only affordable for a few items.
@@ -60,6 +56,8 @@
 
 ## Other rules that a user would notice
 - A region begins and ends with an item that matches its unit.
+- Two copies with other items between them are a repeat, and each of those items is an insertion.
+  Up to three don't hide it, however long the unit, even if the copies have a few errors. More may.
 - Of two stretches with the same score, the longer is reported. Of two overlapping regions with the
   same score, the shorter period wins, and then the earlier start.
 - A region goes on through a neighboring repeat with a similar unit, if that doesn't lower its score

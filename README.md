@@ -47,6 +47,11 @@ It may give up some score to complete its second copy, though, since that's what
 at all. Where two would overlap, the higher score wins. A longer period only replaces a shorter one
 if it pays for its size and saves a quarter of the edits too.
 
+Two copies with other items between them are a repeat, as in "I want to uh I want to". Those items
+are insertions at the start of the second copy, so an exact phrase of p items with k between scores
+p − 2k. Up to three don't hide the repeat, and more may. A longer unit that takes in a flank often
+has the same score, and then the shorter one wins.
+
 A period has to beat each of its divisors in that way. Where that rules out each longer period in
 turn, the shortest stays, even if the longest is clearly better than it. So `TTTTTTATTTTTTC` three
 times has the unit `T`: 14 isn't clearly better than 7, and 7 isn't clearly better than 1.
@@ -70,15 +75,15 @@ With only two kinds of item, almost anything is within 20% of a repeat, so lower
 ## How it works
 It proposes periods from the spacing of recurring fragments (src/seeds.stet), aligns each stretch
 against a unit that wraps around (src/align.stet), and lets the copies vote on the unit
-(src/vote.stet) until that stops helping (src/grow.stet). A region gives way to a shorter period
-that explains it about as well (src/multiples.stet). The items that are left are then searched for
-exact repeats (src/runs.stet, src/exact.stet), and each region is widened into them.
+(src/vote.stet) until that stops helping (src/grow.stet). A stretch is also tried as two copies with
+other items between them (src/pairs.stet). A region gives way to a shorter period that explains it
+about as well (src/multiples.stet), and needs enough copies of its own (src/neighbors.stet). The
+items that are left are then searched for exact repeats (src/runs.stet, src/exact.stet), and each
+region is widened into them.
 
 Time and memory grow about in step with the input, whatever the period. A million letters of a gene
 take 1 to 10 seconds and a few hundred MB. Items that are close to many different repeats, such as
 two letters at random, can take a minute or more.
-
-Two copies that only differ where they meet, as in `abcdefg-abcdefg`, aren't reported.
 
 The search is a heuristic, so it can also miss a noisy repeat, or part of one:
 - if its copies differ from each other in about a third of their items or more. That happens with
@@ -144,6 +149,9 @@ every option set.
   repeats in genes, about 1 in 150 failed a minimum of just their own copies, at a `min_score` of 1.
 - That repeats planted in random genes are found, with the right unit and ends, and that a higher
   minimum number of copies either reports such a repeat unchanged or leaves it out.
+- That two copies with up to three items between them are found whole, with up to three errors of
+  their own. About 1 in 1,000 with several errors is missed or cut short, and about 1 in 200 if the
+  unit is as long as `max_period`.
 - That a unit which is nearly a repeat itself is found whole, and that `max_period` doesn't hide a
   repeat whose unit fits.
 - That a million items can be searched, and that nested loops don't take quadratic time.

@@ -6,7 +6,7 @@
 import ./align { Span }
 import ./finish { is_finished, passes }
 import ./fit { lies_in, span_of }
-import ./grow { Probe, grow, grow_onward, has_strayed, probe }
+import ./grow { Probe, grow, grow_onward, grow_pair, has_strayed, probe }
 import ./multiples { score_to_beat }
 import ./options { Options }
 import ./region { Region }
@@ -55,7 +55,7 @@ fn seeds_in<T: Key + Copy>(items: [T], window: Span, options: Options) -> List<S
 
   // Copies with insertions are further apart than their unit is long, so longer periods are tried
   // too. They come last, or a repeat that's really too long would use up the attempts inside it.
-  inserted = (longest * options.max_error_percent).ceil_div(100)
+  inserted = max((longest * options.max_error_percent).ceil_div(100), options.most_between(longest))
   var seeds = find_seeds(inside, min(longest + inserted, inside.size))
   seeds.sort_by_int(seed => Int(seed.period > longest))
   seeds.map(local => Seed {
@@ -87,7 +87,16 @@ pub fn find_candidates<T: Key + Copy>(
       invariant every candidate in candidates { candidate.is_valid(items, options) }
       invariant every waiting in pending { waiting.0.is_in(waiting.1) and window.holds(waiting.1) }
 
-      region = attempt(items, room, part, options, edit history) else continue
+      Attempt { grown, pair } = attempt(items, room, part, options, edit history)
+      seeded = Span { start: part.start - part.period, end: part.end }
+
+      // A pair isn't recorded, since a seed that it would explain may well lead to a better unit.
+      if take pair is some(region) {
+        origin = spanning(seeded, region)
+        candidates.push(Candidate { rank: history.rank_of(region), region, origin })
+      }
+
+      region = take grown else continue
 
       // A region can drift away from its seed toward a better stretch, so what it leaves of the
       // seed gets another try beside it. That counts as an attempt, or a seed could work its way
@@ -98,7 +107,7 @@ pub fn find_candidates<T: Key + Copy>(
         }
       }
 
-      origin = spanning(Span { start: part.start - part.period, end: part.end }, region)
+      origin = spanning(seeded, region)
       rank = history.add_candidate(region)
       candidates.push(Candidate { region, rank, origin })
     }
@@ -107,36 +116,51 @@ pub fn find_candidates<T: Key + Copy>(
   candidates
 }
 
-// Returns the region that a seed grows into, if it passes, and records the attempt.
+// What a seed grows into at its own period, and as two copies with other items between them.
+data Attempt<T> { grown: Region<T>? = none, pair: Region<T>? = none }
+
+// Returns those of the seed's regions that pass, and records the attempt.
 fn attempt<T: Key + Copy>(
   items: [T],
   window: Span,
   seed: Seed,
   options: Options,
   edit history: History,
-) -> Region<T>? {
+) -> Attempt<T> {
   require seed.is_in(window), history.window.holds(window), window.end <= items.size
-  claim if result is some(region) {
+  claim if result.grown is some(region) {
+    is_finished(items, region, options) and lies_in(items, region, window)
+  }
+
+  claim if result.pair is some(region) {
     is_finished(items, region, options) and lies_in(items, region, window)
   }
 
   claim history.window == old history.window
 
   Probe { is_promising, passed } = probe(items, window, seed, options)
-  if not is_promising {
-    history.add_attempt(seed, passed)
-    return none
+  var found = Attempt<T> {}, aligned = passed
+  if is_promising {
+    var region = grow(items, window, seed, options)
+    aligned = spanning(aligned, region)
+    if has_strayed(region, seed, options) {
+      region = grow_onward(items, window, seed, options)
+      aligned = spanning(aligned, region)
+    }
+
+    if passes(items, region, options) { found.grown = region }
   }
 
-  var region = grow(items, window, seed, options)
-  var aligned = spanning(passed, region)
-  if has_strayed(region, seed, options) {
-    region = grow_onward(items, window, seed, options)
-    aligned = spanning(aligned, region)
+  // A pair scores less than the seed's period, and has less of that period to match.
+  is_beaten = found.grown is some(region) and region.score() >= seed.period
+  is_near = is_promising or 3 * passed.size() >= max(seed.period, 2 * options.min_score)
+  if is_near and not is_beaten and grow_pair(items, window, seed, options) is some(pair) {
+    aligned = spanning(aligned, pair)
+    if passes(items, pair, options) { found.pair = pair }
   }
 
   history.add_attempt(seed, aligned)
-  if passes(items, region, options) { region } else { none }
+  found
 }
 
 inline fn spanning<T>(span: Span, region: Region<T>) -> Span {
@@ -174,19 +198,27 @@ fn History.add_attempt(edit self, seed: Seed, span: Span) {
   }
 }
 
-// Records a candidate, and returns its rank. That's its score, unless it's only a little better
-// than a candidate in the same place with a shorter period, in which case it ties with that one.
+// A region's rank is its score, unless it's only a little better than a candidate in the same place
+// with a shorter period, in which case it ties with that one.
+fn History.rank_of<T>(self, region: Region<T>) -> Int {
+  require @window.start <= region.start < region.end <= @window.end
+  proved require region.is_in_bounds()
+
+  score = region.score()
+  rival = @best_at((region.start + region.end) / 2) else return score
+  if rival.period < region.period() and score <= rival.score_to_beat {
+    min(score, rival.rank)
+  } else {
+    score
+  }
+}
+
+// Records a candidate, and returns its rank.
 fn History.add_candidate<T>(edit self, region: Region<T>) -> Int {
   require @window.start <= region.start < region.end <= @window.end
   proved require region.is_in_bounds()
 
-  var rank = region.score()
-  if @best_at((region.start + region.end) / 2) is some(rival)
-      and rival.period < region.period()
-      and rank <= rival.score_to_beat {
-    rank = min(rank, rival.rank)
-  }
-
+  rank = @rank_of(region)
   @add_summary(Summary {
     span: span_of(region),
     period: region.period(),

@@ -1,6 +1,6 @@
 // Aligns a guess at a unit with the items, and describes the region that comes of it.
 import ./align { Limits, Patience, Span, align }
-import ./describe { describe }
+import ./describe { Alignment, Gap, describe }
 import ./options { Options }
 import ./region { Region }
 import ./vote { Guess }
@@ -39,7 +39,24 @@ pub fn fit<T: Key + Copy>(items: [T], window: Span, guess: Guess<T>, limits: Lim
   claim lies_in(items, result, window)
 
   (unit, alignment) = align(items, window, guess.unit, guess.anchor, limits)
-  describe(items, unit, alignment)
+  describe(items, unit, gathered(items, unit, alignment))
+}
+
+// If what's between two exact copies begins as they do, an alignment takes that for the start of
+// the second. This lists it all as insertions there.
+fn gathered<T: Equal>(items: [T], unit: [T], take alignment: Alignment) -> Alignment {
+  require alignment.start <= alignment.end <= items.size
+  claim result.start == old alignment.start and result.end == old alignment.end
+
+  Alignment { start, end, gaps } = take alignment
+  is_pair = end - start == 2 * unit.size + gaps.size
+    and gaps.all(gap => gap.kind is :inserted)
+    and items[start..start + unit.size] == unit
+    and items[end - unit.size..end] == unit
+  if not is_pair { return Alignment { start, end, gaps } }
+  between =
+    List.filled_by(gaps.size, index => Gap { position: start + unit.size + index, kind: :inserted })
+  Alignment { start, end, gaps: between }
 }
 
 // The more of a repeat there is, the longer the bad patch that's worth trying to cross. The time

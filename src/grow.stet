@@ -5,6 +5,7 @@ import ./finish { is_finished, passes }
 import ./fit { fit, lies_in, patience_for, realign, refit, rotated, span_of, unchanged }
 import ./multiples { score_to_beat, shorter_reading }
 import ./options { Options }
+import ./pairs { as_pair, clipped }
 import ./region { Region, max_total }
 import ./seeds { Seed }
 import ./vote { Guess, correction, max_votes, shortened, vote }
@@ -87,6 +88,19 @@ pub fn grow_onward<T: Key + Copy>(
   refine(items, onward, fit(items, onward, first_guess(items, seed), limits), options)
 }
 
+// Grows a seed as two copies with other items between them, if it can be read that way.
+pub fn grow_pair<T: Key + Copy>(
+  items: [T],
+  window: Span,
+  seed: Seed,
+  options: Options,
+) -> Region<T>? {
+  require seed.is_in(window), window.end <= items.size
+  claim if result is some(region) { lies_in(items, region, window) }
+
+  refine(items, window, try as_pair(items, window, seed, options), options)
+}
+
 inline fn first_guess<T: Copy>(items: [T], seed: Seed) -> Guess<T> {
   Guess { unit: copy items[seed.end - seed.period..seed.end], anchor: seed.end }
 }
@@ -102,7 +116,7 @@ fn refine<T: Key + Copy>(
   claim lies_in(items, result, window)
 
   var best = settle(items, window, first, options)
-  if shortened(best, options.max_period) is some(guess) {
+  if (shortened(best, options.max_period) else clipped(best, options)) is some(guess) {
     next = settle(items, window, refit(items, window, best, guess, options), options)
     if is_better(next, best, options) and can_stand_for(next, best) { best = next }
   }

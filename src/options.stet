@@ -6,6 +6,9 @@ pub type ErrorPercent = Int where 0 <= it <= 33
 pub type CopyCount = Int where it >= 2
 pub type Score = Size where it >= 1
 
+// Two copies with this many items between them are always found. More may hide them.
+pub const max_between = 3
+
 pub data Options {
   // The most edits that a region may have, as a percentage of its size.
   max_error_percent: ErrorPercent = 20,
@@ -20,6 +23,12 @@ pub data Options {
 
 pub inline fn Options.allows_edits(self, edits: Int, size: Int) -> Bool {
   edits * 100 <= size * @max_error_percent
+}
+
+// The most items that are sure to be crossed between two copies of a unit of this size.
+pub fn Options.most_between(self, period: Size) -> Size {
+  if @min_copies > 2 or @max_error_percent == 0 { return 0 }
+  min(max_between, max(period - 1, 0) / 2)
 }
 
 pub fn Options.accepts<T>(self, region: Region<T>) -> Bool {

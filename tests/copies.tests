@@ -82,10 +82,11 @@ test "a repeat doesn't reach the minimum by being read another way" {
   expect found(gene, 5, options) == []
 }
 
+// Two copies with an item between them score more than the three that the whole text would make.
 test "a third copy doesn't count if it's only there to complete the second" {
   (text, expected) = each(
-    ("hjhimjjhiomfhjhiomf", "hjhiomf 0..19: 3, 3 wrong"),
-    ("abcdefabcdeXbdef", "abcdef 0..16: 3, 3 wrong"),
+    ("hjhimjjhiomfhjhiomf", "jhiomf 6..19: 2, 1 wrong"),
+    ("abcdefabcdeXbdef", "abcde 0..11: 2, 1 wrong"),
   )
   options = Options { max_error_percent: 33 }
   expect found(text, 2, options) == [expected]

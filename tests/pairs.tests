@@ -95,7 +95,8 @@ test "two exact copies are reported just as they are, if they meet the options" 
     }
 }
 
-// Each error takes at most three points off the score.
+// Each error takes at most three points off the score. Two that cancel out can be lined up in two
+// ways, as an even split can, and the one with the longer unit costs up to two more.
 test "a few errors don't hide them, wherever those fall and however long the unit is" {
   set_time_limit(120s)
   var rng = random.new(each(0..1500))
@@ -111,7 +112,9 @@ test "a few errors don't hide them, wherever those fall and however long the uni
     }
   }
 
-  expect tandem.find(items).any(region => region.score() >= period - 2 * between - 3 * errors)
+  slack = if errors > 1 { 2 } else { 0 }
+  expect tandem.find(items)
+    .any(region => region.score() >= period - 2 * between - 3 * errors - slack)
 }
 
 // With so few letters, the unit may be a repeat itself, and its flanks often match.
