@@ -47,7 +47,8 @@
    raises its score, unless that leaves fewer than two full copies or breaks the error limit. With a
    minimum of two, a region may still go on to a matching item to complete its second copy, even if
    a cut that ends with an edit would score higher.
-10. No exact repeat that meets my options is left wholly outside the reported regions.
+10. No exact repeat that meets my options is left wholly outside the reported regions. Nor are two
+    exact copies with up to three items between them, if they meet my options.
 11. A clear repeat with a few errors isn't lost or cut short because of a neighbor that doesn't keep
     its items. It goes as far as gives it the best score among the items that no other region keeps.
 12. A repeat never reaches my minimum of copies on the items of a neighbor that's left out. Only its
@@ -72,7 +73,8 @@
 - Items between two copies are listed as insertions at the start of the later one.
 - If the copies are split evenly over an item, the unit may have either reading.
 - Items that most copies insert stay listed as insertions if the longest period has no room for
-  them. A repeat whose unit is a little too long may be reported that way, or left out.
+  them. A repeat whose unit is a little too long may be reported that way, or left out if rule 10
+  allows.
 - A shorter period that replaces its multiple can have a lower score, and cover fewer of the items.
 - An option outside its range is a panic. `ErrorPercent.of`, `Score.of` and `CopyCount.of` test a
   number that comes from outside.

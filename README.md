@@ -102,14 +102,15 @@ For every input and every choice of options, `find` doesn't panic, and when it r
 - Every region begins and ends with an item that matches its unit.
 - No unit is an exact repeat of a shorter one.
 - Regions are in order, and share no item.
-- Every exact repeat that meets the options shares at least one item with a region.
+- Every exact repeat that meets the options shares at least one item with a region. So do any two
+  exact copies with up to three items between them, if they meet the options.
 
 Where the proofs stop:
 - They're checked for bytes, Chars, Strs and Ints, and the one about `rebuild` for bytes. They take
   on trust some claims of Stet's own libraries.
 - They don't say that `find` ends, or how long it takes. Running out of memory doesn't count as a
   panic, and nor does having 2^48 regions.
-- They don't say that a noisy repeat is found, or that all of an exact one is.
+- They don't say that a noisy repeat is found, or that all of an exact one or of such a pair is.
 - The methods of a `Region` that you build or change yourself can panic.
 
 ## What's checked on every call

@@ -58,7 +58,8 @@ pub fn find<T: Key + Copy>(items: [T], options: Options = Options {}) -> List<Re
   found
 }
 
-// Whether no exact repeat that meets the options lies wholly outside the regions.
+// Whether no exact repeat that meets the options lies wholly outside the regions. That includes two
+// exact copies with up to three items between them.
 spec fn meet_every_repeat<T: Equal>(items: [T], found: [Region<T>], options: Options) -> Bool {
   every run: Run {
     if run.is_repeat(items, options) {

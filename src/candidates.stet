@@ -139,7 +139,7 @@ fn attempt<T: Key + Copy>(
   claim history.window == old history.window
 
   Probe { is_promising, passed } = probe(items, window, seed, options)
-  var found = Attempt<T> {}, aligned = passed
+  var found = Attempt<T> {}, aligned = passed, is_beaten = false
   if is_promising {
     var region = grow(items, window, seed, options)
     aligned = spanning(aligned, region)
@@ -148,11 +148,14 @@ fn attempt<T: Key + Copy>(
       aligned = spanning(aligned, region)
     }
 
-    if passes(items, region, options) { found.grown = region }
+    if passes(items, region, options) {
+      // A pair scores less than the seed's period.
+      is_beaten = region.score() >= seed.period
+      found.grown = region
+    }
   }
 
-  // A pair scores less than the seed's period, and has less of that period to match.
-  is_beaten = found.grown is some(region) and region.score() >= seed.period
+  // The items between a pair's copies leave less of the period to match.
   is_near = is_promising or 3 * passed.size() >= max(seed.period, 2 * options.min_score)
   if is_near and not is_beaten and grow_pair(items, window, seed, options) is some(pair) {
     aligned = spanning(aligned, pair)

@@ -8,7 +8,7 @@ import ./region { Region }
 pub fn has_better_cut<T>(region: Region<T>, options: Options) -> Bool {
   proved require region.is_in_bounds()
   claim never panics
-  claim not result or region.copies.any(piece => not piece.edits.is_empty())
+  claim if is_barely_interrupted(region) { not result }
 
   whole = progress_of(region.copies)
 
@@ -18,10 +18,12 @@ pub fn has_better_cut<T>(region: Region<T>, options: Options) -> Bool {
     invariant covered == region.copies[..index].sum(done => done.covers)
     invariant run_start.edits == region.copies[..index].sum(done => done.edits.size)
     invariant run_start.size <= whole.size and run_start.covered <= covered
+    invariant if is_barely_interrupted(region) { run_start.gain() >= 0 }
 
     for count, step in piece.edits {
       invariant run_start.edits == region.copies[..index].sum(done => done.edits.size) + count
       invariant run_start.size <= whole.size and run_start.covered <= covered + piece.covers
+      invariant if is_barely_interrupted(region) { run_start.gain() >= 0 }
 
       run_end = Progress {
         size: step.position - region.start,
@@ -41,6 +43,20 @@ pub fn has_better_cut<T>(region: Region<T>, options: Options) -> Bool {
   }
 
   is_better_from(run_start, whole, whole, region.period(), options)
+}
+
+// Whether the region's edits, if any, are insertions in a row, with at least twice as many matches
+// on each side of them.
+pub spec fn is_barely_interrupted<T>(region: Region<T>) -> Bool {
+  count = region.copies.sum(piece => piece.edits.size)
+  every piece in region.copies {
+    every i in 0..piece.edits.size {
+      piece.edits.size == count
+        and piece.edits[i].change is :insert(_)
+        and piece.edits[i].position == piece.start + i
+        and region.start + 2 * count <= piece.start <= region.end - 3 * count
+    }
+  }
 }
 
 // Whether the region would be better if it began or ended with this run, which may be empty.

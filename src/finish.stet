@@ -1,8 +1,8 @@
 // The last check of a region. The search is a heuristic, so it only proposes, and this decides.
-import ./cuts { has_better_cut }
+import ./cuts { has_better_cut, is_barely_interrupted }
 import ./options { Options }
 import ./region { Region }
-import ./vote { correction }
+import ./vote { correction, edited_copies }
 
 // Whether the region meets the options, has a match at each end, and can't plainly be improved.
 pub fn passes<T: Key + Copy>(items: [T], region: Region<T>, options: Options) -> Bool {
@@ -47,6 +47,7 @@ pub spec fn is_best_uncut<T>(region: Region<T>, options: Options) -> Bool {
 }
 
 pub proof fn is_beyond_improvement<T: Key + Copy>(region: Region<T>, options: Options) {
-  require region.is_in_bounds() and every piece in region.copies { piece.edits.is_empty() }
+  require region.is_in_bounds() and is_barely_interrupted(region)
+  require region.full_copies() >= 2 and edited_copies(region) <= 1
   claim is_upheld(region, options.max_period) and is_best_uncut(region, options)
 }

@@ -6,7 +6,7 @@ import ./align { Limits, Span, extend }
 import ./fit { rotated, span_of }
 import ./matches { match_sizes }
 import ./options { Options }
-import ./region { Edit, Region, UnitCopy }
+import ./region { Edit, Region, UnitCopy, max_total }
 import ./runs { Run, find_runs }
 import ./taken { free_spans }
 
@@ -34,6 +34,7 @@ pub fn short_parts<T: Key + Copy>(
   if options.min_copies == 2 or region.edit_count() == 0 { return none }
   (whole, period) = (span_of(region), region.period())
   edits = region.copies.flat_map(piece => piece.edits)
+  prove every step in edits { is_in(step, region) }
   if longest_match(edits, whole) / period >= options.min_copies { return none }
 
   var is_shared = List.filled(region.size(), false)
@@ -124,9 +125,17 @@ fn has_unit<T: Equal + Copy>(items: [T], run: Run, unit: [T]) -> Bool {
 // An error in a neighbor ends its exact copies. It goes on for as long as the region keeps making
 // one of the same edits, in every copy or every other. The copies may be in either order.
 fn follow<T: Key + Copy>(copies: [UnitCopy<T>], start: Size, edit is_shared: [Bool]) {
+  proved require every piece in copies {
+    every step in piece.edits { start <= step.position < start + is_shared.size }
+  }
+
   var latest = Map<(Size, T?), (Size, Size)>()
   for index, piece in copies {
+    invariant every _, seen in latest { seen.1 < is_shared.size }
+
     for step in piece.edits {
+      invariant every _, seen in latest { seen.1 < is_shared.size }
+
       kind = (step.offset, step.change.item())
       here = step.position - start
       if not is_shared[here] {
@@ -143,8 +152,16 @@ fn follow<T: Key + Copy>(copies: [UnitCopy<T>], start: Size, edit is_shared: [Bo
 // The stretches that no neighbor shares. In a long repeat, an error recurs a few times by chance.
 // So two stretches with n + 1 edits between them are one part if each has n × n copies.
 fn own_parts<T>(region: Region<T>, edits: [Edit<T>], is_shared: [Bool]) -> List<Span> {
+  proved require region.is_in_bounds() and is_shared.size == region.size()
+  claim every part in result { span_of(region).holds(part) }
+
   var parts = List<Span>(), previous_end = region.start, lead = 0, best_lead = 0
-  for local in free_spans(is_shared, Span { start: 0, end: is_shared.size }) {
+  unshared = free_spans(is_shared, Span { start: 0, end: is_shared.size })
+  for index, local in unshared {
+    invariant previous_end == region.start + if index > 0 { unshared[index - 1].end } else { 0 }
+    invariant every part in parts { region.start <= part.start and part.end <= previous_end }
+    invariant 0 <= lead <= previous_end
+
     next = Span { start: region.start + local.start, end: region.start + local.end }
     crossed = max(edits_in(edits, Span { start: previous_end, end: next.start }).size - 1, 0)
     previous_end = next.end
@@ -169,6 +186,10 @@ fn up_to_edits<T: Equal + Copy>(
   edits: [Edit<T>],
   part: Span,
 ) -> Span {
+  require region.end <= items.size, span_of(region).holds(part)
+  proved require region.is_in_bounds() and every step in edits { is_in(step, region) }
+  claim span_of(region).holds(result)
+
   end = edits_in(edits, Span { start: part.end, end: region.end }).first()?.position else region.end
   step = edits_in(edits, Span { start: region.start, end: part.start }).last()
     else return Span { start: region.start, end }
@@ -185,6 +206,8 @@ fn up_to_edits<T: Equal + Copy>(
 
 // The most items in a row that a span with these edits has without one.
 fn longest_match<T>(edits: [Edit<T>], span: Span) -> Int {
+  proved require every step in edits { step.position < max_total }
+
   var start = span.start, longest = 0
   for step in edits {
     longest = max(longest, step.position - start)
@@ -196,9 +219,17 @@ fn longest_match<T>(edits: [Edit<T>], span: Span) -> Int {
 
 fn position_after<T>(step: Edit<T>) -> Int { step.position + Int(step.change is not :delete) }
 
-fn edits_in<T>(edits: [Edit<T>], span: Span) -> [Edit<T>] {
+inline fn edits_in<T>(edits: [Edit<T>], span: Span) -> [Edit<T>] {
+  claim if result.size > 0 {
+    span.start <= result[0].position and result[result.size - 1].position < span.end
+  }
+
   rest = edits[edits.partition_point(step => step.position < span.start)..]
   rest[..rest.partition_point(step => step.position < span.end)]
+}
+
+spec fn is_in<T>(step: Edit<T>, region: Region<T>) -> Bool {
+  region.start <= step.position < region.end and step.offset < region.unit.size
 }
 
 // The part of `span` that's in `whole`, which may be empty.

@@ -78,13 +78,20 @@ data Closing { between: Size = 0, outside: Size = 0, gain: Int = 0 }
 // edit. The unit has `room` for this many more items.
 fn closing<T: Equal>(between: [T], outside: [T], room: Int, direction: Direction) -> Closing {
   claim result.between <= between.size and result.outside <= outside.size
+  claim 0 <= result.gain <= edit_cost * outside.size
 
   // For each count of the items between, the gain from lining those up with the ones taken so far.
   var gains = List.filled(between.size + 1, 0), best = Closing {}
   for taken in 0..min(outside.size, edit_cost * between.size) {
+    invariant every gain in gains { gain.abs() <= edit_cost * taken }
+
     var diagonal = gains[0]
     gains[0] -= edit_cost - 1
     for index in 0..between.size {
+      invariant every gain in gains { gain.abs() <= edit_cost * (taken + 1) }
+      invariant every i in index + 1..gains.size { gains[i].abs() <= edit_cost * taken }
+      invariant diagonal.abs() <= edit_cost * taken
+
       is_match = nth(between, index, direction) == nth(outside, taken, direction)
       paired = diagonal + if is_match { edit_cost } else { 0 }
       diagonal = gains[index + 1]

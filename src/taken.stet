@@ -68,6 +68,7 @@ pub fn Chosen.in_order(take self) -> List<Region<T>> {
 pub fn free_spans(is_taken: [Bool], within: Span) -> List<Span> {
   require within.end <= is_taken.size
   claim every span in result { span.start < span.end and within.holds(span) }
+  claim every i in 1..result.size { result[i - 1].end <= result[i].start }
   claim every free: Span {
     if is_free(is_taken, free) and within.holds(free) {
       any span in result { span.holds(free) }

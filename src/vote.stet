@@ -42,8 +42,10 @@ pub fn correction<T: Key + Copy>(region: Region<T>, max_period: Size?) -> Guess<
   proved require region.is_in_bounds()
   claim never panics
   claim if result is some(guess) { guess.unit.size > 0 and guess.anchor == region.end }
+  claim if region.full_copies() >= 2 and edited_copies(region) <= 1 { result is none }
 
-  if region.edit_count() == 0 { return none }
+  // One copy can't outvote another.
+  if edited_copies(region) < region.full_copies().clamp(1, 2) { return none }
   items = winning_items(region, region.period(), :unit)
   var insertions = winning_insertions(region, region.period(), :half)
   if max_period is some(longest) {
@@ -56,6 +58,10 @@ pub fn correction<T: Key + Copy>(region: Region<T>, max_period: Size?) -> Guess<
   is_upheld =
     insertions.all(inserted => inserted.is_empty()) and items == region.unit.map(item => some(item))
   if is_upheld { none } else { elected(region, items, insertions) }
+}
+
+pub inline fn edited_copies<T>(region: Region<T>) -> Size {
+  region.copies.count(piece => not piece.edits.is_empty())
 }
 
 // If the region's unit is too long, returns it without the items that are cheapest to drop. It's

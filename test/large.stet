@@ -59,12 +59,23 @@ fn finds_no_near_miss() -> Bool {
   is_right
 }
 
+// The unit is one item too long, and the error limit only lets a few copies at a time leave that
+// out.
+fn finds_pairs_in_long_unit() -> Bool {
+  options = Options { max_error_percent: 10, max_period: 7 }
+  regions = tandem.find("abcdefg-".repeat(size / 8).bytes, options)
+  is_right = regions.sum(region => region.size()) > size / 2
+  if not is_right { Log.line("a long unit: expected regions over most of it") }
+  is_right
+}
+
 fn main() -> u8 {
   var rng = random.new(1)
   half = random_bases(edit rng, size / 2)
   results = [
     has_periods("one letter", List.filled(size, u8('A')), [1]),
     has_periods("two copies", half + half, [size / 2]),
+    has_periods("two copies with items between", half + "xyz".bytes + half, [size / 2]),
     has_periods("a short noisy unit", noisy_copies(edit rng, half[..7]), [7]),
     has_periods("a long noisy unit", noisy_copies(edit rng, half[..5000]), [5000]),
     has_periods("no repeats", random_bases(edit rng, size), []),
@@ -75,6 +86,7 @@ fn main() -> u8 {
     has_regions(("abcdexy", "abcde"), (80_000, 88_000), 88_001, []),
     has_regions(("abcdef", "abcde"), (90_000, 88_000), 90_001, []),
     finds_no_near_miss(),
+    finds_pairs_in_long_unit(),
   ]
 
   if results.has(false) { 1 } else { 0 }
