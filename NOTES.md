@@ -1,29 +1,13 @@
 # Notes
 
 ## Open questions about the spec
-- **Is it enough that rule 4 nearly always holds?** The shorter unit is found by a search that can
-  miss it, and README.md says how often. To be sure, every unit of that size would have to be tried,
-  which is only affordable for a few items.
-- **Should rule 9 cover a cut whose items are then aligned afresh?** Here the edits stay as they're
-  listed. The other reading scores higher in about one drawn text in a million.
-- **Should going on through a similar neighbor depend on which comes first?** It does. `calw` 35
-  times and then `castlw` 20 times is one region, since the longer copies don't lower its score. The
-  other way round it's two, since that region would begin with a long stretch over the error limit.
-  The owner asked that the rule stay, and making both one region would hide the first loop.
 - **Is a loop "left out" if a repeat with a higher score goes on through it?** Here it is, if it has
   too few copies. `abcde` 20 times and then `abcdexy` 10 times is one region of 30 copies, but it
   only passes a minimum of 21, since neither loop ran more often. The other reading would pass it at
   30, though not if the neighbor ran 18 times.
 - **When does a recurring error in the middle of a repeat become a neighbor?** Here n + 1 edits that
-  recur are only errors if the repeat has n × n copies on each side of them. So three `abXde` between
-  ten `abcde` and ten more count as copies, and eight of them end the first ten.
-- **Does rule 4 count a shorter period that breaks my options?** Here it doesn't. If the shorter
-  unit would go over the error limit or under the minimum score on the region's items, the multiple
-  is reported, since otherwise nothing would be.
-- **Which rule gives way where two conflict?** Rules 4 and 6 come before rule 11: a region isn't
-  widened if its unit would then be outvoted or a needless multiple, and the right unit wouldn't
-  keep its items. Rule 10 comes before rules 4 and 7: an exact repeat is reported as it stands if
-  its wider or simpler reading is left out.
+  recur are only errors if the repeat has n × n copies on each side of them. So three `abXde`
+  between ten `abcde` and ten more count as copies, and eight of them end the first ten.
 
 ## Rules that must always hold
 1. If I apply the listed edits to the repeated unit, I get exactly the items in the region.
@@ -33,7 +17,9 @@
 4. If a period and its multiple explain a region equally well, I'm only told of the shorter. The
    multiple has to be clearly better: it has to save more than a quarter of the edits, plus one edit
    for every three items that it adds to the unit. When a multiple gives way to a shorter period, a
-   clearly better period between them that this rule allows isn't passed over.
+   clearly better period between them that this rule allows isn't passed over. A shorter period
+   that breaks my options doesn't count. It's enough that all this nearly always holds, so long as
+   README.md says how often it doesn't.
 5. Regions don't overlap, and they come in the order of my input. The one with the higher score
    keeps the shared items, and what's left of the other is searched again. So a repeat inside a
    reported unit isn't listed, and I can find it by searching that unit.
@@ -46,7 +32,7 @@
 9. Asking for more copies never stretches a repeat: cutting items off one end of a region never
    raises its score, unless that leaves fewer than two full copies or breaks the error limit. With a
    minimum of two, a region may still go on to a matching item to complete its second copy, even if
-   a cut that ends with an edit would score higher.
+   a cut that ends with an edit would score higher. A cut keeps the edits as they're listed.
 10. No exact repeat that meets my options is left wholly outside the reported regions. Nor are two
     exact copies with up to three items between them, if they meet my options.
 11. A clear repeat with a few errors isn't lost or cut short because of a neighbor that doesn't keep
@@ -55,6 +41,11 @@
     own copies count, and they end at its first edit among those items. If it has enough of them,
     it's reported with all the copies that it goes on through. This comes before rule 11.
 
+Where two of these conflict, rules 4 and 6 come before rule 11: a region isn't widened if its unit
+would then be outvoted or a needless multiple, and the right unit wouldn't keep its items. Rule 10
+comes before rules 4 and 7: an exact repeat is reported as it stands if its wider or simpler reading
+is left out.
+
 ## Other rules that a user would notice
 - A region begins and ends with an item that matches its unit.
 - Two copies with other items between them are a repeat, and each of those items is an insertion.
@@ -62,7 +53,9 @@
 - Of two stretches with the same score, the longer is reported. Of two overlapping regions with the
   same score, the shorter period wins, and then the earlier start.
 - A region goes on through a neighboring repeat with a similar unit, if that doesn't lower its score
-  or break the error limit. The neighbor's differences are then listed as edits.
+  or break the error limit. The neighbor's differences are then listed as edits. That may depend on
+  which comes first. `calw` 35 times and then `castlw` 20 times is one region, but the other way
+  round it's two, since one would begin with a long stretch over the error limit.
 - Where a repeat is left out for too few copies, a lower-scoring one in the same place is left out
   with it, unless that one is exact or its unit is at most half as long. What it has outside that
   place is searched again, and if that's reported, it only goes back in where that raises its score.

@@ -47,14 +47,14 @@ It may give up some score to complete its second copy, though, since that's what
 at all. Where two would overlap, the higher score wins. A longer period only replaces a shorter one
 if it pays for its size and saves a quarter of the edits too.
 
+A period has to beat each of its divisors in that way. Where that rules out each longer period in
+turn, the shortest stays, even if the longest is clearly better than it. So `TTTTTTATTTTTTC` three
+times has the unit `T`: 14 isn't clearly better than 7, and 7 isn't clearly better than 1.
+
 Two copies with other items between them are a repeat, as in "I want to uh I want to". Those items
 are insertions at the start of the second copy, so an exact phrase of p items with k between scores
 p − 2k. Up to three don't hide the repeat, and more may. A longer unit that takes in a flank often
 has the same score, and then the shorter one wins.
-
-A period has to beat each of its divisors in that way. Where that rules out each longer period in
-turn, the shortest stays, even if the longest is clearly better than it. So `TTTTTTATTTTTTC` three
-times has the unit `T`: 14 isn't clearly better than 7, and 7 isn't clearly better than 1.
 
 `min_copies` never stretches a region. A repeat that has too few copies where its score is best is
 left out. It then takes no items, so shorter repeats inside it and its neighbors are still found.
@@ -136,7 +136,7 @@ every option set.
 - That the unit isn't outvoted and no cut is better, by counting each vote and trying each cut.
 - That a multiple which is clearly better is reported, on exact repeats on both sides of the margin.
 - That when a multiple gives way, a clearly better period between it and the shorter one isn't
-  passed over. **This doesn't always hold either.** In drawn loops of loops, such a period was missed
+  passed over. **This doesn't always hold either.** In drawn loops of loops, one was missed
   in 1 of 100,000 exact ones, and in about 1 of 3,000 with noise, where the search mostly hadn't
   found the multiple at all.
 - That of two overlapping repeats, the higher score keeps the shared items, on a few examples.
@@ -146,12 +146,13 @@ every option set.
   **With errors near the border, or few kinds of item, this can be wrong either way.** A neighbor
   with the lower score is recognized by three exact copies in a row, so one that has none is missed.
   With 2% of the items wrong, about 1 pair in 200 passed a minimum that was two too high, and 1 in
-  1,000 missed one that was two too low. Errors can also look like a neighbor by chance. Of very noisy
-  repeats in genes, about 1 in 150 failed a minimum of just their own copies, at a `min_score` of 1.
+  1,000 missed one that was two too low. Errors can also look like a neighbor by chance. At a
+  `min_score` of 1, about 1 in 150 very noisy repeats in genes failed a minimum of just their own
+  copies, and 1 in 15 of those with two letters.
 - That repeats planted in random genes are found, with the right unit and ends, and that a higher
   minimum number of copies either reports such a repeat unchanged or leaves it out.
 - That two copies with up to three items between them are found whole, with up to three errors of
-  their own. About 1 in 1,000 with several errors is missed or cut short, and about 1 in 200 if the
+  their own. About 1 in 1,000 with several errors is missed or cut short, and about 1 in 150 if the
   unit is as long as `max_period`.
 - That a unit which is nearly a repeat itself is found whole, and that `max_period` doesn't hide a
   repeat whose unit fits.
