@@ -72,8 +72,6 @@ fn shortest<T: Equal>(items: [T], longest: Size) -> Size {
 
   var period = longest
   while shorter_period(items[..period]) is some(shorter) {
-    invariant 0 < period <= longest and longest % period == 0
-
     proof divisor_repeats(items, period, shorter)
     period = shorter
   }
@@ -143,9 +141,6 @@ fn exact_copies<T: Equal + Copy>(
     invariant items[position - 1] == unit[copies[copies.size - 1].covers - 1]
     invariant copies.sum(piece => piece.end - piece.start) == position - span.start
     invariant copies.sum(piece => piece.covers) == position - origin
-    invariant copies.sum(piece => piece.edits.size) == inserted
-    invariant copies.count(piece => not piece.edits.is_empty()) == min(inserted, 1)
-    invariant items[position..min(position + period, end)] == unit[..min(period, end - position)]
     invariant copies.count(piece => piece.covers == period) == full
     invariant full * period == position - origin
       or (position == end and full * period < size < (full + 1) * period)

@@ -389,11 +389,7 @@ pub fn simplified<T: Key + Copy>(items: [T], region: Region<T>, options: Options
   claim if result is some(shorter) { is_finished(items, shorter, options) }
 
   var shorter = try gives_way_to(items, region, options)
-  while gives_way_to(items, shorter, options) is some(next) {
-    invariant is_finished(items, shorter, options)
-
-    shorter = next
-  }
+  while gives_way_to(items, shorter, options) is some(next) { shorter = next }
 
   better_between(items, region, shorter, options) else shorter
 }

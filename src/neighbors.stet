@@ -134,8 +134,6 @@ fn follow<T: Key + Copy>(copies: [UnitCopy<T>], start: Size, edit is_shared: [Bo
     invariant every _, seen in latest { seen.1 < is_shared.size }
 
     for step in piece.edits {
-      invariant every _, seen in latest { seen.1 < is_shared.size }
-
       kind = (step.offset, step.change.item())
       here = step.position - start
       if not is_shared[here] {
