@@ -1,13 +1,12 @@
 # Notes
 
 ## Open questions about the spec
-- **Is a loop "left out" if a repeat with a higher score goes on through it?** Here it is, if it has
-  too few copies. `abcde` 20 times and then `abcdexy` 10 times is one region of 30 copies, but it
-  only passes a minimum of 21, since neither loop ran more often. The other reading would pass it at
-  30, though not if the neighbor ran 18 times.
-- **When does a recurring error in the middle of a repeat become a neighbor?** Here n + 1 edits that
-  recur are only errors if the repeat has n × n copies on each side of them. So three `abXde`
-  between ten `abcde` and ten more count as copies, and eight of them end the first ten.
+- **May the minimum of copies choose between borders with the same total?** Here it does, since both
+  regions have to meet the rules. With `split_compounds`, `abcde` 20 times and then `abcdexy` 30 times
+  has its border at 100, but at 105 with a minimum of 21, where both have enough. The other reading
+  would keep it at 100, and leave `abcde` out.
+- **Does a part have to stay a part when its border moves?** Here it does, so it keeps three copies
+  and three times the old region's unit, even where two copies would win the tie.
 
 ## Rules that must always hold
 1. If I apply the listed edits to the repeated unit, I get exactly the items in the region.
@@ -39,12 +38,45 @@
     its items. It goes as far as gives it the best score among the items that no other region keeps.
 12. A repeat never reaches my minimum of copies on the items of a neighbor that's left out. Only its
     own copies count, and they end at its first edit among those items. If it has enough of them,
-    it's reported with all the copies that it goes on through. This comes before rule 11.
+    it's reported with all the copies that it goes on through. This comes before rule 11. It's
+    enough that it nearly always holds, so long as README.md says how often it doesn't.
+    - A loop with too few copies is left out even if a repeat with a higher score goes on through
+      it. So `abcde` 20 times and then `abcdexy` 10 times is 30 copies, but only passes a minimum of
+      21.
+    - In the middle of a repeat, n + 1 edits that recur are only errors if the repeat has n × n
+      copies on each side of them. Otherwise they're a neighbor.
 
 Where two of these conflict, rules 4 and 6 come before rule 11: a region isn't widened if its unit
 would then be outvoted or a needless multiple, and the right unit wouldn't keep its items. Rule 10
 comes before rules 4 and 7: an exact repeat is reported as it stands if its wider or simpler reading
 is left out.
+
+### With `split_compounds`
+It's off by default, and then none of these applies. With it on, the rules above still hold, except
+where these say otherwise.
+
+13. A region is replaced by two or more parts if all of this holds. Of several such splits, I get the
+    highest total after the charge, and then the fewest parts. A few noisy splits may be missed, so
+    long as README.md says how often.
+    - Each part has a different unit from the part before it. A rotation is the same unit.
+    - Each part has at least three full copies, and is at least three times as long as the region's
+      unit.
+    - Each part meets my error limit, minimum score and longest period.
+    - The parts' total score beats the region's by more than 3 for each part after the first.
+14. Parts are ordinary regions. They may reach past the old region's ends into free items, and may
+    leave items out. A part and a region beside it with the same unit become one, if that scores
+    higher.
+15. Where two regions are at most three items apart, split or not, their border goes where their
+    total score is highest, with both still meeting the rules. Of equal totals, I get the most full
+    copies between them, and then the earliest border. This replaces rule 5's choice for those items.
+16. The minimum of copies doesn't decide whether a region is split, and each part is counted on its
+    own. A repeat with too few copies is left out and keeps no items, but a neighbor that would be
+    split from it doesn't go on through it. That neighbor takes and counts the items that it
+    matches, and stops at its first edit there. This comes before rule 11.
+17. Two exact repeats side by side that these rules would split are never reported as one region.
+18. With a minimum of two copies, turning the option on never lowers the total score of the regions.
+19. A single repeat with a tenth of its items wrong at random is hardly ever split.
+20. A million items take about twice as long at most as with the option off.
 
 ## Other rules that a user would notice
 - A region begins and ends with an item that matches its unit.
@@ -55,7 +87,8 @@ is left out.
 - A region goes on through a neighboring repeat with a similar unit, if that doesn't lower its score
   or break the error limit. The neighbor's differences are then listed as edits. That may depend on
   which comes first. `calw` 35 times and then `castlw` 20 times is one region, but the other way
-  round it's two, since one would begin with a long stretch over the error limit.
+  round it's two, since one would begin with a long stretch over the error limit. With
+  `split_compounds`, it's two either way.
 - Where a repeat is left out for too few copies, a lower-scoring one in the same place is left out
   with it, unless that one is exact or its unit is at most half as long. What it has outside that
   place is searched again, and if that's reported, it only goes back in where that raises its score.
