@@ -9,12 +9,13 @@ import ./src/exact { free_exact_repeats }
 import ./src/finish { is_finished }
 import ./src/fit { span_of }
 import ./src/grow { simplified, widen }
+import ./src/layout { Layout }
 import ./src/neighbors { short_parts }
 import ./src/options as settings
 import ./src/region as regions
 import ./src/runs { Run }
 import ./src/shortfall { Shortfalls, falls_short }
-import ./src/taken { Chosen, free_spans, spans_around }
+import ./src/taken { Chosen, free_spans, freed_spans, spans_around }
 
 pub type Region<T> = regions.Region<T>
 pub type UnitCopy<T> = regions.UnitCopy<T>
@@ -38,7 +39,21 @@ pub fn find<T: Key + Copy>(items: [T], options: Options = Options {}) -> List<Re
 
   claim meet_every_repeat(items, result, options)
 
-  var found = choose(items, options).in_order()
+  found = search(items, options)
+  if options.split_compounds { recut(items, found, options) } else { found }
+}
+
+fn search<T: Key + Copy>(items: [T], options: Options) -> List<Region<T>> {
+  claim never panics except [sorted.SortedMap.count_one_more]
+  claim every region in result { is_finished(items, region, options) }
+  claim every j in 0..result.size {
+    every i in 0..j { result[i].end <= result[j].start }
+  }
+
+  claim meet_every_repeat(items, result, options)
+
+  whole = Span { start: 0, end: items.size }
+  var found = choose(items, Chosen<T>.new(items.size), [whole], options).in_order()
 
   // Only now is it known which items no region keeps.
   for index in 0..found.size {
@@ -58,6 +73,22 @@ pub fn find<T: Key + Copy>(items: [T], options: Options = Options {}) -> List<Re
   found
 }
 
+// Rearranges the regions and searches the items that they give up, until they give up no more.
+fn recut<T: Key + Copy>(
+  items: [T],
+  take found: List<Region<T>>,
+  options: Options,
+) -> List<Region<T>> {
+  var layout = Layout.new(found)
+  loop {
+    was_taken = layout.taken(items.size)
+    layout.improve(items, options)
+    freed = freed_spans(was_taken, layout.taken(items.size))
+    if freed.is_empty() { return layout.regions() }
+    layout.replace(choose(items, layout.chosen(items.size), freed, options).in_order())
+  }
+}
+
 // Whether no exact repeat that meets the options lies wholly outside the regions. That includes two
 // exact copies with up to three items between them.
 spec fn meet_every_repeat<T: Equal>(items: [T], found: [Region<T>], options: Options) -> Bool {
@@ -68,18 +99,22 @@ spec fn meet_every_repeat<T: Equal>(items: [T], found: [Region<T>], options: Opt
   }
 }
 
-// Gives the best candidate its items, and then the next best, until there are no more.
-fn choose<T: Key + Copy>(items: [T], options: Options) -> Chosen<T> {
+// Adds to the regions that are kept. It gives the best candidate from the free spans its items, and
+// then the next best, until there are no more.
+fn choose<T: Key + Copy>(
+  items: [T],
+  take kept: Chosen<T>,
+  take free: List<Span>,
+  options: Options,
+) -> Chosen<T> {
   claim never panics except [sorted.SortedMap.count_one_more]
   claim every region in result.regions { is_finished(items, region, options) }
   claim meet_every_repeat(items, result.regions, options)
 
-  // The minimum number of copies only decides what's reported, so the search never sees it.
-  any_repeat = Options { ..options, min_copies: 2 }
-  var chosen = Chosen<T>.new(items.size), chosen_at_last_scan: Size? = none
+  any_repeat = options.any_repeat()
+  var chosen = kept, windows = free, chosen_at_last_scan: Size? = none
   var left_out = Shortfalls.new(items.size)
   var queue = Heap<Candidate<T>>(), searched = Set<Span>()
-  var windows: List<Span> = [Span { start: 0, end: items.size }]
   loop {
     invariant every waiting in queue.items() { waiting.is_valid(items, any_repeat) }
     invariant every window in windows { window.end <= items.size }

@@ -192,6 +192,55 @@ pub fn extend<T: Equal>(
   Extension { progress: best, gaps: gaps_up_to(links, best_link) }
 }
 
+// A run of matches that takes a path as far as `end`.
+pub data Stride { end: Progress, matched: Size }
+  where matched <= end.size and matched <= end.covered
+
+// Follows the repeated unit into the items as `extend` does. For each number of edits in turn, it
+// returns the last matches of the path that gets furthest, if that's further than with fewer.
+pub fn strides<T: Equal>(
+  items: [T],
+  unit: [T],
+  direction: Direction,
+  limits: Limits,
+) -> List<Stride> {
+  require unit.size > 0
+  claim never panics
+  claim every stride in result { stride.end.can_follow(Progress {}, items.size) }
+
+  var links = List<Link>(), next = List<Path?>(), found = List<Stride>()
+  var front: List<Path?> = [Path { size: 0, covered: 0, last_link: none }]
+  var best = Stride { end: Progress {}, matched: 0 }, top_gain = 0, edits: Size = 0
+  loop {
+    for edit slot in front {
+      edit path = slot else continue
+      matched = count_matches(items, unit, direction, path)
+      path.size += matched
+      path.covered += matched
+      end = Progress { size: path.size, covered: path.covered, edits }
+      top_gain = max(top_gain, end.gain())
+      if matched > 0 and end.size > best.end.size { best = Stride { end, matched } }
+      if is_hopeless(end, Progress {}, top_gain, limits) { slot = none }
+    }
+
+    if best.end.edits == edits { found.push(best) }
+    first = front.find_where(path => path is not none) else break
+    last = front.find_last_where(path => path is not none) else break
+    add_edit(
+      front[first..last + 1],
+      unit.size,
+      items.size,
+      edit next,
+      edit links,
+      proof_only(edits),
+    )
+    swap(edit front, edit next)
+    edits += 1
+  }
+
+  found
+}
+
 fn count_matches<T: Equal>(items: [T], unit: [T], direction: Direction, path: Path) -> Size {
   require unit.size > 0, path.size <= items.size
   claim path.size + result <= items.size

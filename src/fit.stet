@@ -17,7 +17,12 @@ pub fn realign<T: Key + Copy>(
   proved require region.is_in_bounds()
   claim lies_in(items, result, span)
 
-  refit(items, span, region, guess, Options { ..options, max_error_percent: 33 })
+  fit(items, span, guess, tolerant(options, region.size()))
+}
+
+// The limits for aligning this many items, with as many errors as could still gain.
+pub fn tolerant(options: Options, size: Size) -> Limits {
+  Limits { options: Options { ..options, max_error_percent: 33 }, patience: patience_for(size) }
 }
 
 pub fn refit<T: Key + Copy>(

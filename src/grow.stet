@@ -2,7 +2,7 @@
 import ./align { Direction, Limits, Progress, Reach, Span, extend, progress_of }
 import ./cuts { has_better_cut }
 import ./finish { is_finished, passes }
-import ./fit { fit, lies_in, patience_for, realign, refit, rotated, span_of, unchanged }
+import ./fit { fit, lies_in, patience_for, realign, refit, rotated, span_of, tolerant, unchanged }
 import ./multiples { score_to_beat, shorter_reading }
 import ./options { Options }
 import ./pairs { as_pair, clipped }
@@ -213,6 +213,25 @@ fn wider<T: Key + Copy>(
   is_in_place =
     room.holds(span_of(next)) and (reach is :cautious or span_of(next).holds(span_of(region)))
   if is_in_place and passes(items, next, options) { next } else { none }
+}
+
+// Reads a span that's known to suit a unit as a region, which may give up a few of its items.
+pub fn read_as<T: Key + Copy>(
+  items: [T],
+  span: Span,
+  guess: Guess<T>,
+  options: Options,
+) -> Region<T>? {
+  require guess.unit.size > 0, span.start <= guess.anchor <= span.end <= items.size
+  claim never panics
+  claim if result is some(region) {
+    is_finished(items, region, options) and lies_in(items, region, span)
+  }
+
+  region = mend(items, fit(items, span, guess, tolerant(options, span.size())), options)
+  if not passes(items, region, options) { return none }
+  shorter = simplified(items, region, options) else return region
+  if span.holds(span_of(shorter)) { shorter } else { none }
 }
 
 // The copies before `first` and those from `last` on are together no more than the whole region.

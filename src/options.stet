@@ -19,7 +19,12 @@ pub data Options {
   min_copies: CopyCount = 2,
   // The longest unit to report, or none for any size.
   max_period: Size? = none,
+  // Whether to split a region where its unit changes, and put each border where it scores best.
+  split_compounds: Bool = false,
 }
+
+// The minimum number of copies only decides what's reported, so a search mostly goes without it.
+pub inline fn Options.any_repeat(self) -> Options { Options { ..self, min_copies: 2 } }
 
 pub inline fn Options.allows_edits(self, edits: Int, size: Int) -> Bool {
   edits * 100 <= size * @max_error_percent

@@ -13,7 +13,7 @@ test "each repeat is found as far as it goes, longer periods first" {
 
 test "a repeat is found just when trying every period finds one" {
   options = Options { min_copies: each(2, 3), min_score: each(1, 3, 5), max_period: each(2, 3, 9) }
-  Options { max_error_percent, min_score, min_copies, max_period } = options
+  Options { max_error_percent, min_score, min_copies, max_period, .. } = options
   for items in plain.all_texts("ab", 10) {
     is_exact = plain.has_exact_repeat(items[1..], min_copies, min_score, max_period)
     is_pair =

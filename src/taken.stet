@@ -86,6 +86,15 @@ pub fn free_spans(is_taken: [Bool], within: Span) -> List<Span> {
   spans
 }
 
+// The items that were taken and no longer are.
+pub fn freed_spans(was_taken: [Bool], is_taken: [Bool]) -> List<Span> {
+  require was_taken.size == is_taken.size
+
+  is_other =
+    List.filled_by(is_taken.size, position => is_taken[position] or not was_taken[position])
+  free_spans(is_other, Span { start: 0, end: is_other.size })
+}
+
 // What's left of `whole` without these parts of it, which are in order.
 pub fn spans_around(parts: [Span], whole: Span) -> List<Span> {
   proved require every part in parts { part.end <= whole.end }

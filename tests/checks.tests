@@ -145,14 +145,25 @@ fn check_divisors(items: [u8], longer: [u8], longer_edits: Int, options: Options
 }
 
 pub fn check_gap(items: [u8], options: Options) {
-  Options { max_error_percent, min_score, min_copies, max_period } = options
+  Options { max_error_percent, min_score, min_copies, max_period, .. } = options
   expect not plain.has_exact_repeat(items, min_copies, min_score, max_period)
   expect min_copies > 2 or not plain.has_exact_pair(items, max_error_percent, min_score, max_period)
 }
 
+// The rules hold whether or not compound repeats are split.
 pub fn check_rules(items: [u8], options: Options) {
+  whole = tandem.find(items, Options { ..options, split_compounds: false })
+  split = tandem.find(items, Options { ..options, split_compounds: true })
+  check_regions(items, whole, options)
+  if split != whole { check_regions(items, split, options) }
+  if options.min_copies == 2 {
+    expect split.sum(region => region.score()) >= whole.sum(region => region.score())
+  }
+}
+
+fn check_regions(items: [u8], regions: [Region<u8>], options: Options) {
   var previous_end = 0
-  for region in tandem.find(items, options) {
+  for region in regions {
     expect region.start >= previous_end
     check_gap(items[previous_end..region.start], options)
     previous_end = region.end

@@ -1,0 +1,44 @@
+// A region that's being rearranged, and what it still has to meet when its ends move.
+import ./align { Progress, Span }
+import ./fit { rotated }
+import ./grow { read_as }
+import ./neighbors { short_parts }
+import ./options { Options }
+import ./region { Region }
+import ./shortfall { falls_short }
+import ./vote { Guess }
+
+// What's known of a region as it stands, so that the work isn't done again. It can't gain from the
+// items in `room`, and its border with the region in `next` is where it should be.
+pub data Settled { room: Span? = none, next: Span? = none }
+
+pub data Piece<T> { region: Region<T>, settled: Settled = Settled {} }
+
+// Whether a stretch of the piece's unit would meet the options, as far as its numbers show.
+pub fn Piece.allows(self, stretch: Progress, options: Options) -> Bool {
+  period = @region.period()
+  stretch.covered / period >= options.min_copies
+    and stretch.gain() - period >= options.min_score
+    and options.allows_edits(stretch.edits, stretch.size)
+}
+
+// The piece on other items, if it meets the rules there. It stops `ahead` of its repeated unit's
+// items after where it does now.
+pub fn Piece.moved<T: Key + Copy>(
+  self,
+  items: [T],
+  span: Span,
+  ahead: Int,
+  options: Options,
+) -> Piece<T>? {
+  if span.start == @region.start and span.end == @region.end { return self }
+  phase = (@region.covered() + ahead).floor_mod(@region.period())
+  guess = Guess { unit: rotated(@region.unit, phase), anchor: span.end }
+  region = try read_as(items, span, guess, options.any_repeat())
+  if has_copies(items, region, options) { Piece { region } } else { none }
+}
+
+// Whether the region has enough copies of its own.
+pub fn has_copies<T: Key + Copy>(items: [T], region: Region<T>, options: Options) -> Bool {
+  not falls_short(region, options) and short_parts(items, region, [], options) is none
+}
