@@ -63,6 +63,9 @@ pub type Patience = Size where it <= 255
 
 pub data Limits { options: Options, patience: Patience, reach: Reach = :eager }
 
+// These stop at the first edit.
+pub const exact_limits = Limits { options: Options { max_error_percent: 0 }, patience: 0 }
+
 // An eager extension goes on as long as that doesn't lower its gain, and the others have to raise
 // it. A cautious one also can't spend the errors that the known part has to spare, so it doesn't
 // get far into a neighbor. A whole one ignores the gain, and looks for the fewest edits that take

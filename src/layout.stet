@@ -7,6 +7,7 @@ import ./options { Options }
 import ./piece { Piece, Settled }
 import ./region { Region }
 import ./taken { Chosen }
+import ./ties { slid }
 
 // The pieces are in order.
 pub type Layout<T> { pieces: List<Piece<T>> }
@@ -53,7 +54,7 @@ pub fn Layout.improve<T: Key + Copy>(edit self, items: [T], options: Options) {
   loop {
     is_wider = widen_all(items, edit @pieces, options)
     is_moved = move_borders(items, edit @pieces, options)
-    if not is_wider and not is_moved { break }
+    if not is_wider and not is_moved and not settle_ties(items, edit @pieces, options) { break }
   }
 }
 
@@ -95,6 +96,24 @@ fn move_borders<T: Key + Copy>(items: [T], edit pieces: List<Piece<T>>, options:
     pieces[index - 1] = left
     pieces[index] = right
     is_changed = true
+  }
+
+  is_changed
+}
+
+// Slides the borders in each row of three or more pieces that touch. Returns whether any moved.
+fn settle_ties<T: Key + Copy>(items: [T], edit pieces: List<Piece<T>>, options: Options) -> Bool {
+  from items
+
+  var is_changed = false, first: Size = 0
+  for last in 0..pieces.size {
+    if pieces.get(last + 1)?.region.start == pieces[last].region.end { continue }
+    if last - first >= 2 and slid(items, pieces[first..=last], options) is some(row) {
+      for index, piece in take row { pieces[first + index] = piece }
+      is_changed = true
+    }
+
+    first = last + 1
   }
 
   is_changed

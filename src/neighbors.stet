@@ -2,7 +2,7 @@
 //
 // A neighbor with a higher score has been left out by the time that the region is judged. Any other
 // would just lose its items to the region, so it's looked for here, by its exact copies.
-import ./align { Limits, Span, extend }
+import ./align { Limits, Span, exact_limits, extend }
 import ./fit { rotated, span_of }
 import ./matches { match_sizes }
 import ./options { Options }
@@ -194,10 +194,9 @@ fn up_to_edits<T: Equal + Copy>(
 
   // An alignment makes each edit as late as it can, so the matches may go back past this one.
   unit = rotated(region.unit, step.offset + Int(step.change is not :insert(_)))
-  exact = Limits { options: Options { max_error_percent: 0 }, patience: 0 }
   after = position_after(step)
   Span {
-    start: after - extend(items[region.start..after], unit, :backward, exact).progress.size,
+    start: after - extend(items[region.start..after], unit, :backward, exact_limits).progress.size,
     end,
   }
 }

@@ -1,5 +1,5 @@
 // A region that's being rearranged, and what it still has to meet when its ends move.
-import ./align { Progress, Span }
+import ./align { Progress, Span, exact_limits, extend }
 import ./fit { rotated }
 import ./grow { read_as }
 import ./neighbors { short_parts }
@@ -20,6 +20,17 @@ pub fn Piece.allows(self, stretch: Progress, options: Options) -> Bool {
   stretch.covered / period >= options.min_copies
     and stretch.gain() - period >= options.min_score
     and options.allows_edits(stretch.edits, stretch.size)
+}
+
+// How many of the items from `start` up to the piece match its unit, with no edit between.
+pub fn Piece.matches_before<T: Equal + Copy>(self, items: [T], start: Size) -> Size {
+  extend(items[start..@region.start], @region.unit, :backward, exact_limits).progress.size
+}
+
+// The same for those from the piece up to `end`.
+pub fn Piece.matches_after<T: Equal + Copy>(self, items: [T], end: Size) -> Size {
+  onward = rotated(@region.unit, @region.covered())
+  extend(items[@region.end..end], onward, :forward, exact_limits).progress.size
 }
 
 // The piece on other items, if it meets the rules there. It stops `ahead` of its repeated unit's

@@ -35,6 +35,15 @@ test "a border doesn't take a region below the minimum" {
   expect found("aaaaaa" + "aabcdefg".repeat(2), on) == ["0..6 a", "6..22 aabcdefg"]
 }
 
+// At 39 and 59, neither border can gain a copy by itself.
+test "the borders of several regions in a row are settled together" {
+  (timeout, refused) = ("cstw".repeat(10), "csrw".repeat(5))
+  exact = Options { ..on, max_error_percent: 0 }
+  expect found(timeout + refused + timeout, exact) == ["0..40 cstw", "40..60 csrw", "60..100 cstw"]
+  expect found((timeout + refused).repeat(2) + "cs-", Options { ..exact, max_period: 4 })
+    == ["0..40 cstw", "40..60 csrw", "60..100 cstw", "100..122 csrw"]
+}
+
 // For each size, the score of that many of the items as the unit, if they're clearly a repeat.
 fn scores(items: [u8], unit: [u8], options: Options) -> List<Int?> {
   fewest = plain.fewest_edits(items, unit)
