@@ -77,7 +77,7 @@ fn read_copy<T: Equal + Copy>(
 }
 
 // The size of the shortest unit that this one is whole copies of, such as 2 for "ababab".
-fn root_size<T: Equal>(unit: [T]) -> Size {
+pub fn root_size<T: Equal>(unit: [T]) -> Size {
   claim result <= unit.size and (result > 0) == (unit.size > 0)
   claim every size in 1..result { not is_power(unit[..result], size) }
 

@@ -4,15 +4,16 @@ import ./borders { better_border, max_apart }
 import ./fit { span_of }
 import ./grow { widen }
 import ./options { Options }
-import ./piece { Piece, Settled }
+import ./piece { Piece, Settled, Terms }
 import ./region { Region }
+import ./splits { joined, split }
 import ./taken { Chosen }
 import ./ties { slid }
+import ./units { is_same_unit }
 
 // The pieces are in order.
 pub type Layout<T> { pieces: List<Piece<T>> }
 
-// Takes regions that have been widened as far as they go.
 pub fn Layout.new(take regions: List<Region<T>>) -> Layout<T> {
   var pieces = List<Piece<T>>()
   for region in take regions { pieces.push(Piece { region }) }
@@ -40,10 +41,11 @@ pub fn Layout.chosen<T: Copy>(self, item_count: Size) -> Chosen<T> {
 
 // Takes its own regions back, with new ones among them.
 pub fn Layout.replace(edit self, take regions: List<Region<T>>) {
-  known = Map.of(@pieces, piece => (piece.region.start, piece.settled))
+  known = Map.of(@pieces, piece => (piece.region.start, (piece.terms, piece.settled)))
   @pieces.clear()
   for region in take regions {
-    @pieces.push(Piece { settled: known.get(region.start) else Settled {}, region })
+    (terms, settled) = known.get(region.start) else (Terms {}, Settled {})
+    @pieces.push(Piece { region, terms, settled })
   }
 }
 
@@ -52,53 +54,95 @@ pub fn Layout.improve<T: Key + Copy>(edit self, items: [T], options: Options) {
   from items
 
   loop {
-    is_wider = widen_all(items, edit @pieces, options)
-    is_moved = move_borders(items, edit @pieces, options)
-    if not is_wider and not is_moved and not settle_ties(items, edit @pieces, options) { break }
+    is_split = split_all(items, edit @pieces, options)
+    is_moved = meet_all(items, edit @pieces, options)
+    if not is_split and not is_moved and not settle_ties(items, edit @pieces, options) { break }
   }
 }
 
-// Returns whether any piece changed.
-fn widen_all<T: Key + Copy>(items: [T], edit pieces: List<Piece<T>>, options: Options) -> Bool {
+// Widens and splits each piece. Returns whether any changed.
+fn split_all<T: Key + Copy>(items: [T], edit pieces: List<Piece<T>>, options: Options) -> Bool {
   from items
 
-  var is_changed = false
-  for index in 0..pieces.size {
-    start = if index > 0 { pieces[index - 1].region.end } else { 0 }
-    end = if index + 1 < pieces.size { pieces[index + 1].region.start } else { items.size }
-    room = Span { start, end }
-    edit piece = pieces[index]
-    if piece.settled.room is some(searched) and searched.holds(room) { continue }
-    piece.settled.room = room
-    if room == span_of(piece.region) { continue }
-    var wider = copy piece.region
-    widen(items, room, edit wider, options, :gainful)
-    if wider.score() > piece.region.score() {
-      piece = Piece { region: wider, settled: Settled { room } }
+  ends = pieces.map(piece => piece.region.start) + [items.size]
+  var done = List<Piece<T>>(), is_changed = false
+  for index, next in replace(edit pieces, []) {
+    room = Span { start: done.last()?.region.end else 0, end: ends[index + 1] }
+    var piece = next
+    if piece.settled.room is some(searched) and searched.holds(room) {
+      done.push(piece)
+      continue
+    }
+
+    if widened(items, room, piece, options) is some(wider) {
+      piece = wider
       is_changed = true
+    }
+
+    piece.settled.room = room
+    if options.min_copies == 2 and split(items, room, piece.region, options) is some(parts) {
+      done.append(parts)
+      is_changed = true
+    } else {
+      done.push(piece)
     }
   }
 
+  pieces = done
   is_changed
 }
 
-// Returns whether any border moved.
-fn move_borders<T: Key + Copy>(items: [T], edit pieces: List<Piece<T>>, options: Options) -> Bool {
+fn widened<T: Key + Copy>(items: [T], room: Span, piece: Piece<T>, options: Options) -> Piece<T>? {
+  if room == span_of(piece.region) { return none }
+  var region = copy piece.region
+  widen(items, room, edit region, options, :gainful)
+  if region.score() > piece.region.score() { Piece { region, terms: piece.terms } } else { none }
+}
+
+// Joins each piece to the one before it, or else moves their border. Returns whether any changed.
+fn meet_all<T: Key + Copy>(items: [T], edit pieces: List<Piece<T>>, options: Options) -> Bool {
   from items
 
-  var is_changed = false
-  for index in 1..pieces.size {
-    next = span_of(pieces[index].region)
-    is_apart = next.start - pieces[index - 1].region.end > max_apart
-    if is_apart or pieces[index - 1].settled.next == next { continue }
-    pieces[index - 1].settled.next = next
-    (left, right) = better_border(items, pieces[index - 1], pieces[index], options) else continue
-    pieces[index - 1] = left
-    pieces[index] = right
-    is_changed = true
+  var done = List<Piece<T>>(), is_changed = false
+  for right in replace(edit pieces, []) {
+    if done.pop() is some(last) {
+      var left = last
+      if left.settled.next != span_of(right.region)
+          and met(items, left, right, options) is some(next) {
+        done.append(next)
+        is_changed = true
+        continue
+      }
+
+      left.settled.next = span_of(right.region)
+      done.push(left)
+    }
+
+    done.push(right)
   }
 
+  pieces = done
   is_changed
+}
+
+// What two pieces beside each other become, if they shouldn't stay as they are.
+fn met<T: Key + Copy>(
+  items: [T],
+  left: Piece<T>,
+  right: Piece<T>,
+  options: Options,
+) -> List<Piece<T>>? {
+  has_part = left.terms.is_part() or right.terms.is_part()
+  if has_part and is_same_unit(left.region.unit, right.region.unit) {
+    if joined(items, left, right, options) is some(one)
+        and one.region.score() > left.region.score() + right.region.score() {
+      return [one]
+    }
+  }
+
+  if right.region.start - left.region.end > max_apart { return none }
+  (first, second) = try better_border(items, left, right, options)
+  [first, second]
 }
 
 // Slides the borders in each row of three or more pieces that touch. Returns whether any moved.

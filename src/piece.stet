@@ -1,5 +1,5 @@
 // A region that's being rearranged, and what it still has to meet when its ends move.
-import ./align { Progress, Span, exact_limits, extend }
+import ./align { Progress, Span, exact_limits, extend, progress_of }
 import ./fit { rotated }
 import ./grow { read_as }
 import ./neighbors { short_parts }
@@ -8,16 +8,43 @@ import ./region { Region }
 import ./shortfall { falls_short }
 import ./vote { Guess }
 
-// What's known of a region as it stands, so that the work isn't done again. It can't gain from the
-// items in `room`, and its border with the region in `next` is where it should be.
+// A part has at least this many copies, and is this many times as long as the old region's unit.
+pub const part_copies = 3
+
+// What's known of a region as it stands, so that the work isn't done again. It can't be widened
+// or split in `room`, and its border with the region in `next` is where it should be.
 pub data Settled { room: Span? = none, next: Span? = none }
 
-pub data Piece<T> { region: Region<T>, settled: Settled = Settled {} }
+// What a part has to meet beyond the options. A region that's no part has a `least_size` of zero.
+pub data Terms { least_size: Size = 0 }
+
+pub fn Terms.is_part(self) -> Bool { @least_size > 0 }
+
+pub inline fn Terms.allow(self, stretch: Progress, period: Size) -> Bool {
+  not @is_part() or (stretch.size >= @least_size and stretch.covered >= part_copies * period)
+}
+
+// Reads the span as a piece with these terms, if it meets them and the rules.
+pub fn Terms.read<T: Key + Copy>(
+  self,
+  items: [T],
+  span: Span,
+  guess: Guess<T>,
+  options: Options,
+) -> Piece<T>? {
+  region = try read_as(items, span, guess, options.any_repeat())
+  is_met =
+    @allow(progress_of(region.copies), region.period()) and has_copies(items, region, options)
+  if is_met { Piece { region, terms: self } } else { none }
+}
+
+pub data Piece<T> { region: Region<T>, terms: Terms = Terms {}, settled: Settled = Settled {} }
 
 // Whether a stretch of the piece's unit would meet the options, as far as its numbers show.
 pub fn Piece.allows(self, stretch: Progress, options: Options) -> Bool {
   period = @region.period()
-  stretch.covered / period >= options.min_copies
+  @terms.allow(stretch, period)
+    and stretch.covered / period >= options.min_copies
     and stretch.gain() - period >= options.min_score
     and options.allows_edits(stretch.edits, stretch.size)
 }
@@ -45,8 +72,7 @@ pub fn Piece.moved<T: Key + Copy>(
   if span.start == @region.start and span.end == @region.end { return self }
   phase = (@region.covered() + ahead).floor_mod(@region.period())
   guess = Guess { unit: rotated(@region.unit, phase), anchor: span.end }
-  region = try read_as(items, span, guess, options.any_repeat())
-  if has_copies(items, region, options) { Piece { region } } else { none }
+  @terms.read(items, span, guess, options)
 }
 
 // Whether the region has enough copies of its own.

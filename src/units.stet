@@ -1,0 +1,47 @@
+// Tells whether two units are the same, which they are if one is a rotation of the other.
+
+// Gives each unit a number, which its rotations share.
+pub fn unit_numbers<T: Key + Copy>(units: [List<T>]) -> List<Size> {
+  claim result.size == units.size
+
+  // Items needn't have an order, so they're ranked as they come.
+  var ranks = Map<T, Size>(), known = Map<List<Size>, Size>(), numbers = List<Size>()
+  for unit in units {
+    var ranked = List<Size>()
+    for item in unit { ranked.push(ranks.get_or_insert(item, ranks.size)) }
+    first = least_rotation(ranked)
+    numbers.push(known.get_or_insert(ranked[first..] + ranked[..first], known.size))
+  }
+
+  numbers
+}
+
+pub fn is_same_unit<T: Key + Copy>(a: [T], b: [T]) -> Bool {
+  a.size == b.size and unit_numbers([copy a, copy b]) == [0, 0]
+}
+
+// Where the rotation that sorts first begins. Of two rivals, the one that loses can't win from any
+// of the items that they matched for.
+fn least_rotation(ranks: [Size]) -> Size {
+  claim result <= ranks.size
+
+  var best: Size = 0, rival: Size = 1, matched: Size = 0
+  while rival < ranks.size and matched < ranks.size {
+    (own, other) = (ranks[(best + matched) % ranks.size], ranks[(rival + matched) % ranks.size])
+    if own == other {
+      matched += 1
+      continue
+    }
+
+    if own < other {
+      rival += matched + 1
+    } else {
+      best = min(max(best + matched + 1, rival), ranks.size)
+      rival = best + 1
+    }
+
+    matched = 0
+  }
+
+  best
+}
