@@ -7,6 +7,8 @@
   would keep it at 100, and leave `abcde` out.
 - **Does a part have to stay a part when its border moves?** Here it does, so it keeps three copies
   and three times the old region's unit, even where two copies would win the tie.
+- **Do a part and a region with the same unit become one if that only ties?** Here they do, since
+  the ticket's case 6 needs it: its second tract scores 53 as one region or as two.
 
 ## Rules that must always hold
 1. If I apply the listed edits to the repeated unit, I get exactly the items in the region.
@@ -64,8 +66,8 @@ where these say otherwise.
     - Each part meets my error limit, minimum score and longest period.
     - The parts' total score beats the region's by more than 3 for each part after the first.
 14. Parts are ordinary regions. They may reach past the old region's ends into free items, and may
-    leave items out. A part and a region beside it with the same unit become one, if that scores
-    higher.
+    leave items out. A part and a region beside it with the same unit become one, unless that
+    scores lower.
 15. Where two regions are at most three items apart, split or not, their border goes where their
     total score is highest, with both still meeting the rules. Of equal totals, I get the most full
     copies between them, and then the earliest border. This replaces rule 5's choice for those items.

@@ -228,10 +228,24 @@ pub fn read_as<T: Key + Copy>(
     is_finished(items, region, options) and lies_in(items, region, span)
   }
 
-  region = mend(items, fit(items, span, guess, tolerant(options, span.size())), options)
+  region = read_roughly(items, span, guess, options)
   if not passes(items, region, options) { return none }
   shorter = simplified(items, region, options) else return region
   if span.holds(span_of(shorter)) { shorter } else { none }
+}
+
+// The same, though the options may not accept it, and its period may be a needless multiple.
+pub fn read_roughly<T: Key + Copy>(
+  items: [T],
+  span: Span,
+  guess: Guess<T>,
+  options: Options,
+) -> Region<T> {
+  require guess.unit.size > 0, span.start <= guess.anchor <= span.end <= items.size
+  claim never panics
+  claim lies_in(items, result, span)
+
+  mend(items, fit(items, span, guess, tolerant(options, span.size())), options)
 }
 
 // The copies before `first` and those from `last` on are together no more than the whole region.

@@ -135,7 +135,7 @@ fn met<T: Key + Copy>(
   has_part = left.terms.is_part() or right.terms.is_part()
   if has_part and is_same_unit(left.region.unit, right.region.unit) {
     if joined(items, left, right, options) is some(one)
-        and one.region.score() > left.region.score() + right.region.score() {
+        and one.region.score() >= left.region.score() + right.region.score() {
       return [one]
     }
   }

@@ -11,6 +11,9 @@ import ./vote { Guess }
 // A part has at least this many copies, and is this many times as long as the old region's unit.
 pub const part_copies = 3
 
+// What each part after the first has to add to the total score.
+pub const part_charge = 3
+
 // What's known of a region as it stands, so that the work isn't done again. It can't be widened
 // or split in `room`, and its border with the region in `next` is where it should be.
 pub data Settled { room: Span? = none, next: Span? = none }

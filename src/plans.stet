@@ -4,12 +4,9 @@
 // the best whose last unit is another, so that any track can follow one of them.
 import ./align { Span }
 import ./options { Options }
-import ./piece { Terms }
+import ./piece { Terms, part_charge }
 import ./tracks { Track }
 import ./units { unit_numbers }
-
-// What each part has to add to the total score.
-pub const part_charge = 3
 
 // The items that a part would have, and the index of its track.
 pub data Stretch { track: Size, span: Span }

@@ -6,8 +6,8 @@ import ./align { Span, progress_of }
 import ./fit { span_of, unchanged }
 import ./grow { read_as }
 import ./options { Options }
-import ./piece { Piece, Terms, part_copies }
-import ./plans { Stretch, Worth, best_plan, part_charge }
+import ./piece { Piece, Terms, part_charge, part_copies }
+import ./plans { Stretch, Worth, best_plan }
 import ./region { Region }
 import ./ties { slid }
 import ./tracks { Track, find_tracks }

@@ -1,11 +1,13 @@
 // Proposes the units that a region could be split into, each lined up with some of the items.
 import ./align { Progress, Span }
-import ./describe { root_size }
-import ./fit { rotated }
+import ./fit { fit, rotated, span_of, tolerant, unchanged }
+import ./grow { read_roughly }
+import ./hints { exact_runs, longest_unit, recurrences }
 import ./options { Options }
 import ./piece { part_copies }
-import ./region { Region }
-import ./runs { Run, find_runs }
+import ./region { Region, edit_cost }
+import ./runs { Run }
+import ./units { is_same_unit }
 import ./vote { Guess }
 
 // How far an alignment has come when it gets to an item, and whether that item matches.
@@ -27,6 +29,12 @@ pub fn Track.guess_at<T: Copy>(self, end: Size) -> Guess<T> {
   Guess { unit: rotated(@unit, @marks[end - 1 - @start].covered + 1), anchor: end }
 }
 
+// What the item adds to the track's gain, counting any deletions just after it.
+fn Track.gain_at(self, position: Size) -> Int {
+  mark = @marks[position - @start]
+  1 - edit_cost * ((@marks.get(position + 1 - @start) else mark).edits - mark.edits)
+}
+
 pub fn Track.is_exact(self) -> Bool { @marks.all(mark => mark.edits == 0 and mark.is_match) }
 
 // Returns the region's own track and others in the room, in the order of their starts. There are
@@ -38,49 +46,118 @@ pub fn find_tracks<T: Key + Copy>(
   options: Options,
 ) -> List<Track<T>> {
   // A part that's mostly outside the region still shows its first copies in this.
-  margin = 2 * region.size()
-  around = Span {
-    start: max(region.start - margin, room.start),
-    end: min(region.end + margin, room.end),
+  around = padded(span_of(region), 2 * region.size(), room)
+  var runs = exact_runs(items, around, region, options)
+  echoes = recurrences(region)
+  if echoes.is_empty() and runs.all(run => is_same_unit(unit_of(items, run), region.unit)) {
+    return []
   }
 
-  runs = exact_runs(items, around, region, options)
-  var tracks = List<Track<T>>()
-  if runs.is_empty() { return tracks }
-  tracks.push(track_of(region))
+  var tracks: List<Track<T>> = [track_of(region)], cover = Cover.new(around)
+  cover.add(tracks[0], span_of(region), is_other: false)
+  runs.sort_by_int(run => run.start - run.end)
   for run in runs {
-    if run.end - run.start >= part_copies * region.period() { tracks.push(exact_track(items, run)) }
+    span = Span { start: run.start, end: run.end }
+    if span.size() >= part_copies * region.period() { tracks.push(exact_track(items, run)) }
+    if cover.is_close_in(span) { continue }
+    guess = Guess { unit: copy items[run.end - run.period..run.end], anchor: run.end }
+    if cover.grow(items, span, guess, longest_unit(region, options), options) is some(track) {
+      tracks.push(track)
+    }
+  }
+
+  for echo in echoes {
+    if cover.is_other[echo.start - around.start] { continue }
+    span = padded(echo, 2 * echo.size(), around)
+    guess = Guess { unit: copy items[echo.start..echo.end], anchor: echo.end }
+    if cover.grow(items, span, guess, longest_unit(region, options), options) is some(track) {
+      tracks.push(track)
+    }
   }
 
   tracks.sort_by_int(track => track.start)
   tracks
 }
 
-// The exact repeats that share items with the region, and have the copies that a part needs.
-fn exact_runs<T: Equal>(items: [T], span: Span, region: Region<T>, options: Options) -> List<Run> {
-  // A shorter run could lie within the region's unit, and the region within a longer unit.
-  longest = max(region.size() - region.period(), 0)
-  wanted = Options {
-    min_copies: part_copies,
-    min_score: region.period(),
-    max_period: min(options.max_period else longest, longest),
+inline fn unit_of<T>(items: [T], run: Run) -> [T] { items[run.start..run.start + run.period] }
+
+fn padded(span: Span, margin: Size, limit: Span) -> Span {
+  Span { start: max(span.start - margin, limit.start), end: min(span.end + margin, limit.end) }
+}
+
+// For each item in the span, what it gains in the best track so far, and whether that `is_other`
+// than the region's own. A similar unit could go on through the whole region, so a track is only
+// followed for as long as it does better than this.
+type Cover { span: Span, gains: List<Int>, is_other: List<Bool> }
+
+fn Cover.new(span: Span) -> Cover {
+  Cover { span, gains: List.filled(span.size(), 0), is_other: List.filled(span.size(), false) }
+}
+
+fn Cover.add<T>(edit self, track: Track<T>, span: Span, is_other: Bool) {
+  for position in span.start..span.end {
+    @gains[position - @span.start] = track.gain_at(position)
+    @is_other[position - @span.start] = is_other
+  }
+}
+
+// Whether the items are within one edit of a track that's known.
+fn Cover.is_close_in(self, span: Span) -> Bool {
+  @gains[span.start - @span.start..span.end - @span.start].sum() >= span.size() - edit_cost
+}
+
+// Where a track does best against the cover, and by how much.
+data Lead { span: Span, gain: Int }
+
+fn Cover.lead_of<T>(self, track: Track<T>) -> Lead {
+  var best = Lead { span: Span { start: track.start, end: track.start }, gain: 0 }
+  var start = track.start, gain = 0
+  for position in track.start..track.end() {
+    gain += track.gain_at(position) - @gains[position - @span.start]
+    if gain <= 0 {
+      start = position + 1
+      gain = 0
+    } else if gain > best.gain {
+      best = Lead { span: Span { start, end: position + 1 }, gain }
+    }
   }
 
-  // A repeat is also found at multiples of its period.
-  var runs = List<Run>(), seen = Set<Span>()
-  for run in find_runs(items, span, wanted) {
-    own = Span { start: run.start, end: run.end }
-    if run.end <= region.start or region.end <= run.start or seen.has(own) { continue }
-    seen.add(own)
-    runs.push(Run { ..run, period: root_size(items[run.start..run.start + run.period]) })
+  best
+}
+
+// Lets the copies in the span vote, follows their unit twice as far on each side, and starts over
+// from where it leads. Returns the track, if it leads anywhere.
+fn Cover.grow<T: Key + Copy>(
+  edit self,
+  items: [T],
+  first: Span,
+  take hint: Guess<T>,
+  longest: Size,
+  options: Options,
+) -> Track<T>? {
+  var best: Track<T>? = none, lead = Lead { span: first, gain: 0 }, guess = hint
+  loop {
+    voted = read_roughly(items, lead.span, guess, options)
+    if voted.period() > longest { break }
+    zone = padded(lead.span, max(2 * lead.span.size(), part_copies * voted.period()), @span)
+    track = track_of(fit(items, zone, unchanged(voted), tolerant(options, zone.size())))
+    next = @lead_of(track)
+    if next.gain <= lead.gain { break }
+    is_growing = 4 * next.span.size() > 5 * lead.span.size()
+    guess = track.guess_at(next.span.end)
+    best = track
+    lead = next
+    if not is_growing { break }
   }
 
-  runs
+  track = try take best
+  @add(track, lead.span, is_other: true)
+  track
 }
 
 fn exact_track<T: Copy>(items: [T], run: Run) -> Track<T> {
   Track {
-    unit: copy items[run.start..run.start + run.period],
+    unit: copy unit_of(items, run),
     start: run.start,
     marks: List.filled_by(run.end - run.start, covered => Mark {
       covered,

@@ -69,6 +69,27 @@ test "each part needs the minimum score" {
   expect parts(gene, genes) == ["0..84: 21 TCTA, 6 wrong"]
 }
 
+// The second part first ends at the deletion, and only ties by joining the region after it.
+test "a part has its own edits" {
+  gene = "CAG".repeat(8) + "CAA" + "CAG".repeat(11) + "CCG".repeat(9) + "CG" + "CCG".repeat(10)
+  expect parts(gene, genes) == ["0..60: 20 CAG, 1 wrong", "60..119: 20 CCG, 1 wrong"]
+  changes = tandem.find(gene.bytes, genes).map(region => {
+    region.copies.flat_map(piece => piece.edits.map(step => step.change))
+  })
+
+  expect changes == [[:substitute('A')], [:delete]]
+}
+
+test "a part needs no exact copy" {
+  (first, second) = ("abcdefghijklmnopq", "abcXefghijkYmnopq")
+  var items = copy (first.repeat(12) + second.repeat(12)).bytes
+  for index in 12..24 {
+    items[17 * index + 4 + index * 5 % 7] = "0123456789-+"[index - 12]
+  }
+
+  expect parts(items.utf8_lossy(), on) == ["0..204: 12 {first}", "204..408: 12 {second}, 12 wrong"]
+}
+
 test "an interruption splits nothing, and a loop inside a unit isn't listed" {
   gene = "CGG".repeat(9) + "AGG" + "CGG".repeat(9) + "AGG" + "CGG".repeat(10)
   expect parts(gene, on) == ["0..90: 30 CGG, 2 wrong"]
