@@ -1,10 +1,10 @@
 // Rearranges the regions that a search has chosen, for as long as a rule says to.
-import ./align { Span }
+import ./align { Span, progress_of }
 import ./borders { better_border, max_apart }
 import ./fit { span_of }
 import ./grow { widen }
 import ./options { Options }
-import ./piece { Piece, Settled, Terms }
+import ./piece { Piece, Settled, Terms, total_score }
 import ./region { Region }
 import ./splits { joined, split }
 import ./taken { Chosen }
@@ -64,13 +64,13 @@ pub fn Layout.improve<T: Key + Copy>(edit self, items: [T], options: Options) {
 fn split_all<T: Key + Copy>(items: [T], edit pieces: List<Piece<T>>, options: Options) -> Bool {
   from items
 
-  ends = pieces.map(piece => piece.region.start) + [items.size]
-  var done = List<Piece<T>>(), is_changed = false
-  for index, next in replace(edit pieces, []) {
-    room = Span { start: done.last()?.region.end else 0, end: ends[index + 1] }
+  var after = replace(edit pieces, []), is_changed = false
+  after.reverse()
+  while after.pop() is some(next) {
     var piece = next
+    room = room_between(pieces, after, items.size)
     if piece.settled.room is some(searched) and searched.holds(room) {
-      done.push(piece)
+      pieces.push(piece)
       continue
     }
 
@@ -80,16 +80,77 @@ fn split_all<T: Key + Copy>(items: [T], edit pieces: List<Piece<T>>, options: Op
     }
 
     piece.settled.room = room
-    if options.min_copies == 2 and split(items, room, piece.region, options) is some(parts) {
-      done.append(parts)
+    if options.min_copies == 2 and best_parts(items, pieces, piece, after, options) is some(parts) {
+      (left, right) = untouched(pieces, parts, after)
+      pieces.truncate(left)
+      after.truncate(right)
+      pieces.append(parts)
       is_changed = true
     } else {
-      done.push(piece)
+      pieces.push(piece)
     }
   }
 
-  pieces = done
   is_changed
+}
+
+// In these functions, the pieces `before` and `after` a place both end with the one that's nearest.
+fn room_between<T>(before: [Piece<T>], after: [Piece<T>], item_count: Size) -> Span {
+  Span { start: before.last()?.region.end else 0, end: after.last()?.region.start else item_count }
+}
+
+// How many pieces on each side the parts leave alone.
+fn untouched<T>(before: [Piece<T>], parts: [Piece<T>], after: [Piece<T>]) -> (Size, Size) {
+  (first, last) = (parts[0].region, parts[parts.size - 1].region)
+  (
+    before.partition_point(piece => piece.region.end <= first.start),
+    after.partition_point(piece => piece.region.start >= last.end),
+  )
+}
+
+// A region often stops just short of its last unit's end, and what it leaves is a scrap of a
+// repeat. The parts may take those items, if that's worth the scrap's score.
+fn best_parts<T: Key + Copy>(
+  items: [T],
+  before: [Piece<T>],
+  piece: Piece<T>,
+  after: [Piece<T>],
+  options: Options,
+) -> List<Piece<T>>? {
+  region = piece.region
+  wide = room_between(past_scraps(before, region), past_scraps(after, region), items.size)
+  parts = try split(items, wide, region, options)
+  (left, right) = untouched(before, parts, after)
+  total = total_score(parts) - total_score(before[left..]) - total_score(after[right..])
+  room = room_between(before, after, items.size)
+  reach = Span { start: parts[0].region.start, end: parts[parts.size - 1].region.end }
+  is_clean = before[left..].all(scrap => reach.holds(span_of(scrap.region)))
+    and after[right..].all(scrap => reach.holds(span_of(scrap.region)))
+  if is_clean and total >= region.score() { return parts }
+
+  if split(items, room, region, options) is some(others) and total_score(others) >= total {
+    return others
+  }
+
+  if total >= region.score() { parts } else { none }
+}
+
+// Leaves off the nearest pieces that score less than the region and are too small to be its parts,
+// until they have as many items as it does.
+fn past_scraps<T>(pieces: [Piece<T>], region: Region<T>) -> [Piece<T>] {
+  terms = Terms.for_parts_of(region)
+  var count = pieces.size, passed = 0
+  while count > 0 and passed < region.size() {
+    scrap = pieces[count - 1].region
+    if scrap.score() >= region.score() or terms.allow(progress_of(scrap.copies), scrap.period()) {
+      break
+    }
+
+    passed += scrap.size()
+    count -= 1
+  }
+
+  pieces[..count]
 }
 
 fn widened<T: Key + Copy>(items: [T], room: Span, piece: Piece<T>, options: Options) -> Piece<T>? {

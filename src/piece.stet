@@ -21,6 +21,10 @@ pub data Settled { room: Span? = none, next: Span? = none }
 // What a part has to meet beyond the options. A region that's no part has a `least_size` of zero.
 pub data Terms { least_size: Size = 0 }
 
+pub fn Terms.for_parts_of<T>(region: Region<T>) -> Terms {
+  Terms { least_size: part_copies * region.period() }
+}
+
 pub fn Terms.is_part(self) -> Bool { @least_size > 0 }
 
 pub inline fn Terms.allow(self, stretch: Progress, period: Size) -> Bool {
@@ -42,6 +46,10 @@ pub fn Terms.read<T: Key + Copy>(
 }
 
 pub data Piece<T> { region: Region<T>, terms: Terms = Terms {}, settled: Settled = Settled {} }
+
+pub inline fn total_score<T>(pieces: [Piece<T>]) -> Int {
+  pieces.sum(piece => piece.region.score())
+}
 
 // Whether a stretch of the piece's unit would meet the options, as far as its numbers show.
 pub fn Piece.allows(self, stretch: Progress, options: Options) -> Bool {

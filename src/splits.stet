@@ -6,7 +6,7 @@ import ./align { Span, progress_of }
 import ./fit { span_of, unchanged }
 import ./grow { read_as }
 import ./options { Options }
-import ./piece { Piece, Terms, part_charge, part_copies }
+import ./piece { Piece, Terms, part_charge }
 import ./plans { Stretch, Worth, best_plan }
 import ./region { Region }
 import ./ties { slid }
@@ -24,7 +24,7 @@ pub fn split<T: Key + Copy>(
   region: Region<T>,
   options: Options,
 ) -> List<Piece<T>>? {
-  terms = Terms { least_size: part_copies * region.period() }
+  terms = Terms.for_parts_of(region)
   if room.size() < 2 * terms.least_size { return none }
   var tracks = find_tracks(items, room, region, options)
   var best: List<Piece<T>>? = none

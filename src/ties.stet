@@ -4,7 +4,7 @@
 // keep its last copy if both slide at once, so they aren't settled one at a time.
 import ./align { Progress, Span, progress_of }
 import ./options { Options }
-import ./piece { Piece }
+import ./piece { Piece, total_score }
 
 // Returns the pieces with their borders where they have the most full copies, and then earliest.
 // It's none if that's where they are.
@@ -23,7 +23,7 @@ pub fn slid<T: Key + Copy>(items: [T], pieces: [Piece<T>], options: Options) -> 
 
 fn merit<T>(pieces: [Piece<T>]) -> (Int, Int, Int) {
   (
-    pieces.sum(piece => piece.region.score()),
+    total_score(pieces),
     pieces.sum(piece => piece.region.full_copies()),
     -pieces.sum(piece => piece.region.start + piece.region.end),
   )

@@ -37,6 +37,61 @@ fn is_needed(items: [u8], unit: [u8], edits: Int) -> Bool {
   true
 }
 
+// The score of these items as a part of the region, if they're exact copies that could be one.
+fn exact_score(items: [u8], period: Size, region: Region<u8>, options: Options) -> Int? {
+  is_part = items.size >= 3 * max(period, region.period())
+    and items.size - period >= options.min_score
+    and period <= (options.max_period else period)
+    and items[period..] == items[..items.size - period]
+  if is_part { items.size - period } else { none }
+}
+
+// Tries every border at which the items are two exact repeats with these periods.
+fn would_split(items: [u8], periods: (Size, Size), region: Region<u8>, options: Options) -> Bool {
+  for border in region.start + 1..region.end {
+    (left, right) = (items[..border], items[border..])
+    first = exact_score(left, periods.0, region, options) else continue
+    second = exact_score(right, periods.1, region, options) else continue
+    (a, b) = (left[..periods.0], right[..periods.1])
+    if first + second - 3 <= region.score() or is_rotation(a, b) { continue }
+    if is_needed(left, a, 0) and is_needed(right, b, 0) { return true }
+  }
+
+  false
+}
+
+fn check_exact_pair(first: [u8], second: [u8], counts: (Size, Size), options: Options) {
+  items =
+    (List.filled(counts.0, copy first) + List.filled(counts.1, copy second)).flat_map(unit => unit)
+  regions = tandem.find(items, Options { ..options, split_compounds: true })
+  seam = counts.0 * first.size
+  for region in regions {
+    is_both = region.start <= seam - first.size - second.size
+      and seam + first.size + second.size <= region.end
+    expect not is_both or not would_split(items, (first.size, second.size), region, options)
+  }
+}
+
+test "no two short units are one region if they could be split" {
+  set_time_limit(120s)
+  units = [1, 2, 3, 4].flat_map(size => plain.all_texts("ACG", size))
+  counts = each((3, 12), (12, 3), (7, 6))
+  for first in units.filter(unit => unit[0] == 'A') {
+    for second in units { check_exact_pair(first, second, counts, Options {}) }
+  }
+}
+
+test "nor are any two exact repeats, whatever the options" {
+  set_time_limit(120s)
+  var rng = random.new(each(0..2000))
+  unit = drawn.word(edit rng, bases, 1 + rng.below(12))
+  var units = [variant(edit rng, unit), unit]
+  rng.shuffle(edit units)
+  counts = (3 + rng.below(20), 3 + rng.below(20))
+  options = Options { ..drawn.options(edit rng, 16), min_copies: 2 }
+  check_exact_pair(units[0], units[1], counts, options)
+}
+
 // The score of the planted items as a part of the region, if they're clearly one.
 fn planted_score(items: [u8], unit: [u8], region: Region<u8>) -> Int? {
   best = plain.best_stretch(items, unit)

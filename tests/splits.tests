@@ -104,6 +104,15 @@ test "a part may lie mostly outside the old region" {
   expect parts(gene, genes) == ["0..90: 30 CAG", "90..112: 11 CA"]
 }
 
+// The old region stops two items short, and those are a repeat with a score of 1.
+test "a part takes its last items from a scrap with a lower score" {
+  expect parts("CCCA".repeat(4) + "CCAA".repeat(3), Options {})
+    == ["0..26: 6 CCCA, 2 wrong", "26..28: 2 A"]
+  expect parts("CCCA".repeat(4) + "CCAA".repeat(3), on) == ["0..16: 4 CCCA", "16..28: 3 CCAA"]
+  expect parts("abcde".repeat(20) + "abcdexx".repeat(10), on)
+    == ["0..100: 20 abcde", "100..170: 10 abcdexx"]
+}
+
 // The error limit stops the first region partway through the second tract.
 test "a part and the region beside it become one if they have the same unit" {
   gene = "CAG".repeat(20) + "CCG".repeat(40)
