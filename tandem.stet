@@ -5,6 +5,7 @@ pub module
 import sorted
 import ./src/align { Span }
 import ./src/candidates { Candidate, find_candidates }
+import ./src/counted { counted_early }
 import ./src/exact { free_exact_repeats }
 import ./src/finish { is_finished }
 import ./src/fit { span_of }
@@ -167,6 +168,10 @@ fn choose<T: Key + Copy>(
       if chosen.is_taken[region.start..region.end].has(true) {
         // What's left of it may still be a repeat, or hold smaller ones.
         windows = free_spans(chosen.is_taken, origin)
+      } else if not is_fixed
+          and counted_early(items, region, chosen, left_out, options) is some(parts) {
+        for part in parts.short { left_out.add(part.region, [span_of(part.region)], rank) }
+        for part in parts.kept { queue.push(Candidate.part_of(rank, part.region), is_ahead) }
       } else if falls_short(region, options) {
         left_out.add(region, [own], rank)
       } else if short_parts(items, region, left_out.neighbors(region), options) is some(parts) {

@@ -22,9 +22,8 @@ pub fn better_border<T: Key + Copy>(
   options: Options,
 ) -> (Piece<T>, Piece<T>)? {
   both = Span { start: left.region.start, end: right.region.end }
-  inside = items[both.start..both.end]
-  var ends = stops(inside, left, :forward, options)
-  var starts = stops(inside, right, :backward, options)
+  var ends = stops(items, both, left, :forward, options)
+  var starts = stops(items, both, right, :backward, options)
   for _ in 0..max_tries {
     (end, start) = try best_stops(ends, starts, left.region.period(), right.region.period())
     if end.size == left.region.size() and start.size == right.region.size() { return none }
@@ -56,14 +55,21 @@ inline fn merit<T>(left: Region<T>, right: Region<T>) -> (Int, Int, Int, Int) {
 // For each size, the stretch that the piece would be if it stopped there, if that's allowed.
 fn stops<T: Equal + Copy>(
   items: [T],
+  both: Span,
   piece: Piece<T>,
   direction: Direction,
   options: Options,
 ) -> List<Progress?> {
   region = piece.region
   unit = rotated(region.unit, if direction is :forward { 0 } else { region.covered() })
-  var found = List<Progress?>.filled(items.size + 1, none)
-  for stride in strides(items, unit, direction, tolerant(options, region.size())) {
+  room = piece.within_fence(both)
+  var found = List<Progress?>.filled(both.size() + 1, none)
+  for stride in strides(
+    items[room.start..room.end],
+    unit,
+    direction,
+    tolerant(options, region.size()),
+  ) {
     for back in 0..stride.matched {
       stop = stride.end.less(Progress { size: back, covered: back })
       if found[stop.size] is none and piece.allows(stop, options) { found[stop.size] = stop }

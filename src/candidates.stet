@@ -41,6 +41,13 @@ pub fn Candidate.in_place_of(rank: Int, origin: Span, take region: Region<T>) ->
   Candidate { rank: min(rank, region.score()), origin, region }
 }
 
+// A part of the candidate that had this rank. It can't rank any higher, and is taken as it stands.
+pub fn Candidate.part_of(rank: Int, take region: Region<T>) -> Candidate<T> {
+  proved require region.is_in_bounds()
+
+  Candidate { rank: min(rank, region.score()), origin: span_of(region), region, is_fixed: true }
+}
+
 pub spec fn Candidate.is_valid<T: Key + Copy>(self, items: [T], options: Options) -> Bool {
   is_finished(items, @region, options) and @origin.end <= items.size
 }

@@ -1,6 +1,7 @@
 // Rearranges the regions that a search has chosen, for as long as a rule says to.
 import ./align { Span, progress_of }
 import ./borders { better_border, max_apart }
+import ./counted { counted }
 import ./fit { span_of }
 import ./grow { widen }
 import ./options { Options }
@@ -11,8 +12,8 @@ import ./taken { Chosen }
 import ./ties { slid }
 import ./units { is_same_unit }
 
-// The pieces are in order.
-pub type Layout<T> { pieces: List<Piece<T>> }
+// The pieces are in order. `was_split` has the place of each one that was.
+pub type Layout<T> { pieces: List<Piece<T>>, was_split: Set<Span> = Set() }
 
 pub fn Layout.new(take regions: List<Region<T>>) -> Layout<T> {
   var pieces = List<Piece<T>>()
@@ -49,27 +50,34 @@ pub fn Layout.replace(edit self, take regions: List<Region<T>>) {
   }
 }
 
-// Each change raises the total score, or else settles a tie, so this ends.
+// No piece is split twice, and each other change raises the total score or settles a tie. So this
+// ends, even if the search puts back a region whose parts were left out.
 pub fn Layout.improve<T: Key + Copy>(edit self, items: [T], options: Options) {
   from items
 
   loop {
-    is_split = split_all(items, edit @pieces, options)
+    is_split = split_all(items, edit @pieces, edit @was_split, options)
     is_moved = meet_all(items, edit @pieces, options)
     if not is_split and not is_moved and not settle_ties(items, edit @pieces, options) { break }
   }
 }
 
 // Widens and splits each piece. Returns whether any changed.
-fn split_all<T: Key + Copy>(items: [T], edit pieces: List<Piece<T>>, options: Options) -> Bool {
+fn split_all<T: Key + Copy>(
+  items: [T],
+  edit pieces: List<Piece<T>>,
+  edit was_split: Set<Span>,
+  options: Options,
+) -> Bool {
   from items
 
   var after = replace(edit pieces, []), is_changed = false
   after.reverse()
   while after.pop() is some(next) {
     var piece = next
-    room = room_between(pieces, after, items.size)
-    if piece.settled.room is some(searched) and searched.holds(room) {
+    own = span_of(piece.region)
+    room = piece.within_fence(room_between(pieces, after, items.size))
+    if (piece.settled.room is some(searched) and searched.holds(room)) or was_split.has(own) {
       pieces.push(piece)
       continue
     }
@@ -80,11 +88,16 @@ fn split_all<T: Key + Copy>(items: [T], edit pieces: List<Piece<T>>, options: Op
     }
 
     piece.settled.room = room
-    if options.min_copies == 2 and best_parts(items, pieces, piece, after, options) is some(parts) {
-      (left, right) = untouched(pieces, parts, after)
-      pieces.truncate(left)
-      after.truncate(right)
-      pieces.append(parts)
+    if parts_among(items, pieces, piece, after, options) is some(parts) {
+      was_split.add(own)
+      kept = counted(items, fenced_as(piece, parts), options).kept
+      if not kept.is_empty() {
+        (left, right) = untouched(pieces, kept, after)
+        pieces.truncate(left)
+        after.truncate(right)
+        pieces.append(kept)
+      }
+
       is_changed = true
     } else {
       pieces.push(piece)
@@ -92,6 +105,12 @@ fn split_all<T: Key + Copy>(items: [T], edit pieces: List<Piece<T>>, options: Op
   }
 
   is_changed
+}
+
+fn fenced_as<T>(whole: Piece<T>, take parts: List<Piece<T>>) -> List<Piece<T>> {
+  var fenced = parts
+  for edit part in fenced { part.terms.fence = whole.terms.fence }
+  fenced
 }
 
 // In these functions, the pieces `before` and `after` a place both end with the one that's nearest.
@@ -110,7 +129,7 @@ fn untouched<T>(before: [Piece<T>], parts: [Piece<T>], after: [Piece<T>]) -> (Si
 
 // A region often stops just short of its last unit's end, and what it leaves is a scrap of a
 // repeat. The parts may take those items, if that's worth the scrap's score.
-fn best_parts<T: Key + Copy>(
+fn parts_among<T: Key + Copy>(
   items: [T],
   before: [Piece<T>],
   piece: Piece<T>,
@@ -118,11 +137,13 @@ fn best_parts<T: Key + Copy>(
   options: Options,
 ) -> List<Piece<T>>? {
   region = piece.region
-  wide = room_between(past_scraps(before, region), past_scraps(after, region), items.size)
+  wide = piece.within_fence(
+    room_between(past_scraps(before, region), past_scraps(after, region), items.size)
+  )
   parts = try split(items, wide, region, options)
   (left, right) = untouched(before, parts, after)
   total = total_score(parts) - total_score(before[left..]) - total_score(after[right..])
-  room = room_between(before, after, items.size)
+  room = piece.within_fence(room_between(before, after, items.size))
   reach = Span { start: parts[0].region.start, end: parts[parts.size - 1].region.end }
   is_clean = before[left..].all(scrap => reach.holds(span_of(scrap.region)))
     and after[right..].all(scrap => reach.holds(span_of(scrap.region)))
@@ -213,7 +234,8 @@ fn settle_ties<T: Key + Copy>(items: [T], edit pieces: List<Piece<T>>, options: 
   var is_changed = false, first: Size = 0
   for last in 0..pieces.size {
     if pieces.get(last + 1)?.region.start == pieces[last].region.end { continue }
-    if last - first >= 2 and slid(items, pieces[first..=last], options) is some(row) {
+    if last - first >= 2
+        and slid(items, pieces[first..=last], options.min_copies, options) is some(row) {
       for index, piece in take row { pieces[first + index] = piece }
       is_changed = true
     }

@@ -4,7 +4,7 @@ import ./fit { rotated }
 import ./grow { read_as }
 import ./neighbors { short_parts }
 import ./options { Options }
-import ./region { Region }
+import ./region { Region, max_total }
 import ./shortfall { falls_short }
 import ./vote { Guess }
 
@@ -19,7 +19,8 @@ pub const part_charge = 3
 pub data Settled { room: Span? = none, next: Span? = none }
 
 // What a part has to meet beyond the options. A region that's no part has a `least_size` of zero.
-pub data Terms { least_size: Size = 0 }
+// It stays inside its `fence`, since a neighbor that was split from it may have been left out.
+pub data Terms { least_size: Size = 0, fence: Span = Span { start: 0, end: max_total } }
 
 pub fn Terms.for_parts_of<T>(region: Region<T>) -> Terms {
   Terms { least_size: part_copies * region.period() }
@@ -39,6 +40,7 @@ pub fn Terms.read<T: Key + Copy>(
   guess: Guess<T>,
   options: Options,
 ) -> Piece<T>? {
+  if not @fence.holds(span) { return none }
   region = try read_as(items, span, guess, options.any_repeat())
   is_met =
     @allow(progress_of(region.copies), region.period()) and has_copies(items, region, options)
@@ -84,6 +86,24 @@ pub fn Piece.moved<T: Key + Copy>(
   phase = (@region.covered() + ahead).floor_mod(@region.period())
   guess = Guess { unit: rotated(@region.unit, phase), anchor: span.end }
   @terms.read(items, span, guess, options)
+}
+
+// The piece with a fence where it starts or ends, or both.
+pub fn Piece.fenced(take self, at_start: Bool, at_end: Bool) -> Piece<T> {
+  fence = Span {
+    start: if at_start { @region.start } else { min(@terms.fence.start, @region.start) },
+    end: if at_end { @region.end } else { max(@terms.fence.end, @region.end) },
+  }
+
+  Piece { region: take @region, terms: Terms { ..@terms, fence } }
+}
+
+// The part of the room around the piece that's inside its fence.
+pub fn Piece.within_fence(self, room: Span) -> Span {
+  Span {
+    start: max(room.start, min(@terms.fence.start, @region.start)),
+    end: min(room.end, max(@terms.fence.end, @region.end)),
+  }
 }
 
 // Whether the region has enough copies of its own.

@@ -2,7 +2,7 @@
 //
 // A plan only counts the edits that its tracks list. Each of its parts then has to be read as an
 // ordinary region, and may come out differently, so it's these parts that have to beat the whole.
-import ./align { Span, progress_of }
+import ./align { Span }
 import ./fit { span_of, unchanged }
 import ./grow { read_as }
 import ./options { Options }
@@ -17,18 +17,55 @@ import ./units { is_same_unit, unit_numbers }
 // exact tracks, so that noisy ones can't hide a split into exact repeats.
 const max_plans = 3
 
-// Returns the best parts for the region, if they beat it. They may take in any of the room.
+// Returns the best parts for the region, if they beat it. They may take in any of the room, and may
+// have fewer copies than the minimum.
 pub fn split<T: Key + Copy>(
   items: [T],
   room: Span,
   region: Region<T>,
   options: Options,
 ) -> List<Piece<T>>? {
+  if room.size() < 2 * Terms.for_parts_of(region).least_size { return none }
+  any_repeat = options.any_repeat()
+  tracks = find_tracks(items, room, region, any_repeat)
+  score = outer_score(items, tracks, region, options) else region.score()
+  parts = try best_parts(items, tracks, region, score, any_repeat)
+  slid(items, parts, options.min_copies, any_repeat) else parts
+}
+
+// The region may be a loop inside a better repeat that has too few copies. Any stretch of that
+// would then make a part, though a lower minimum gives no split. So the parts have to beat its
+// score.
+fn outer_score<T: Key + Copy>(
+  items: [T],
+  tracks: [Track<T>],
+  region: Region<T>,
+  options: Options,
+) -> Int? {
+  if options.min_copies == 2 { return none }
+  var best: Int? = none
+  for track in tracks {
+    span = Span { start: track.start, end: track.end() }
+    to_beat = best else region.score()
+    if track.unit.size < 2 * region.period() or track.score_in(span) <= to_beat { continue }
+    outer = read_as(items, span, track.guess_at(span.end), options.any_repeat()) else continue
+    if outer.full_copies() < options.min_copies and outer.score() > to_beat { best = outer.score() }
+  }
+
+  best
+}
+
+// The parts with the highest total after their charges, if that's over the score.
+fn best_parts<T: Key + Copy>(
+  items: [T],
+  take all: List<Track<T>>,
+  region: Region<T>,
+  score: Int,
+  options: Options,
+) -> List<Piece<T>>? {
   terms = Terms.for_parts_of(region)
-  if room.size() < 2 * terms.least_size { return none }
-  var tracks = find_tracks(items, room, region, options)
-  var best: List<Piece<T>>? = none
-  var to_beat = Worth { total: region.score() - part_charge, parts: 1 }
+  var tracks = all, best: List<Piece<T>>? = none
+  var to_beat = Worth { total: score - part_charge, parts: 1 }
   for attempt in 1..=max_plans {
     if attempt == max_plans { tracks.retain(track => track.is_exact()) }
     (stretches, planned) = best_plan(tracks, span_of(region), terms, options) else break
@@ -38,8 +75,7 @@ pub fn split<T: Key + Copy>(
     for stretch in stretches {
       (track, span) = (tracks[stretch.track], stretch.span)
       part = terms.read(items, span, track.guess_at(span.end), options)
-      promised = track.stretch(span.start, span.end - 1).gain() - track.unit.size
-      if (part?.region.score() else 0) < promised { failed.add(stretch.track) }
+      if (part?.region.score() else 0) < track.score_in(span) { failed.add(stretch.track) }
       if take part is some(piece) { found.push(piece) }
     }
 
@@ -54,8 +90,7 @@ pub fn split<T: Key + Copy>(
     tracks = without(tracks, failed)
   }
 
-  parts = try take best
-  slid(items, parts, options) else parts
+  best
 }
 
 // Makes one part of each row that has the same unit, or else keeps the best of that row.
@@ -90,8 +125,16 @@ pub fn joined<T: Key + Copy>(
   right: Piece<T>,
   options: Options,
 ) -> Piece<T>? {
-  terms = Terms { least_size: max(left.terms.least_size, right.terms.least_size) }
   both = Span { start: left.region.start, end: right.region.end }
+  if left.within_fence(both) != both or right.within_fence(both) != both { return none }
+  terms = Terms {
+    least_size: max(left.terms.least_size, right.terms.least_size),
+    fence: Span {
+      start: min(left.terms.fence.start, both.start),
+      end: max(right.terms.fence.end, both.end),
+    },
+  }
+
   terms.read(items, both, unchanged(right.region), options)
 }
 

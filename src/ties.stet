@@ -3,13 +3,18 @@
 // Such a border can slide without changing the total score. A region between two of them may only
 // keep its last copy if both slide at once, so they aren't settled one at a time.
 import ./align { Progress, Span, progress_of }
-import ./options { Options }
+import ./options { CopyCount, Options }
 import ./piece { Piece, total_score }
 
 // Returns the pieces with their borders where they have the most full copies, and then earliest.
-// It's none if that's where they are.
-pub fn slid<T: Key + Copy>(items: [T], pieces: [Piece<T>], options: Options) -> List<Piece<T>>? {
-  shifts = try best_shifts(items, pieces, options)
+// Before that, as many as possible get the copies that are `wanted`. It's none if nothing moves.
+pub fn slid<T: Key + Copy>(
+  items: [T],
+  pieces: [Piece<T>],
+  wanted: CopyCount,
+  options: Options,
+) -> List<Piece<T>>? {
+  shifts = try best_shifts(items, pieces, wanted, options)
   if shifts.all(shift => shift == 0) { return none }
   var moved = List<Piece<T>>()
   for index, piece in pieces {
@@ -18,24 +23,35 @@ pub fn slid<T: Key + Copy>(items: [T], pieces: [Piece<T>], options: Options) -> 
     moved.push(try piece.moved(items, span, last, options))
   }
 
-  if merit(moved) > merit(pieces) { moved } else { none }
+  if merit(moved, wanted) > merit(pieces, wanted) { moved } else { none }
 }
 
-fn merit<T>(pieces: [Piece<T>]) -> (Int, Int, Int) {
+fn merit<T>(pieces: [Piece<T>], wanted: CopyCount) -> (Int, Int, Int, Int) {
   (
     total_score(pieces),
+    pieces.count(piece => piece.region.full_copies() >= wanted),
     pieces.sum(piece => piece.region.full_copies()),
     -pieces.sum(piece => piece.region.start + piece.region.end),
   )
 }
 
-// A border's `shift`, the most full copies that the pieces before it then have, and which of the
-// last border's choices gives that.
-data Choice { shift: Int, copies: Int, previous: Size }
+// A border's `shift`, and which of the last border's choices is best with it. Of the pieces so far,
+// this many then have `enough` copies, and they have this many full `copies` in all.
+data Choice { shift: Int = 0, previous: Size = 0, enough: Size = 0, copies: Size = 0 }
+
+fn Choice.beats(self, rival: Choice?) -> Bool {
+  other = rival else return true
+  (@enough, @copies) > (other.enough, other.copies)
+}
 
 // How far each piece's start should move, and then the last one's end.
-fn best_shifts<T: Equal + Copy>(items: [T], pieces: [Piece<T>], options: Options) -> List<Int>? {
-  var borders: List<List<Choice>> = [[Choice { shift: 0, copies: 0, previous: 0 }]]
+fn best_shifts<T: Equal + Copy>(
+  items: [T],
+  pieces: [Piece<T>],
+  wanted: CopyCount,
+  options: Options,
+) -> List<Int>? {
+  var borders: List<List<Choice>> = [[Choice {}]]
   for index, piece in pieces {
     var earliest = 0, latest = 0
     if pieces.get(index + 1) is some(next) and next.region.start == piece.region.end {
@@ -43,7 +59,7 @@ fn best_shifts<T: Equal + Copy>(items: [T], pieces: [Piece<T>], options: Options
       latest = piece.matches_after(items, next.region.end)
     }
 
-    borders.push(choices(piece, borders[index], earliest, latest, options))
+    borders.push(choices(piece, borders[index], earliest, latest, wanted, options))
   }
 
   var shifts = List<Int>(), chosen: Size = 0
@@ -64,6 +80,7 @@ fn choices<T>(
   starts: [Choice],
   earliest: Int,
   latest: Int,
+  wanted: CopyCount,
   options: Options,
 ) -> List<Choice> {
   own = progress_of(piece.region.copies)
@@ -74,11 +91,18 @@ fn choices<T>(
       size = Size.of(own.size + shift - start.shift) else continue
       covered = Size.of(own.covered + shift - start.shift) else continue
       if not piece.allows(Progress { ..own, size, covered }, options) { continue }
-      copies = start.copies + covered / piece.region.period()
-      if copies > (best?.copies else -1) { best = Choice { shift, copies, previous } }
+      full = covered / piece.region.period()
+      choice = Choice {
+        shift,
+        previous,
+        enough: start.enough + Int(full >= wanted),
+        copies: start.copies + full,
+      }
+
+      if choice.beats(best) { best = choice }
     }
 
-    if best is some(choice) and choice.copies > (ends.last()?.copies else -1) { ends.push(choice) }
+    if best is some(choice) and choice.beats(ends.last()) { ends.push(choice) }
   }
 
   ends

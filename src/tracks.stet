@@ -24,6 +24,11 @@ pub fn Track.stretch(self, first: Size, last: Size) -> Progress {
   Progress { size: last + 1 - first, covered: b.covered + 1 - a.covered, edits: b.edits - a.edits }
 }
 
+// The score of a span that begins and ends with a match.
+pub fn Track.score_in(self, span: Span) -> Int {
+  @stretch(span.start, span.end - 1).gain() - @unit.size
+}
+
 // The unit as it goes on from `end`, which comes right after a match.
 pub fn Track.guess_at<T: Copy>(self, end: Size) -> Guess<T> {
   Guess { unit: rotated(@unit, @marks[end - 1 - @start].covered + 1), anchor: end }

@@ -4,7 +4,7 @@ import tandem { Options }
 import ./checks { found }
 
 // A loop with a few more steps than another, or with one of them changed. Either may come first.
-fn similar_units(edit rng: random.Rng) -> List<List<u8>> {
+pub fn similar_units(edit rng: random.Rng) -> List<List<u8>> {
   unit = "abcdefghijkl".bytes[..3 + rng.below(10)]
   (place, replaced, added) = (rng.below(unit.size), rng.below(2), 1 + rng.below(2))
   other = unit[..place] + "XY".bytes[..added] + unit[place + replaced..]
@@ -14,7 +14,7 @@ fn similar_units(edit rng: random.Rng) -> List<List<u8>> {
 }
 
 // The most copies in a row that any rotation of the unit has, with no edits.
-fn exact_copies(items: [u8], unit: [u8]) -> Int {
+pub fn exact_copies(items: [u8], unit: [u8]) -> Int {
   var most = 0
   for phase in 0..unit.size {
     var matched = 0
