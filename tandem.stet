@@ -16,7 +16,8 @@ import ./src/options as settings
 import ./src/region as regions
 import ./src/runs { Run }
 import ./src/shortfall { Shortfalls, falls_short }
-import ./src/taken { Chosen, free_spans, freed_spans, spans_around }
+import ./src/start { Start }
+import ./src/taken { Chosen, free_spans, spans_around, taken_by }
 
 pub type Region<T> = regions.Region<T>
 pub type UnitCopy<T> = regions.UnitCopy<T>
@@ -53,8 +54,7 @@ fn search<T: Key + Copy>(items: [T], options: Options) -> List<Region<T>> {
 
   claim meet_every_repeat(items, result, options)
 
-  whole = Span { start: 0, end: items.size }
-  var found = choose(items, Chosen<T>.new(items.size), [whole], options).in_order()
+  var found = choose(items, Start<T>.first(items.size), options).in_order()
 
   // Only now is it known which items no region keeps.
   for index in 0..found.size {
@@ -80,13 +80,16 @@ fn recut<T: Key + Copy>(
   take found: List<Region<T>>,
   options: Options,
 ) -> List<Region<T>> {
-  var layout = Layout.new(found)
+  var layout = Layout.new(items.size), regions = found
   loop {
-    was_taken = layout.taken(items.size)
-    layout.improve(items, options)
-    freed = freed_spans(was_taken, layout.taken(items.size))
-    if freed.is_empty() { return layout.regions() }
-    layout.replace(choose(items, layout.chosen(items.size), freed, options).in_order())
+    was_taken = taken_by(regions, items.size)
+    regions = layout.rearranged(items, regions, options)
+    is_taken = taken_by(regions, items.size)
+    is_settled =
+      List.filled_by(items.size, position => is_taken[position] or not was_taken[position])
+    if not is_settled.has(false) { return regions }
+    start = Start.again(items, regions, is_settled, layout.left_out, options)
+    regions = choose(items, start, options).in_order()
   }
 }
 
@@ -100,22 +103,18 @@ spec fn meet_every_repeat<T: Equal>(items: [T], found: [Region<T>], options: Opt
   }
 }
 
-// Adds to the regions that are kept. It gives the best candidate from the free spans its items, and
-// then the next best, until there are no more.
-fn choose<T: Key + Copy>(
-  items: [T],
-  take kept: Chosen<T>,
-  take free: List<Span>,
-  options: Options,
-) -> Chosen<T> {
+// Gives the best candidate its items, and then the next best, until there are no more.
+fn choose<T: Key + Copy>(items: [T], take start: Start<T>, options: Options) -> Chosen<T> {
   claim never panics except [sorted.SortedMap.count_one_more]
   claim every region in result.regions { is_finished(items, region, options) }
   claim meet_every_repeat(items, result.regions, options)
 
   any_repeat = options.any_repeat()
-  var chosen = kept, windows = free, chosen_at_last_scan: Size? = none
+  Start { kept, windows: first_windows, candidates, is_retry } = take start
+  var chosen = kept, windows = first_windows, chosen_at_last_scan: Size? = none
   var left_out = Shortfalls.new(items.size)
-  var queue = Heap<Candidate<T>>(), searched = Set<Span>()
+  var queue = Heap<Candidate<T>>(), searched = Set<Span>(), was_split = Set<(Span, Size)>()
+  for candidate in take candidates { queue.push(candidate, is_ahead) }
   loop {
     invariant every waiting in queue.items() { waiting.is_valid(items, any_repeat) }
     invariant every window in windows { window.end <= items.size }
@@ -168,13 +167,27 @@ fn choose<T: Key + Copy>(
       if chosen.is_taken[region.start..region.end].has(true) {
         // What's left of it may still be a repeat, or hold smaller ones.
         windows = free_spans(chosen.is_taken, origin)
-      } else if not is_fixed
-          and counted_early(items, region, chosen, left_out, options) is some(parts) {
+        continue
+      }
+
+      // Each of its parts may be a candidate that widens to the same region.
+      if not is_fixed and was_split.has((span_of(region), region.period())) { continue }
+      is_few = falls_short(region, options)
+      own_parts = if is_few {
+        none
+      } else {
+        short_parts(items, region, left_out.neighbors(region), options)
+      }
+
+      is_short = is_few or own_parts is not none
+      if not is_fixed
+          and counted_early(items, region, chosen, is_short, is_retry, options) is some(parts) {
+        was_split.add((span_of(region), region.period()))
         for part in parts.short { left_out.add(part.region, [span_of(part.region)], rank) }
         for part in parts.kept { queue.push(Candidate.part_of(rank, part.region), is_ahead) }
-      } else if falls_short(region, options) {
+      } else if is_few {
         left_out.add(region, [own], rank)
-      } else if short_parts(items, region, left_out.neighbors(region), options) is some(parts) {
+      } else if own_parts is some(parts) {
         // A neighbor that it went on through may have enough copies after all.
         left_out.add(region, parts, rank)
         windows = spans_around(parts, span_of(region))

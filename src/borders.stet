@@ -14,19 +14,24 @@ pub const max_apart = 3
 // A border can break a rule that its numbers don't show, and then the next best is tried.
 const max_tries = 8
 
-// Returns the two with a better border, if they have one.
+// Returns the two with a better border, if they have one. Unless the caller `wants_earliest`, a
+// border doesn't move just to be earlier.
 pub fn better_border<T: Key + Copy>(
   items: [T],
   left: Piece<T>,
   right: Piece<T>,
   options: Options,
+  wants_earliest: Bool,
 ) -> (Piece<T>, Piece<T>)? {
   both = Span { start: left.region.start, end: right.region.end }
   var ends = stops(items, both, left, :forward, options)
   var starts = stops(items, both, right, :backward, options)
+  periods = (left.region.period(), right.region.period())
+  present = joint_worth(progress_of(left.region.copies), progress_of(right.region.copies), periods)
   for _ in 0..max_tries {
-    (end, start) = try best_stops(ends, starts, left.region.period(), right.region.period())
+    (end, start) = try best_stops(ends, starts, periods)
     if end.size == left.region.size() and start.size == right.region.size() { return none }
+    if not wants_earliest and joint_worth(end, start, periods) == present { return none }
     ahead = end.covered - left.region.covered()
     first = left.moved(items, Span { ..both, end: both.start + end.size }, ahead, options)
     second = right.moved(items, Span { ..both, start: both.end - start.size }, 0, options)
@@ -84,21 +89,19 @@ fn stops<T: Equal + Copy>(
 fn best_stops(
   ends: [Progress?],
   starts: [Progress?],
-  left_period: Size,
-  right_period: Size,
+  periods: (Size, Size),
 ) -> (Progress, Progress)? {
   var best: (Progress, Progress)? = none, most = (0, 0), best_end: Progress? = none
   for size, slot in ends {
     if slot is some(end) {
-      if best_end is not some(other) or worth(end, left_period) > worth(other, left_period) {
+      if best_end is not some(other) or worth(end, periods.0) > worth(other, periods.0) {
         best_end = end
       }
     }
 
     end = best_end else continue
     start = starts[starts.size - 1 - size] else continue
-    (first, second) = (worth(end, left_period), worth(start, right_period))
-    total = (first.0 + second.0, first.1 + second.1)
+    total = joint_worth(end, start, periods)
     if best is none or total > most {
       best = (end, start)
       most = total
@@ -111,4 +114,9 @@ fn best_stops(
 // A stretch's gain and its full copies.
 inline fn worth(stretch: Progress, period: Size) -> (Int, Int) {
   (stretch.gain(), stretch.covered / period)
+}
+
+inline fn joint_worth(left: Progress, right: Progress, periods: (Size, Size)) -> (Int, Int) {
+  (first, second) = (worth(left, periods.0), worth(right, periods.1))
+  (first.0 + second.0, first.1 + second.1)
 }

@@ -72,19 +72,36 @@ fn seeds_in<T: Key + Copy>(items: [T], window: Span, options: Options) -> List<S
   })
 }
 
+// The candidates that a repeat with this period doesn't hide if it's left out, since their units
+// are at most half as long. Exact ones are found later in any case.
+pub fn inner_loops<T: Key + Copy>(
+  items: [T],
+  span: Span,
+  period: Size,
+  options: Options,
+) -> List<Candidate<T>> {
+  var candidates = find_candidates(items, span, options, longest_seed: period / 2)
+  candidates.retain(candidate => 2 * candidate.region.period() <= period)
+  candidates
+}
+
 // Growing prefers a region that the options accept, so it would stretch one to reach a higher
 // minimum number of copies. The caller has to apply that afterward.
 pub fn find_candidates<T: Key + Copy>(
   items: [T],
   window: Span,
   options: Options,
+  longest_seed: Size? = none,
 ) -> List<Candidate<T>> {
   require window.end <= items.size, options.min_copies == 2
   claim never panics
   claim every candidate in result { candidate.is_valid(items, options) }
 
   var candidates = List<Candidate<T>>(), history = History.new(window)
-  for seed in seeds_in(items, window, options) {
+  for seed in seeds_in(items, window, Options {
+    ..options,
+    max_period: longest_seed else options.max_period,
+  }) {
     invariant history.window == window
     invariant every candidate in candidates { candidate.is_valid(items, options) }
 

@@ -1,11 +1,9 @@
 // Applies the minimum of copies to a region's parts, once it has been split without that.
 import ./align { Span }
 import ./fit { span_of }
-import ./neighbors { short_parts }
 import ./options { Options }
 import ./piece { Piece, has_copies }
 import ./region { Region }
-import ./shortfall { Shortfalls, falls_short }
 import ./splits { split }
 import ./taken { Chosen }
 
@@ -54,24 +52,24 @@ pub fn counted<T: Key + Copy>(
   found
 }
 
-// Returns the parts that take a candidate's place while the regions are being chosen. That's only
-// if the minimum would leave out all of them, or the candidate. Any other split can wait until it's
-// known which items are free.
+// Returns the parts that take a candidate's place while the regions are being chosen. That's if the
+// minimum would leave it out, since a part may have more copies than it does. Any other split can
+// wait until it's known which items are free. But a `retry` mustn't take back what was left out
+// then.
 pub fn counted_early<T: Key + Copy>(
   items: [T],
   region: Region<T>,
   chosen: Chosen<T>,
-  left_out: Shortfalls,
+  is_short: Bool,
+  is_retry: Bool,
   options: Options,
 ) -> Counted<T>? {
   if not options.split_compounds or options.min_copies == 2 or region.edit_count() == 0 {
     return none
   }
 
+  if not is_short and not is_retry { return none }
   room = try chosen.free_room(span_of(region))
-  found = counted(items, try split(items, room, region, options), options)
-  is_needed = found.kept.is_empty()
-    or falls_short(region, options)
-    or short_parts(items, region, left_out.neighbors(region), options) is not none
-  if is_needed { found } else { none }
+  found = counted(items, try split(items, room, Piece { region }, options), options)
+  if is_short or found.kept.is_empty() { found } else { none }
 }

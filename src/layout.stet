@@ -1,177 +1,127 @@
 // Rearranges the regions that a search has chosen, for as long as a rule says to.
-import ./align { Span, progress_of }
+import ./align { Span }
 import ./borders { better_border, max_apart }
-import ./counted { counted }
+import ./counted { Counted, counted }
 import ./fit { span_of }
 import ./grow { widen }
+import ./neighbors { Neighbor }
 import ./options { Options }
-import ./piece { Piece, Settled, Terms, total_score }
+import ./piece { Piece, Terms }
 import ./region { Region }
-import ./splits { joined, split }
-import ./taken { Chosen }
+import ./row { Revision, Row }
+import ./scraps { in_place_of_last, split_in_row }
+import ./splits { joined }
 import ./ties { slid }
 import ./units { is_same_unit }
 
-// The pieces are in order. `was_split` has the place of each one that was.
-pub type Layout<T> { pieces: List<Piece<T>>, was_split: Set<Span> = Set() }
+// What's remembered from one rearranging to the next, by each region's place. Nothing is tried
+// twice, so this ends even if a search puts back a region whose parts were left out.
+pub type Layout {
+  terms: Map<Span, Terms> = Map(),
+  // The room in which each region was last widened, and the one in which it was last split.
+  widened_in: Map<Span, Span> = Map(),
+  split_in: Map<Span, Span> = Map(),
+  met: Set<(Span, Span)> = Set(),
+  // How many items may still be aligned again just to move a border between two regions with the
+  // same unit. Any edit can be that border, so in a long row, ties could take quadratic time.
+  spare_items: Size,
+  // The parts that the last rearranging left out for too few copies.
+  pub readonly left_out: List<Neighbor> = [],
+}
 
-pub fn Layout.new(take regions: List<Region<T>>) -> Layout<T> {
+// With this many more, even a short input has enough spare items.
+const least_spare_items = 10_000
+
+type Stage = changes | ties
+
+pub fn Layout.new(item_count: Size) -> Layout {
+  Layout { spare_items: item_count + least_spare_items }
+}
+
+pub fn Layout.rearranged<T: Key + Copy>(
+  edit self,
+  items: [T],
+  take regions: List<Region<T>>,
+  options: Options,
+) -> List<Region<T>> {
   var pieces = List<Piece<T>>()
-  for region in take regions { pieces.push(Piece { region }) }
-  Layout { pieces }
-}
-
-pub fn Layout.regions(take self) -> List<Region<T>> {
-  var regions = List<Region<T>>()
-  for piece in take @pieces { regions.push(take piece.region) }
-  regions
-}
-
-// For each item, whether a region holds it.
-pub fn Layout.taken(self, item_count: Size) -> List<Bool> {
-  var is_taken = List.filled(item_count, false)
-  for piece in @pieces { is_taken[piece.region.start..piece.region.end].fill(true) }
-  is_taken
-}
-
-pub fn Layout.chosen<T: Copy>(self, item_count: Size) -> Chosen<T> {
-  var chosen = Chosen<T>.new(item_count)
-  for piece in @pieces { chosen.add(piece.region) }
-  chosen
-}
-
-// Takes its own regions back, with new ones among them.
-pub fn Layout.replace(edit self, take regions: List<Region<T>>) {
-  known = Map.of(@pieces, piece => (piece.region.start, (piece.terms, piece.settled)))
-  @pieces.clear()
   for region in take regions {
-    (terms, settled) = known.get(region.start) else (Terms {}, Settled {})
-    @pieces.push(Piece { region, terms, settled })
+    pieces.push(Piece { terms: @terms.get(span_of(region)) else Terms {}, region })
   }
+
+  @left_out.clear()
+
+  // Ties come last, since a row of pieces that touch would be settled again each time that it grew.
+  for stage in Stage.all {
+    var row = Row.new(pieces)
+    while row.advance() {
+      var revision = @revision(items, row, options)
+      if revision is none and stage is :ties { revision = settled_ties(items, row, options) }
+      if take revision is some(next) { row.revise(next, items.size, options) }
+    }
+
+    pieces = row.into_pieces()
+  }
+
+  var done = List<Region<T>>()
+  for piece in take pieces {
+    if piece.terms.is_part() { @terms[span_of(piece.region)] = piece.terms }
+    done.push(take piece.region)
+  }
+
+  done
 }
 
-// No piece is split twice, and each other change raises the total score or settles a tie. So this
-// ends, even if the search puts back a region whose parts were left out.
-pub fn Layout.improve<T: Key + Copy>(edit self, items: [T], options: Options) {
-  from items
-
-  loop {
-    is_split = split_all(items, edit @pieces, edit @was_split, options)
-    is_moved = meet_all(items, edit @pieces, options)
-    if not is_split and not is_moved and not settle_ties(items, edit @pieces, options) { break }
-  }
-}
-
-// Widens and splits each piece. Returns whether any changed.
-fn split_all<T: Key + Copy>(
+// What the first rule that applies would do with the piece just before the place.
+fn Layout.revision<T: Key + Copy>(
+  edit self,
   items: [T],
-  edit pieces: List<Piece<T>>,
-  edit was_split: Set<Span>,
+  row: Row<T>,
   options: Options,
-) -> Bool {
-  from items
-
-  var after = replace(edit pieces, []), is_changed = false
-  after.reverse()
-  while after.pop() is some(next) {
-    var piece = next
-    own = span_of(piece.region)
-    room = piece.within_fence(room_between(pieces, after, items.size))
-    if (piece.settled.room is some(searched) and searched.holds(room)) or was_split.has(own) {
-      pieces.push(piece)
-      continue
-    }
-
-    if widened(items, room, piece, options) is some(wider) {
-      piece = wider
-      is_changed = true
-    }
-
-    piece.settled.room = room
-    if parts_among(items, pieces, piece, after, options) is some(parts) {
-      was_split.add(own)
-      kept = counted(items, fenced_as(piece, parts), options).kept
-      if not kept.is_empty() {
-        (left, right) = untouched(pieces, kept, after)
-        pieces.truncate(left)
-        after.truncate(right)
-        pieces.append(kept)
-      }
-
-      is_changed = true
-    } else {
-      pieces.push(piece)
-    }
+) -> Revision<T>? {
+  (index, right) = (row.before.size - 1, row.after.size)
+  piece = row.before[index]
+  own = span_of(piece.region)
+  room = piece.within_fence(row.room(index, right, items.size))
+  if is_new(edit @widened_in, own, room) and widened(items, room, piece, options) is some(wider) {
+    @widened_in[span_of(wider.region)] = room
+    return Revision { left: index, pieces: [wider], right }
   }
 
-  is_changed
-}
-
-fn fenced_as<T>(whole: Piece<T>, take parts: List<Piece<T>>) -> List<Piece<T>> {
-  var fenced = parts
-  for edit part in fenced { part.terms.fence = whole.terms.fence }
-  fenced
-}
-
-// In these functions, the pieces `before` and `after` a place both end with the one that's nearest.
-fn room_between<T>(before: [Piece<T>], after: [Piece<T>], item_count: Size) -> Span {
-  Span { start: before.last()?.region.end else 0, end: after.last()?.region.start else item_count }
-}
-
-// How many pieces on each side the parts leave alone.
-fn untouched<T>(before: [Piece<T>], parts: [Piece<T>], after: [Piece<T>]) -> (Size, Size) {
-  (first, last) = (parts[0].region, parts[parts.size - 1].region)
-  (
-    before.partition_point(piece => piece.region.end <= first.start),
-    after.partition_point(piece => piece.region.start >= last.end),
-  )
-}
-
-// A region often stops just short of its last unit's end, and what it leaves is a scrap of a
-// repeat. The parts may take those items, if that's worth the scrap's score.
-fn parts_among<T: Key + Copy>(
-  items: [T],
-  before: [Piece<T>],
-  piece: Piece<T>,
-  after: [Piece<T>],
-  options: Options,
-) -> List<Piece<T>>? {
-  region = piece.region
-  wide = piece.within_fence(
-    room_between(past_scraps(before, region), past_scraps(after, region), items.size)
-  )
-  parts = try split(items, wide, region, options)
-  (left, right) = untouched(before, parts, after)
-  total = total_score(parts) - total_score(before[left..]) - total_score(after[right..])
-  room = piece.within_fence(room_between(before, after, items.size))
-  reach = Span { start: parts[0].region.start, end: parts[parts.size - 1].region.end }
-  is_clean = before[left..].all(scrap => reach.holds(span_of(scrap.region)))
-    and after[right..].all(scrap => reach.holds(span_of(scrap.region)))
-  if is_clean and total >= region.score() { return parts }
-
-  if split(items, room, region, options) is some(others) and total_score(others) >= total {
-    return others
-  }
-
-  if total >= region.score() { parts } else { none }
-}
-
-// Leaves off the nearest pieces that score less than the region and are too small to be its parts,
-// until they have as many items as it does.
-fn past_scraps<T>(pieces: [Piece<T>], region: Region<T>) -> [Piece<T>] {
-  terms = Terms.for_parts_of(region)
-  var count = pieces.size, passed = 0
-  while count > 0 and passed < region.size() {
-    scrap = pieces[count - 1].region
-    if scrap.score() >= region.score() or terms.allow(progress_of(scrap.copies), scrap.period()) {
-      break
+  if is_new(edit @split_in, own, room) and split_in_row(items, row, options) is some(parts) {
+    Counted { kept, short } = counted(items, parts, options)
+    for part in short {
+      @left_out.push(Neighbor { span: span_of(part.region), period: part.region.period() })
     }
 
-    passed += scrap.size()
-    count -= 1
+    return in_place_of_last(row, kept)
   }
 
-  pieces[..count]
+  if index == 0 { return none }
+  Revision {
+    left: index - 1,
+    pieces: try @meet(items, row.before[index - 1], piece, options),
+    right,
+  }
+}
+
+// Slides the borders of three or more pieces that touch, if the place is just past the last of
+// them.
+fn settled_ties<T: Key + Copy>(items: [T], row: Row<T>, options: Options) -> Revision<T>? {
+  last = row.before.size - 1
+  if row.after.last()?.region.start == row.before[last].region.end { return none }
+  var left = last
+  while left > 0 and row.before[left - 1].region.end == row.before[left].region.start { left -= 1 }
+  if last - left < 2 { return none }
+  pieces = try slid(items, row.before[left..], options.min_copies, options)
+  Revision { left, pieces, right: row.after.size }
+}
+
+// Whether the region hasn't been tried in all of this room before. It's then recorded as tried.
+fn is_new(edit tried: Map<Span, Span>, own: Span, room: Span) -> Bool {
+  if tried.get(own) is some(earlier) and earlier.holds(room) { return false }
+  tried[own] = room
+  true
 }
 
 fn widened<T: Key + Copy>(items: [T], room: Span, piece: Piece<T>, options: Options) -> Piece<T>? {
@@ -181,41 +131,20 @@ fn widened<T: Key + Copy>(items: [T], room: Span, piece: Piece<T>, options: Opti
   if region.score() > piece.region.score() { Piece { region, terms: piece.terms } } else { none }
 }
 
-// Joins each piece to the one before it, or else moves their border. Returns whether any changed.
-fn meet_all<T: Key + Copy>(items: [T], edit pieces: List<Piece<T>>, options: Options) -> Bool {
-  from items
-
-  var done = List<Piece<T>>(), is_changed = false
-  for right in replace(edit pieces, []) {
-    if done.pop() is some(last) {
-      var left = last
-      if left.settled.next != span_of(right.region)
-          and met(items, left, right, options) is some(next) {
-        done.append(next)
-        is_changed = true
-        continue
-      }
-
-      left.settled.next = span_of(right.region)
-      done.push(left)
-    }
-
-    done.push(right)
-  }
-
-  pieces = done
-  is_changed
-}
-
 // What two pieces beside each other become, if they shouldn't stay as they are.
-fn met<T: Key + Copy>(
+fn Layout.meet<T: Key + Copy>(
+  edit self,
   items: [T],
   left: Piece<T>,
   right: Piece<T>,
   options: Options,
 ) -> List<Piece<T>>? {
-  has_part = left.terms.is_part() or right.terms.is_part()
-  if has_part and is_same_unit(left.region.unit, right.region.unit) {
+  pair = (span_of(left.region), span_of(right.region))
+  if @met.has(pair) { return none }
+  @met.add(pair)
+
+  is_same = is_same_unit(left.region.unit, right.region.unit)
+  if is_same and (left.terms.is_part() or right.terms.is_part()) {
     if joined(items, left, right, options) is some(one)
         and one.region.score() >= left.region.score() + right.region.score() {
       return [one]
@@ -223,25 +152,14 @@ fn met<T: Key + Copy>(
   }
 
   if right.region.start - left.region.end > max_apart { return none }
-  (first, second) = try better_border(items, left, right, options)
+  size = right.region.end - left.region.start
+  (first, second) = try better_border(
+    items,
+    left,
+    right,
+    options,
+    wants_earliest: not is_same or size <= @spare_items,
+  )
+  if is_same and size <= @spare_items { @spare_items -= size }
   [first, second]
-}
-
-// Slides the borders in each row of three or more pieces that touch. Returns whether any moved.
-fn settle_ties<T: Key + Copy>(items: [T], edit pieces: List<Piece<T>>, options: Options) -> Bool {
-  from items
-
-  var is_changed = false, first: Size = 0
-  for last in 0..pieces.size {
-    if pieces.get(last + 1)?.region.start == pieces[last].region.end { continue }
-    if last - first >= 2
-        and slid(items, pieces[first..=last], options.min_copies, options) is some(row) {
-      for index, piece in take row { pieces[first + index] = piece }
-      is_changed = true
-    }
-
-    first = last + 1
-  }
-
-  is_changed
 }

@@ -14,10 +14,6 @@ pub const part_copies = 3
 // What each part after the first has to add to the total score.
 pub const part_charge = 3
 
-// What's known of a region as it stands, so that the work isn't done again. It can't be widened
-// or split in `room`, and its border with the region in `next` is where it should be.
-pub data Settled { room: Span? = none, next: Span? = none }
-
 // What a part has to meet beyond the options. A region that's no part has a `least_size` of zero.
 // It stays inside its `fence`, since a neighbor that was split from it may have been left out.
 pub data Terms { least_size: Size = 0, fence: Span = Span { start: 0, end: max_total } }
@@ -47,7 +43,7 @@ pub fn Terms.read<T: Key + Copy>(
   if is_met { Piece { region, terms: self } } else { none }
 }
 
-pub data Piece<T> { region: Region<T>, terms: Terms = Terms {}, settled: Settled = Settled {} }
+pub data Piece<T> { region: Region<T>, terms: Terms = Terms {} }
 
 pub inline fn total_score<T>(pieces: [Piece<T>]) -> Int {
   pieces.sum(piece => piece.region.score())

@@ -17,39 +17,41 @@ import ./units { is_same_unit, unit_numbers }
 // exact tracks, so that noisy ones can't hide a split into exact repeats.
 const max_plans = 3
 
-// Returns the best parts for the region, if they beat it. They may take in any of the room, and may
-// have fewer copies than the minimum.
+// Returns the best parts for the piece, if they beat it. They may take in any of the room that's
+// inside its fence, and may have fewer copies than the minimum.
 pub fn split<T: Key + Copy>(
   items: [T],
-  room: Span,
-  region: Region<T>,
+  free: Span,
+  whole: Piece<T>,
   options: Options,
 ) -> List<Piece<T>>? {
-  if room.size() < 2 * Terms.for_parts_of(region).least_size { return none }
+  region = whole.region
+  room = whole.within_fence(free)
+  terms = Terms { ..Terms.for_parts_of(region), fence: whole.terms.fence }
+  if room.size() < 2 * terms.least_size { return none }
   any_repeat = options.any_repeat()
   tracks = find_tracks(items, room, region, any_repeat)
-  score = outer_score(items, tracks, region, options) else region.score()
-  parts = try best_parts(items, tracks, region, score, any_repeat)
+  score = rival_score(items, tracks, region, options)
+  parts = try best_parts(items, tracks, span_of(region), score, terms, any_repeat)
   slid(items, parts, options.min_copies, any_repeat) else parts
 }
 
-// The region may be a loop inside a better repeat that has too few copies. Any stretch of that
-// would then make a part, though a lower minimum gives no split. So the parts have to beat its
-// score.
-fn outer_score<T: Key + Copy>(
+// The region's score, as a rule. But it may be a loop inside a better repeat that has too few
+// copies. Any stretch of that would then make a part, though a lower minimum gives no split. So the
+// parts have to beat its score.
+fn rival_score<T: Key + Copy>(
   items: [T],
   tracks: [Track<T>],
   region: Region<T>,
   options: Options,
-) -> Int? {
-  if options.min_copies == 2 { return none }
-  var best: Int? = none
+) -> Int {
+  var best = region.score()
+  if options.min_copies == 2 { return best }
   for track in tracks {
     span = Span { start: track.start, end: track.end() }
-    to_beat = best else region.score()
-    if track.unit.size < 2 * region.period() or track.score_in(span) <= to_beat { continue }
+    if track.unit.size < 2 * region.period() or track.score_in(span) <= best { continue }
     outer = read_as(items, span, track.guess_at(span.end), options.any_repeat()) else continue
-    if outer.full_copies() < options.min_copies and outer.score() > to_beat { best = outer.score() }
+    if outer.full_copies() < options.min_copies { best = max(best, outer.score()) }
   }
 
   best
@@ -59,16 +61,16 @@ fn outer_score<T: Key + Copy>(
 fn best_parts<T: Key + Copy>(
   items: [T],
   take all: List<Track<T>>,
-  region: Region<T>,
+  whole: Span,
   score: Int,
+  terms: Terms,
   options: Options,
 ) -> List<Piece<T>>? {
-  terms = Terms.for_parts_of(region)
   var tracks = all, best: List<Piece<T>>? = none
   var to_beat = Worth { total: score - part_charge, parts: 1 }
   for attempt in 1..=max_plans {
     if attempt == max_plans { tracks.retain(track => track.is_exact()) }
-    (stretches, planned) = best_plan(tracks, span_of(region), terms, options) else break
+    (stretches, planned) = best_plan(tracks, whole, terms, options) else break
     if not planned.beats(to_beat) { break }
 
     var found = List<Piece<T>>(), failed = Set<Size>()

@@ -32,6 +32,13 @@ pub fn Chosen.new(item_count: Size) -> Chosen<T> {
   Chosen { regions: [], is_taken: List.filled(item_count, false), ends: SortedMap() }
 }
 
+// Takes regions that are in order.
+pub fn Chosen.of(take regions: List<Region<T>>, item_count: Size) -> Chosen<T> {
+  var chosen = Chosen<T>.new(item_count)
+  for region in take regions { chosen.add(region) }
+  chosen
+}
+
 pub fn Chosen.add(edit self, take region: Region<T>) {
   proved require is_free(@is_taken, Span { start: region.start, end: region.end })
   claim identical(@regions, old @regions + [old region]) and @is_taken.size == old @is_taken.size
@@ -86,13 +93,11 @@ pub fn free_spans(is_taken: [Bool], within: Span) -> List<Span> {
   spans
 }
 
-// The items that were taken and no longer are.
-pub fn freed_spans(was_taken: [Bool], is_taken: [Bool]) -> List<Span> {
-  require was_taken.size == is_taken.size
-
-  is_other =
-    List.filled_by(is_taken.size, position => is_taken[position] or not was_taken[position])
-  free_spans(is_other, Span { start: 0, end: is_other.size })
+// For each item, whether one of the regions holds it.
+pub fn taken_by<T>(regions: [Region<T>], item_count: Size) -> List<Bool> {
+  var is_taken = List.filled(item_count, false)
+  for region in regions { is_taken[region.start..region.end].fill(true) }
+  is_taken
 }
 
 // What's left of `whole` without these parts of it, which are in order.

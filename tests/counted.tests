@@ -27,6 +27,16 @@ test "two parts don't become one through a part that's left out" {
   expect parts(text, at_least(11)) == []
 }
 
+// Each part is also a candidate, which widens to the whole text.
+test "a region isn't reported if all of its many parts have too few copies" {
+  var text = ""
+  for index in 0..100 {
+    text.add("cstw".repeat(10 + index * index % 7) + "csrw".repeat(6))
+  }
+
+  expect tandem.find(text.bytes, Options { ..at_least(20), max_period: 4 }).is_empty()
+}
+
 test "of two borders with the same total, the one where both have enough copies wins" {
   text = "abcde".repeat(20) + "abcdexy".repeat(30)
   expect parts(text, at_least(20)) == ["0..100: 20 abcde", "100..310: 30 abcdexy"]

@@ -29,3 +29,22 @@ test "so are any nested loops, wherever the longest period falls among theirs" {
     expect region.rebuild() == items[region.start..region.end]
   }
 }
+
+// Any edit could be the border between two of these regions, and each earlier one moves the next.
+test "the borders in a long row of regions with one unit are settled quickly" {
+  set_time_limit(60s)
+  options = Options { max_period: 3, split_compounds: true }
+  expect not tandem.find(nested_loops(2, 60_000), options).is_empty()
+}
+
+test "a region with thousands of parts is split quickly, even if half are left out" {
+  set_time_limit(60s)
+  var text = ""
+  for index in 0..2000 {
+    text.add("cstw".repeat(10 + index * index % 7) + "csrw".repeat(6))
+  }
+
+  (min_copies, count) = each((2, 4000), (7, 2000))
+  options = Options { min_copies, max_period: 4, split_compounds: true }
+  expect tandem.find(text.bytes, options).size == count
+}
