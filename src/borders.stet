@@ -3,7 +3,7 @@
 // Each unit is followed from its region's far end into the other region. That says what the region
 // would score at each place where it could stop, and only the best pair of those is aligned.
 import ./align { Direction, Progress, Span, progress_of, strides }
-import ./fit { rotated, tolerant, unchanged }
+import ./fit { rotated, tolerant }
 import ./options { Options }
 import ./piece { Piece }
 import ./region { Region }
@@ -27,16 +27,16 @@ pub fn better_border<T: Key + Copy>(
   var ends = stops(items, both, left, :forward, options)
   var starts = stops(items, both, right, :backward, options)
   periods = (left.region.period(), right.region.period())
-  present = joint_worth(progress_of(left.region.copies), progress_of(right.region.copies), periods)
+  present = standing(left.region, right.region, options)
   for _ in 0..max_tries {
-    (end, start) = try best_stops(ends, starts, periods)
+    (end, start, merit) = try best_stops(ends, starts, periods, options)
     if end.size == left.region.size() and start.size == right.region.size() { return none }
-    if not wants_earliest and joint_worth(end, start, periods) == present { return none }
+    if not wants_earliest and merit == present.0 { return none }
     ahead = end.covered - left.region.covered()
     first = left.moved(items, Span { ..both, end: both.start + end.size }, ahead, options)
     second = right.moved(items, Span { ..both, start: both.end - start.size }, 0, options)
     if first is some(a) and second is some(b) {
-      if merit(a.region, b.region) > merit(left.region, right.region) { return (a, b) }
+      if standing(a.region, b.region, options) > present { return (a, b) }
     }
 
     // If one of them broke a rule, the other's place may still be right.
@@ -52,9 +52,32 @@ pub fn better_border<T: Key + Copy>(
   none
 }
 
-// The highest total wins, then the most full copies, and then the earliest border.
-inline fn merit<T>(left: Region<T>, right: Region<T>) -> (Int, Int, Int, Int) {
-  (left.score() + right.score(), left.full_copies() + right.full_copies(), -left.end, -right.start)
+// The highest total wins, then having the minimum of copies, and then the most full copies.
+data Merit { score: Int = 0, enough: Int = 0, copies: Int = 0 }
+
+Merit is Ordered
+
+inline fn merit_of(stretch: Progress, period: Size, options: Options) -> Merit {
+  copies = stretch.covered / period
+  Merit { score: stretch.gain() - period, enough: Int(copies >= options.min_copies), copies }
+}
+
+inline fn Merit.plus(self, other: Merit) -> Merit {
+  Merit {
+    score: @score + other.score,
+    enough: @enough + other.enough,
+    copies: @copies + other.copies,
+  }
+}
+
+// Of two borders with the same merit, the earlier is better.
+inline fn standing<T>(left: Region<T>, right: Region<T>, options: Options) -> (Merit, Int, Int) {
+  first = merit_of(progress_of(left.copies), left.period(), options)
+  (
+    first.plus(merit_of(progress_of(right.copies), right.period(), options)),
+    -left.end,
+    -right.start,
+  )
 }
 
 // For each size, the stretch that the piece would be if it stopped there, if that's allowed.
@@ -85,38 +108,25 @@ fn stops<T: Equal + Copy>(
   found
 }
 
-// The pair of stops that has the most merit, of those that don't overlap.
+// The earliest pair of stops that has the most merit, of those that don't overlap.
 fn best_stops(
   ends: [Progress?],
   starts: [Progress?],
   periods: (Size, Size),
-) -> (Progress, Progress)? {
-  var best: (Progress, Progress)? = none, most = (0, 0), best_end: Progress? = none
+  options: Options,
+) -> (Progress, Progress, Merit)? {
+  var best: (Progress, Progress, Merit)? = none, best_end: (Progress, Merit)? = none
   for size, slot in ends {
     if slot is some(end) {
-      if best_end is not some(other) or worth(end, periods.0) > worth(other, periods.0) {
-        best_end = end
-      }
+      merit = merit_of(end, periods.0, options)
+      if best_end is not some(other) or merit > other.1 { best_end = (end, merit) }
     }
 
-    end = best_end else continue
+    (end, merit) = best_end else continue
     start = starts[starts.size - 1 - size] else continue
-    total = joint_worth(end, start, periods)
-    if best is none or total > most {
-      best = (end, start)
-      most = total
-    }
+    total = merit.plus(merit_of(start, periods.1, options))
+    if best is not some(other) or total > other.2 { best = (end, start, total) }
   }
 
   best
-}
-
-// A stretch's gain and its full copies.
-inline fn worth(stretch: Progress, period: Size) -> (Int, Int) {
-  (stretch.gain(), stretch.covered / period)
-}
-
-inline fn joint_worth(left: Progress, right: Progress, periods: (Size, Size)) -> (Int, Int) {
-  (first, second) = (worth(left, periods.0), worth(right, periods.1))
-  (first.0 + second.0, first.1 + second.1)
 }

@@ -9,7 +9,7 @@ import ./options { Options }
 import ./piece { Piece, Terms }
 import ./region { Region }
 import ./row { Revision, Row }
-import ./scraps { in_place_of_last, split_in_row }
+import ./scraps { split_in_row }
 import ./splits { joined }
 import ./ties { slid }
 import ./units { is_same_unit }
@@ -46,10 +46,12 @@ pub fn Layout.rearranged<T: Key + Copy>(
 ) -> List<Region<T>> {
   var pieces = List<Piece<T>>()
   for region in take regions {
-    pieces.push(Piece { terms: @terms.get(span_of(region)) else Terms {}, region })
+    pieces.push(Piece {
+      terms: @terms.get(span_of(region)) else Terms {},
+      region,
+      has_passed: true,
+    })
   }
-
-  @left_out.clear()
 
   // Ties come last, since a row of pieces that touch would be settled again each time that it grew.
   for stage in Stage.all {
@@ -57,14 +59,18 @@ pub fn Layout.rearranged<T: Key + Copy>(
     while row.advance() {
       var revision = @revision(items, row, options)
       if revision is none and stage is :ties { revision = settled_ties(items, row, options) }
-      if take revision is some(next) { row.revise(next, items.size, options) }
+      if take revision is some(next) { row.revise(next, items.size) }
     }
 
     pieces = row.into_pieces()
   }
 
+  Counted { kept, short } = counted(items, pieces, options)
+  @left_out = short
+    .filter(piece => piece.terms.is_part())
+    .map(part => Neighbor { span: span_of(part.region), period: part.region.period() })
   var done = List<Region<T>>()
-  for piece in take pieces {
+  for piece in take kept {
     if piece.terms.is_part() { @terms[span_of(piece.region)] = piece.terms }
     done.push(take piece.region)
   }
@@ -89,12 +95,7 @@ fn Layout.revision<T: Key + Copy>(
   }
 
   if is_new(edit @split_in, own, room) and split_in_row(items, row, options) is some(parts) {
-    Counted { kept, short } = counted(items, parts, options)
-    for part in short {
-      @left_out.push(Neighbor { span: span_of(part.region), period: part.region.period() })
-    }
-
-    return in_place_of_last(row, kept)
+    return parts
   }
 
   if index == 0 { return none }
@@ -113,7 +114,7 @@ fn settled_ties<T: Key + Copy>(items: [T], row: Row<T>, options: Options) -> Rev
   var left = last
   while left > 0 and row.before[left - 1].region.end == row.before[left].region.start { left -= 1 }
   if last - left < 2 { return none }
-  pieces = try slid(items, row.before[left..], options.min_copies, options)
+  pieces = try slid(items, row.before[left..], options)
   Revision { left, pieces, right: row.after.size }
 }
 
@@ -127,7 +128,7 @@ fn is_new(edit tried: Map<Span, Span>, own: Span, room: Span) -> Bool {
 fn widened<T: Key + Copy>(items: [T], room: Span, piece: Piece<T>, options: Options) -> Piece<T>? {
   if room == span_of(piece.region) { return none }
   var region = copy piece.region
-  widen(items, room, edit region, options, :gainful)
+  widen(items, room, edit region, options.any_repeat(), :gainful)
   if region.score() > piece.region.score() { Piece { region, terms: piece.terms } } else { none }
 }
 

@@ -28,7 +28,8 @@ pub inline fn Terms.allow(self, stretch: Progress, period: Size) -> Bool {
   not @is_part() or (stretch.size >= @least_size and stretch.covered >= part_copies * period)
 }
 
-// Reads the span as a piece with these terms, if it meets them and the rules.
+// Reads the span as a piece with these terms, if it meets them and the rules, apart from the
+// minimum of copies.
 pub fn Terms.read<T: Key + Copy>(
   self,
   items: [T],
@@ -38,22 +39,26 @@ pub fn Terms.read<T: Key + Copy>(
 ) -> Piece<T>? {
   if not @fence.holds(span) { return none }
   region = try read_as(items, span, guess, options.any_repeat())
-  is_met =
-    @allow(progress_of(region.copies), region.period()) and has_copies(items, region, options)
-  if is_met { Piece { region, terms: self } } else { none }
+  if @allow(progress_of(region.copies), region.period()) {
+    Piece { region, terms: self }
+  } else {
+    none
+  }
 }
 
-pub data Piece<T> { region: Region<T>, terms: Terms = Terms {} }
+// It `has_passed` if it's known to have enough copies of its own as it stands.
+pub data Piece<T> { region: Region<T>, terms: Terms = Terms {}, has_passed: Bool = false }
 
 pub inline fn total_score<T>(pieces: [Piece<T>]) -> Int {
   pieces.sum(piece => piece.region.score())
 }
 
-// Whether a stretch of the piece's unit would meet the options, as far as its numbers show.
+// Whether a stretch of the piece's unit would be a repeat within the options, as far as its numbers
+// show.
 pub fn Piece.allows(self, stretch: Progress, options: Options) -> Bool {
   period = @region.period()
   @terms.allow(stretch, period)
-    and stretch.covered / period >= options.min_copies
+    and stretch.covered >= 2 * period
     and stretch.gain() - period >= options.min_score
     and options.allows_edits(stretch.edits, stretch.size)
 }
@@ -84,8 +89,9 @@ pub fn Piece.moved<T: Key + Copy>(
   @terms.read(items, span, guess, options)
 }
 
-// The piece with a fence where it starts or ends, or both.
+// The piece with a fence where it starts or ends, if it's a part.
 pub fn Piece.fenced(take self, at_start: Bool, at_end: Bool) -> Piece<T> {
+  if not @terms.is_part() { return self }
   fence = Span {
     start: if at_start { @region.start } else { min(@terms.fence.start, @region.start) },
     end: if at_end { @region.end } else { max(@terms.fence.end, @region.end) },
@@ -102,7 +108,8 @@ pub fn Piece.within_fence(self, room: Span) -> Span {
   }
 }
 
-// Whether the region has enough copies of its own.
-pub fn has_copies<T: Key + Copy>(items: [T], region: Region<T>, options: Options) -> Bool {
-  not falls_short(region, options) and short_parts(items, region, [], options) is none
+// Whether the piece has enough copies of its own.
+pub fn Piece.has_copies<T: Key + Copy>(self, items: [T], options: Options) -> Bool {
+  not falls_short(@region, options)
+    and (@has_passed or short_parts(items, @region, [], options) is none)
 }

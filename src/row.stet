@@ -1,8 +1,8 @@
 // The pieces in order, with a place among them that's being worked on.
 //
-// The rules only propose changes. Each is checked here, so that none can make two pieces overlap.
+// The rules only propose changes. Each is checked here, so that none can make two pieces overlap
+// or lower the total score.
 import ./align { Span }
-import ./options { Options }
 import ./piece { Piece, total_score }
 
 // The pieces `before` and `after` the place. Each list ends with the piece that's nearest to it.
@@ -43,12 +43,11 @@ pub fn Row.gain_from(self, revision: Revision<T>) -> Int {
     - total_score(@after[revision.right..])
 }
 
-// Makes the revision, unless its pieces don't fit. With a minimum of two copies, it mustn't lower
-// the total score either. The place goes back before the new pieces and one more, whose room has
-// changed.
-pub fn Row.revise(edit self, take revision: Revision<T>, item_count: Size, options: Options) {
+// Makes the revision, unless its pieces don't fit or it lowers the total score. The place goes back
+// before the new pieces and one more, whose room has changed.
+pub fn Row.revise(edit self, take revision: Revision<T>, item_count: Size) {
   if not fit_in(revision.pieces, @room(revision.left, revision.right, item_count)) { return }
-  if options.min_copies == 2 and @gain_from(revision) < 0 { return }
+  if @gain_from(revision) < 0 { return }
 
   Revision { left, pieces, right } = take revision
   @before.truncate(left)

@@ -10,7 +10,7 @@ import ./row { Revision, Row }
 import ./splits { split }
 
 // Returns the parts of the piece just before the place, if it has any that are worth having.
-pub fn split_in_row<T: Key + Copy>(items: [T], row: Row<T>, options: Options) -> List<Piece<T>>? {
+pub fn split_in_row<T: Key + Copy>(items: [T], row: Row<T>, options: Options) -> Revision<T>? {
   index = row.before.size - 1
   piece = row.before[index]
   (left, right) =
@@ -25,18 +25,17 @@ pub fn split_in_row<T: Key + Copy>(items: [T], row: Row<T>, options: Options) ->
   if is_cut or gain < 0 {
     if split(items, row.room(index, row.after.size, items.size), piece, options) is some(parts) {
       narrow = in_place_of_last(row, parts)
-      if row.gain_from(narrow) >= gain { return take narrow.pieces }
+      if row.gain_from(narrow) >= gain { return narrow }
     }
   }
 
-  if gain >= 0 { take wide.pieces } else { none }
+  if gain >= 0 { wide } else { none }
 }
 
 // Replaces the piece just before the place, and any others whose items the parts take.
-pub fn in_place_of_last<T>(row: Row<T>, take parts: List<Piece<T>>) -> Revision<T> {
+fn in_place_of_last<T>(row: Row<T>, take parts: List<Piece<T>>) -> Revision<T> {
   others = row.before[..row.before.size - 1]
-  start = parts.first()?.region.start else row.before[others.size].region.start
-  end = parts.last()?.region.end else start
+  (start, end) = (parts[0].region.start, parts[parts.size - 1].region.end)
   Revision {
     left: others.partition_point(piece => piece.region.end <= start),
     right: row.after.partition_point(piece => piece.region.start >= end),

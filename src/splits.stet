@@ -33,7 +33,7 @@ pub fn split<T: Key + Copy>(
   tracks = find_tracks(items, room, region, any_repeat)
   score = rival_score(items, tracks, region, options)
   parts = try best_parts(items, tracks, span_of(region), score, terms, any_repeat)
-  slid(items, parts, options.min_copies, any_repeat) else parts
+  slid(items, parts, options) else parts
 }
 
 // The region's score, as a rule. But it may be a loop inside a better repeat that has too few

@@ -3,18 +3,13 @@
 // Such a border can slide without changing the total score. A region between two of them may only
 // keep its last copy if both slide at once, so they aren't settled one at a time.
 import ./align { Progress, Span, progress_of }
-import ./options { CopyCount, Options }
+import ./options { Options }
 import ./piece { Piece, total_score }
 
 // Returns the pieces with their borders where they have the most full copies, and then earliest.
-// Before that, as many as possible get the copies that are `wanted`. It's none if nothing moves.
-pub fn slid<T: Key + Copy>(
-  items: [T],
-  pieces: [Piece<T>],
-  wanted: CopyCount,
-  options: Options,
-) -> List<Piece<T>>? {
-  shifts = try best_shifts(items, pieces, wanted, options)
+// Before that, as many as possible get the minimum. It's none if nothing moves.
+pub fn slid<T: Key + Copy>(items: [T], pieces: [Piece<T>], options: Options) -> List<Piece<T>>? {
+  shifts = try best_shifts(items, pieces, options)
   if shifts.all(shift => shift == 0) { return none }
   var moved = List<Piece<T>>()
   for index, piece in pieces {
@@ -23,13 +18,13 @@ pub fn slid<T: Key + Copy>(
     moved.push(try piece.moved(items, span, last, options))
   }
 
-  if merit(moved, wanted) > merit(pieces, wanted) { moved } else { none }
+  if merit(moved, options) > merit(pieces, options) { moved } else { none }
 }
 
-fn merit<T>(pieces: [Piece<T>], wanted: CopyCount) -> (Int, Int, Int, Int) {
+fn merit<T>(pieces: [Piece<T>], options: Options) -> (Int, Int, Int, Int) {
   (
     total_score(pieces),
-    pieces.count(piece => piece.region.full_copies() >= wanted),
+    pieces.count(piece => piece.region.full_copies() >= options.min_copies),
     pieces.sum(piece => piece.region.full_copies()),
     -pieces.sum(piece => piece.region.start + piece.region.end),
   )
@@ -45,12 +40,7 @@ fn Choice.beats(self, rival: Choice?) -> Bool {
 }
 
 // How far each piece's start should move, and then the last one's end.
-fn best_shifts<T: Equal + Copy>(
-  items: [T],
-  pieces: [Piece<T>],
-  wanted: CopyCount,
-  options: Options,
-) -> List<Int>? {
+fn best_shifts<T: Equal + Copy>(items: [T], pieces: [Piece<T>], options: Options) -> List<Int>? {
   var borders: List<List<Choice>> = [[Choice {}]]
   for index, piece in pieces {
     var earliest = 0, latest = 0
@@ -59,7 +49,7 @@ fn best_shifts<T: Equal + Copy>(
       latest = piece.matches_after(items, next.region.end)
     }
 
-    borders.push(choices(piece, borders[index], earliest, latest, wanted, options))
+    borders.push(choices(piece, borders[index], earliest, latest, options))
   }
 
   var shifts = List<Int>(), chosen: Size = 0
@@ -80,7 +70,6 @@ fn choices<T>(
   starts: [Choice],
   earliest: Int,
   latest: Int,
-  wanted: CopyCount,
   options: Options,
 ) -> List<Choice> {
   own = progress_of(piece.region.copies)
@@ -95,7 +84,7 @@ fn choices<T>(
       choice = Choice {
         shift,
         previous,
-        enough: start.enough + Int(full >= wanted),
+        enough: start.enough + Int(full >= options.min_copies),
         copies: start.copies + full,
       }
 

@@ -21,6 +21,14 @@ test "those items count, and the rest of the neighbor doesn't" {
   expect parts(text, at_least(22)) == []
 }
 
+// The second region starts four items before its tract does, in the last copy of the part before.
+test "a part is counted once its borders are settled" {
+  text = "GAAATCA".repeat(23) + "GAAATTT".repeat(9) + "GAAAGTCT".repeat(7) + "GAACGTCT".repeat(25)
+  expect tandem.find(text.bytes, at_least(9, 20))
+      .map(region => (region.start, region.full_copies()))
+    == [(0, 23), (161, 9), (276, 25)]
+}
+
 test "two parts don't become one through a part that's left out" {
   text = "cstw".repeat(10) + "csrw".repeat(5) + "cstw".repeat(10)
   expect parts(text, at_least(6)) == ["0..42: 10 cstw", "59..100: 10 wcst"]
