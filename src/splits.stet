@@ -75,9 +75,19 @@ fn best_parts<T: Key + Copy>(
 
     var found = List<Piece<T>>(), failed = Set<Size>()
     for stretch in stretches {
-      (track, span) = (tracks[stretch.track], stretch.span)
-      part = terms.read(items, span, track.guess_at(span.end), options)
-      if (part?.region.score() else 0) < track.score_in(span) { failed.add(stretch.track) }
+      track = tracks[stretch.track]
+      start = max(stretch.span.start, found.last()?.region.end else 0)
+      if start >= stretch.span.end { continue }
+      span = Span { start, end: stretch.span.end }
+      var part = terms.read(items, span, track.guess_at(span.end), options)
+      if not is_as_planned(part, track, span) {
+        if longer_part(items, track, span, terms, options) is some(longer) {
+          part = longer
+        } else {
+          failed.add(stretch.track)
+        }
+      }
+
       if take part is some(piece) { found.push(piece) }
     }
 
@@ -90,6 +100,37 @@ fn best_parts<T: Key + Copy>(
 
     if not planned.beats(to_beat) { break }
     tracks = without(tracks, failed)
+  }
+
+  best
+}
+
+fn is_as_planned<T>(part: Piece<T>?, track: Track<T>, span: Span) -> Bool {
+  part is some(piece) and piece.region.score() >= track.score_in(span)
+}
+
+// Of borders that tie, a plan has the earliest. An exact part may need some of the items that it
+// shares with the next, to be clearly better than a shorter period. This takes as few as it can.
+fn longer_part<T: Key + Copy>(
+  items: [T],
+  track: Track<T>,
+  span: Span,
+  terms: Terms,
+  options: Options,
+) -> Piece<T>? {
+  if not track.is_exact() { return none }
+  var best: Piece<T>? = none, too_early = span.end, end = track.end(), latest = track.end()
+  while too_early < end {
+    longer = Span { ..span, end }
+    part = terms.read(items, longer, track.guess_at(end), options)
+    if is_as_planned(part, track, longer) {
+      best = part
+      latest = end
+    } else {
+      too_early = end
+    }
+
+    end = (too_early + latest) / 2
   }
 
   best

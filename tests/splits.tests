@@ -104,6 +104,12 @@ test "a part may lie mostly outside the old region" {
   expect parts(gene, genes) == ["0..90: 30 CAG", "90..112: 11 CA"]
 }
 
+// At the earliest border, the first part wouldn't be clearly better than a run of one letter.
+test "a part takes the shared items that it needs to keep its unit" {
+  text = "AAACAAAA".repeat(4) + "AACCAAAA".repeat(4)
+  expect parts(text, Options { ..on, min_score: 14 }) == ["0..32: 4 AAACAAAA", "32..64: 4 AACCAAAA"]
+}
+
 // The old region stops two items short, and those are a repeat with a score of 1.
 test "a part takes its last items from a scrap with a lower score" {
   expect parts("CCCA".repeat(4) + "CCAA".repeat(3), Options {})
