@@ -1,6 +1,6 @@
 // Applies the minimum of copies to pieces that were split and rearranged without it.
-import ./align { Span }
-import ./fit { span_of }
+import ./align { Direction, Progress, Span, Stride, exact_limits, progress_of, strides }
+import ./fit { rotated, span_of, tolerant }
 import ./options { Options }
 import ./piece { Piece }
 import ./region { Region }
@@ -26,7 +26,12 @@ pub fn counted<T: Key + Copy>(
     before = pieces[index - Int(is_after_short)]
     after = pieces[index + Int(is_before_short)]
     room = Span { start: max(free, before.region.start), end: after.region.end }
-    var next = with_matches(items, piece, room, options)
+    unshared = Span {
+      start: min(before.region.end, piece.region.start),
+      end: max(after.region.start, piece.region.end),
+    }
+
+    var next = with_matches(items, piece, room, unshared, options)
     if next is none and is_enough[index] and free <= piece.region.start { next = piece }
     if take next is some(kept) {
       found.kept.push(
@@ -45,29 +50,52 @@ pub fn counted<T: Key + Copy>(
   found
 }
 
-// The piece as far as it matches in the room, if that's different and has enough copies. The room
-// may begin inside it.
+// The piece as far as it goes in the room, if that's different and has enough copies. It may only
+// have edits in the part that's `unshared`. The room may begin inside it.
 fn with_matches<T: Key + Copy>(
   items: [T],
   piece: Piece<T>,
   room: Span,
+  unshared: Span,
   options: Options,
 ) -> Piece<T>? {
   own = span_of(piece.region)
-  start = if room.start < own.start {
-    own.start - piece.matches_before(items, room.start)
-  } else {
-    room.start
-  }
-
-  end = own.end + piece.matches_after(items, room.end)
-  copies = (piece.region.covered() + end - start - own.size()) / piece.region.period()
+  before = items[min(room.start, own.start)..own.start]
+  back = beyond(before, piece, :backward, own.start - unshared.start, options)
+  ahead = beyond(items[own.end..room.end], piece, :forward, unshared.end - own.end, options)
+  (start, end) = (max(own.start - back.size, room.start), own.end + ahead.size)
+  copies = (piece.region.covered() + back.covered + ahead.covered) / piece.region.period()
   if start >= end or (start, end) == (own.start, own.end) or copies < options.min_copies {
     return none
   }
 
-  next = try piece.moved(items, Span { start, end }, end - own.end, options)
+  next = try piece.moved(items, Span { start, end }, ahead.covered, options)
   if next.has_copies(items, options) { next } else { none }
+}
+
+// The best way on from one of the piece's ends that has no edit after the first `gap` items. An
+// error in its last copy isn't the neighbor's, though the neighbor may have had the items past it.
+fn beyond<T: Equal + Copy>(
+  items: [T],
+  piece: Piece<T>,
+  direction: Direction,
+  gap: Int,
+  options: Options,
+) -> Progress {
+  if items.is_empty() { return Progress {} }
+  own = progress_of(piece.region.copies)
+  unit = rotated(piece.region.unit, if direction is :forward { own.covered } else { 0 })
+  limits = if gap > 0 { tolerant(options, own.size) } else { exact_limits }
+  var best = Progress {}
+  for Stride { end, matched } in strides(items, unit, direction, limits) {
+    if end.size - matched > gap or (gap == 0 and end.edits > 0) { break }
+    if end.gain() >= best.gain()
+        and options.allows_edits(own.edits + end.edits, own.size + end.size) {
+      best = end
+    }
+  }
+
+  best
 }
 
 // Returns the parts that take a candidate's place while the regions are being chosen. That's if the

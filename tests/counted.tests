@@ -29,6 +29,13 @@ test "a part is counted once its borders are settled" {
     == [(0, 23), (161, 9), (276, 25)]
 }
 
+// With a minimum of two, the first part ends before its deletion, and the second has what follows.
+test "an error in a part's own last copy doesn't stop it" {
+  text = "TACGCGG".repeat(39) + "TCGCGG" + "GCGG".repeat(29)
+  expect parts(text, at_least(2, 20)) == ["0..274: 39 TACGCGG", "275..395: 30 GCGG"]
+  expect parts(text, at_least(40, 20)) == ["0..279: 40 TACGCGG, 1 wrong"]
+}
+
 test "two parts don't become one through a part that's left out" {
   text = "cstw".repeat(10) + "csrw".repeat(5) + "cstw".repeat(10)
   expect parts(text, at_least(6)) == ["0..42: 10 cstw", "59..100: 10 wcst"]
