@@ -54,7 +54,12 @@ fn crowded_repeats(edit rng: random.Rng) -> List<u8> {
 test "none is left among crowded repeats, whatever the options" (seed: u32) {
   var rng = random.new(seed)
   items = crowded_repeats(edit rng)
-  options = Options { max_error_percent: rng.below(34), min_score: 1 + rng.below(8) }
+  options = Options {
+    max_error_percent: rng.below(34),
+    min_score: 1 + rng.below(8),
+    split_compounds: each(false, true),
+  }
+
   for min_copies in [2, 3 + rng.below(6)] {
     for max_period in [1, 2 + rng.below(6), items.size] {
       check_gaps(items, Options { ..options, min_copies, max_period })
@@ -70,7 +75,8 @@ test "none is left where two runs of one unit meet, whatever the score" {
   run = unit.repeat(60 / unit.size)
   before = each("", "a".repeat(90))
   text = before + run + run[each(1..unit.size)..run.size - each(0..unit.size)]
+  split_compounds = each(false, true)
   for min_score in 50..62 {
-    check_gaps(text.bytes, Options { max_error_percent: 0, min_score })
+    check_gaps(text.bytes, Options { max_error_percent: 0, min_score, split_compounds })
   }
 }

@@ -14,7 +14,8 @@ test "a multiple is reported just when it saves enough edits" {
 
   edits = changes * copies
   is_clearly_better = 12 * edits > 3 * edits + 4 * (longer.size - period)
-  expect tandem.find(items).map(region => (region.size(), region.period()))
+  expect tandem.find(items, Options { split_compounds: each(false, true) })
+      .map(region => (region.size(), region.period()))
     == [(items.size, if is_clearly_better { longer.size } else { period })]
 }
 
@@ -141,7 +142,8 @@ test "no period that rule 4 allows is clearly better than the one that's reporte
     .map(period => Reading { period, edits: edits_with_period(items, period) })
     .filter(reading => 5 * reading.edits <= items.size)
 
-  region = tandem.find(items).max_by(region => region.score()) else panic("expected a region")
+  regions = tandem.find(items, Options { split_compounds: each(false, true) })
+  region = regions.max_by(region => region.score()) else panic("expected a region")
   reported = Reading { period: region.period(), edits: plain.distance(items, region.unit) }
   for longer in readings.filter(reading => reading.period > reported.period) {
     divisors =

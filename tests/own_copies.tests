@@ -33,7 +33,11 @@ test "two loops pass a minimum just if one of them ran that often" {
   units = similar_units(edit rng)
   items = units.flat_map(unit => List.filled(3 + rng.below(30), unit).flat_map(piece => piece))
   most = max(exact_copies(items, units[0]), exact_copies(items, units[1]))
-  options = Options { max_error_percent: [5, 10, 20, 33][rng.below(4)] }
+  options = Options {
+    max_error_percent: [5, 10, 20, 33][rng.below(4)],
+    split_compounds: each(false, true),
+  }
+
   expect not tandem.find(items, Options { ..options, min_copies: most }).is_empty()
   for min_copies in [most + 1, most + 2, most + 3 + rng.below(20)] {
     expect tandem.find(items, Options { ..options, min_copies }).is_empty()
@@ -51,8 +55,9 @@ test "an error in each loop changes neither answer" {
   items[loops[0].size / 2] = '-'
   items[loops[0].size + loops[1].size / 2] = '+'
 
-  expect not tandem.find(items, Options { min_copies: most }).is_empty()
-  expect tandem.find(items, Options { min_copies: most + 1 }).is_empty()
+  options = Options { split_compounds: each(false, true) }
+  expect not tandem.find(items, Options { ..options, min_copies: most }).is_empty()
+  expect tandem.find(items, Options { ..options, min_copies: most + 1 }).is_empty()
 }
 
 test "a neighbor doesn't need the higher score to keep its copies from counting" {

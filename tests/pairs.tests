@@ -83,7 +83,12 @@ fn planted_pair(period: Size, between: Size) -> List<Int> {
 
 test "two exact copies are reported just as they are, if they meet the options" {
   (period, between) = (each(1..=40), each(1..=3))
-  options = Options { max_error_percent: each(5, 20), max_period: each(none, some(period)) }
+  options = Options {
+    max_error_percent: each(5, 20),
+    max_period: each(none, some(period)),
+    split_compounds: each(false, true),
+  }
+
   is_met =
     period > 2 * between and 100 * between <= options.max_error_percent * (2 * period + between)
   expect tandem.find(planted_pair(period, between), options)
@@ -113,7 +118,7 @@ test "a few errors don't hide them, wherever those fall and however long the uni
   }
 
   slack = if errors > 1 { 2 } else { 0 }
-  expect tandem.find(items)
+  expect tandem.find(items, Options { split_compounds: each(false, true) })
     .any(region => region.score() >= period - 2 * between - 3 * errors - slack)
 }
 

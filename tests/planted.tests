@@ -35,10 +35,10 @@ fn noisy_copies(edit rng: random.Rng, unit: [u8], copies: Size, percent: Int) ->
 
 // Plants a repeat between random flanks, expects one region over nearly all of it, and returns that
 // region's unit.
-fn recovered_unit(edit rng: random.Rng, repeat: [u8]) -> List<u8> {
+fn recovered_unit(edit rng: random.Rng, repeat: [u8], split_compounds: Bool) -> List<u8> {
   before = random_bases(edit rng, 200)
   after = random_bases(edit rng, 200)
-  regions = tandem.find(before + repeat + after, genes)
+  regions = tandem.find(before + repeat + after, Options { ..genes, split_compounds })
   expect regions.size == 1
   region = regions[0]
   expect (region.start - 200).abs() <= 40 and (region.end - 200 - repeat.size).abs() <= 40
@@ -51,14 +51,14 @@ test "forty copies give back their unit, with 15% of the items wrong" {
   var rng = random.new(each(0..10))
   unit = random_bases(edit rng, each(7, 40, 171))
   repeat = noisy_copies(edit rng, unit, 40, 15)
-  expect is_rotation(recovered_unit(edit rng, repeat), unit)
+  expect is_rotation(recovered_unit(edit rng, repeat, each(false, true)), unit)
 }
 
 test "two copies and a bit of a long unit are found, with 5% of the items wrong" {
   var rng = random.new(each(0..10))
   unit = random_bases(edit rng, 2000)
   repeat = noisy_copies(edit rng, unit, 2, 5) + unit[..50]
-  expect (recovered_unit(edit rng, repeat).size - 2000).abs() <= 100
+  expect (recovered_unit(edit rng, repeat, each(false, true)).size - 2000).abs() <= 100
 }
 
 test "a unit made of two similar halves is found through the noise" {
@@ -66,7 +66,7 @@ test "a unit made of two similar halves is found through the noise" {
   half = random_bases(edit rng, 50)
   unit = half + noisy_copies(edit rng, half, 1, 20)
   repeat = noisy_copies(edit rng, unit, 30, 2)
-  expect is_rotation(recovered_unit(edit rng, repeat), unit)
+  expect is_rotation(recovered_unit(edit rng, repeat, each(false, true)), unit)
 }
 
 // Each of these draws has a much longer unit that needs slightly fewer edits.
@@ -76,7 +76,11 @@ test "a long unit isn't fitted to the noise in a short one" {
     each(("A", 10_000, 7), ("A", 10_000, 21), ("AC", 30_000, 26), ("AAAAC", 100_000, 1))
   var rng = random.new(seed)
   repeat = noisy_copies(edit rng, unit.bytes, size / unit.size, 15)
-  expect is_rotation(recovered_unit(edit rng, repeat), unit.bytes)
+  expect is_rotation(recovered_unit(edit rng, repeat, false), unit.bytes)
+
+  // With this much noise, a few short stretches are parts by chance.
+  parts = tandem.find(repeat, Options { ..genes, split_compounds: true })
+  expect parts.all(part => part.size() < 200 or is_rotation(part.unit, unit.bytes))
 }
 
 test "asking for a high score doesn't hide a repeat that has it" {
@@ -98,11 +102,12 @@ test "asking for a high score doesn't hide a repeat that has it" {
 test "a tract passes a minimum just if it has that many copies, and is then reported as it was" {
   var rng = random.new(each(0..200))
   items = random_bases(edit rng, 40) + "CAG".repeat(30).bytes + random_bases(edit rng, 40)
-  [tract] = tandem.find(items, genes) else panic("expected one region")
+  options = Options { ..genes, split_compounds: each(false, true) }
+  [tract] = tandem.find(items, options) else panic("expected one region")
   copies = tract.full_copies()
   expect copies >= 30
   for min_copies in [3, copies, copies + 1, copies + 6] {
-    regions = tandem.find(items, Options { ..genes, min_copies })
+    regions = tandem.find(items, Options { ..options, min_copies })
     if min_copies <= copies { expect regions == [tract] } else { expect regions.is_empty() }
   }
 }
@@ -112,9 +117,10 @@ test "a noisy tract isn't read another way to get one more copy" {
   var rng = random.new(each(0..200))
   unit = ["AC", "CAG", "GATA", "TTAGGC"][rng.below(4)].bytes
   items = random_bases(edit rng, 20) + noisy_copies(edit rng, unit, 30, 12)
-  [tract] = tandem.find(items, genes) else return
-  expect tandem.find(items, Options { ..genes, min_copies: tract.full_copies() }) == [tract]
-  longer = tandem.find(items, Options { ..genes, min_copies: tract.full_copies() + 1 })
+  options = Options { ..genes, split_compounds: each(false, true) }
+  [tract] = tandem.find(items, options) else return
+  expect tandem.find(items, Options { ..options, min_copies: tract.full_copies() }) == [tract]
+  longer = tandem.find(items, Options { ..options, min_copies: tract.full_copies() + 1 })
   expect longer.all(region => 2 * region.period() <= tract.period())
 }
 

@@ -17,10 +17,12 @@ fn check_recovered(items: [u8], unit: [u8], options: Options) {
     and 200 * planted.edits <= options.max_error_percent * planted.size
   if not is_clear { return }
 
-  expect tandem.find(items, options).any(region => {
-    allowance = if region.period() < unit.size { 3 * region.edit_count() / 4 } else { 0 }
-    10 * (region.score() + allowance) >= 9 * score
-  })
+  for split_compounds in [false, true] {
+    expect tandem.find(items, Options { ..options, split_compounds }).any(region => {
+      allowance = if region.period() < unit.size { 3 * region.edit_count() / 4 } else { 0 }
+      10 * (region.score() + allowance) >= 9 * score
+    })
+  }
 }
 
 // A unit that's a noisy repeat of a shorter one.
@@ -100,8 +102,11 @@ test "a longest period doesn't hide a repeat whose unit fits, however few its co
 
   // Copies that are split evenly over an item may get either reading, which can cost an edit.
   planted = plain.best_stretch(items, unit)
-  [region] = tandem.find(items, Options { max_period: unit.size + each(0, 1) })
-    else panic("expected one region")
+  [region] = tandem.find(items, Options {
+    max_period: unit.size + each(0, 1),
+    split_compounds: each(false, true),
+  }) else panic("expected one region")
+
   expect region.size() - 3 * region.edit_count() >= planted.gain() - 3
 }
 
@@ -112,7 +117,12 @@ test "a repeat that's just too long doesn't hide a noisy one inside it" {
   inner = drawn.noisy(edit rng, bases.bytes, drawn.word(edit rng, bases.bytes, 20), 200, 30)
   outer = inner + drawn.word(edit rng, "abcdefghijklmnop".bytes, 310 - inner.size)
   items = drawn.noisy(edit rng, bases.bytes, outer, 10 * outer.size, 1000)
-  regions = tandem.find(items, Options { min_score: 20, max_period: 300 })
+  regions = tandem.find(items, Options {
+    min_score: 20,
+    max_period: 300,
+    split_compounds: each(false, true),
+  })
+
   for middle in 100..items.size by outer.size {
     expect regions.any(region => region.start <= middle < region.end)
   }

@@ -75,7 +75,17 @@ fn check(sample: Sample, options: Options) {
   var previous_end: Size = 0
   for index, region in regions {
     check_gap(sample, previous_end, region.start, options)
-    check_reach(sample, region, previous_end, regions.get(index + 1)?.start else sample.items.size)
+
+    // Under rule 16, it may have stopped at a neighbor that's left out.
+    if not options.split_compounds or options.min_copies == 2 {
+      check_reach(
+        sample,
+        region,
+        previous_end,
+        regions.get(index + 1)?.start else sample.items.size,
+      )
+    }
+
     previous_end = region.end
   }
 
@@ -85,7 +95,7 @@ fn check(sample: Sample, options: Options) {
 test "no clear repeat is lost or cut short beside a similar one" {
   set_time_limit(120s)
   var rng = random.new(each(0..600))
-  check(similar_repeats(edit rng), Options { min_score: 20 })
+  check(similar_repeats(edit rng), Options { min_score: 20, split_compounds: each(false, true) })
 }
 
 test "nor is it when the minimum leaves its neighbor out" {
@@ -93,5 +103,6 @@ test "nor is it when the minimum leaves its neighbor out" {
   var rng = random.new(each(0..600))
   sample = similar_repeats(edit rng)
   most = max(sample.plants[0].copies, sample.plants[1].copies)
-  for min_copies in [most - 1, most] { check(sample, Options { min_score: 20, min_copies }) }
+  options = Options { min_score: 20, split_compounds: each(false, true) }
+  for min_copies in [most - 1, most] { check(sample, Options { ..options, min_copies }) }
 }
