@@ -1,6 +1,6 @@
 // This file is only here for its proofs, and the package's users can't import it.
 import ./tandem { Options, Region }
-import ./src/region { UnitCopy, joined, tiles }
+import ./src/region { UnitCopy, joined, score_of, tiles }
 
 // The first three rules in NOTES.md, as a caller meets them.
 pub fn rebuild_found(items: [u8], options: Options, index: Size) -> (Region<u8>, List<u8>)? {
@@ -14,6 +14,16 @@ pub fn rebuild_found(items: [u8], options: Options, index: Size) -> (Region<u8>,
   region = try regions.get(index)
   proof copies_join(items, region.unit, region.copies, region.start, region.end)
   (region, region.rebuild())
+}
+
+// Rule 18: with a minimum of two copies, splitting never lowers the total score.
+pub proof fn splitting_never_lowers_the_total(items: [u8], options: Options) {
+  require options.min_copies == 2
+  claim if tandem.find(items, Options { ..options, split_compounds: false }) returns whole {
+    if tandem.find(items, Options { ..options, split_compounds: true }) returns split {
+      score_of(split) >= score_of(whole)
+    }
+  }
 }
 
 // A generic function is only proved for the types that something calls it with.

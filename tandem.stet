@@ -5,7 +5,7 @@ pub module
 import sorted
 import ./src/align { Span }
 import ./src/candidates { Candidate, find_candidates }
-import ./src/counted { counted_early }
+import ./src/counted { EarlySplits, counted_early }
 import ./src/exact { free_exact_repeats }
 import ./src/finish { is_finished }
 import ./src/fit { span_of }
@@ -13,11 +13,11 @@ import ./src/grow { simplified, widen }
 import ./src/layout { Layout }
 import ./src/neighbors { short_parts }
 import ./src/options as settings
-import ./src/region as regions
+import ./src/region as regions { are_in_order, score_of }
 import ./src/runs { Run }
 import ./src/shortfall { Shortfalls, falls_short }
 import ./src/start { Start }
-import ./src/taken { Chosen, free_spans, spans_around, taken_by }
+import ./src/taken { Chosen, free_spans, holds, settled_items, spans_around, taken_by }
 
 pub type Region<T> = regions.Region<T>
 pub type UnitCopy<T> = regions.UnitCopy<T>
@@ -34,18 +34,20 @@ pub type Score = settings.Score
 pub fn find<T: Key + Copy>(items: [T], options: Options = Options {}) -> List<Region<T>> {
   // The exception is a map's limit of 2^48 entries, which no machine has the memory to reach.
   claim never panics except [sorted.SortedMap.count_one_more]
-  claim every region in result { is_finished(items, region, options) }
+  claim every region in result { is_finished(items, region, options.unsplit()) }
   claim every j in 0..result.size {
     every i in 0..j { result[i].end <= result[j].start }
   }
 
   claim meet_every_repeat(items, result, options)
 
-  found = search(items, options)
-  if options.split_compounds { recut(items, found, options) } else { found }
+  plain = options.unsplit()
+  if not options.split_compounds { return search(items, plain, :no_candidate) }
+  early = if options.min_copies > 2 { EarlySplits.short_ones } else { EarlySplits.no_candidate }
+  recut(items, search(items, plain, early), plain)
 }
 
-fn search<T: Key + Copy>(items: [T], options: Options) -> List<Region<T>> {
+fn search<T: Key + Copy>(items: [T], options: Options, early: EarlySplits) -> List<Region<T>> {
   claim never panics except [sorted.SortedMap.count_one_more]
   claim every region in result { is_finished(items, region, options) }
   claim every j in 0..result.size {
@@ -54,7 +56,7 @@ fn search<T: Key + Copy>(items: [T], options: Options) -> List<Region<T>> {
 
   claim meet_every_repeat(items, result, options)
 
-  var found = choose(items, Start<T>.first(items.size), options).in_order()
+  var found = choose(items, Start<T>.first(items.size, early), options).in_order()
 
   // Only now is it known which items no region keeps.
   for index in 0..found.size {
@@ -80,16 +82,32 @@ fn recut<T: Key + Copy>(
   take found: List<Region<T>>,
   options: Options,
 ) -> List<Region<T>> {
-  var layout = Layout.new(items.size), regions = found
+  proved require are_in_order(found)
+    and every region in found { is_finished(items, region, options) }
+  proved require meet_every_repeat(items, found, options)
+  claim never panics except [sorted.SortedMap.count_one_more]
+  claim are_in_order(result) and every region in result { is_finished(items, region, options) }
+  claim meet_every_repeat(items, result, options)
+  claim if options.min_copies == 2 { score_of(result) >= score_of(old found) }
+
+  var layout = Layout.new(items.size), current = found
   loop {
-    was_taken = taken_by(regions, items.size)
-    regions = layout.rearranged(items, regions, options)
-    is_taken = taken_by(regions, items.size)
-    is_settled =
-      List.filled_by(items.size, position => is_taken[position] or not was_taken[position])
-    if not is_settled.has(false) { return regions }
-    start = Start.again(items, regions, is_settled, layout.left_out, options)
-    regions = choose(items, start, options).in_order()
+    invariant are_in_order(current)
+      and every region in current { is_finished(items, region, options) }
+    invariant meet_every_repeat(items, current, options)
+    invariant if options.min_copies == 2 { score_of(current) >= score_of(old found) }
+
+    spec before = current
+    was_taken = taken_by(current, items.size)
+    (next, left_out) = layout.rearranged(items, current, options)
+    is_settled = settled_items(was_taken, taken_by(next, items.size))
+    if not is_settled.has(false) {
+      proof still_meet_every_repeat(items, before, next, options)
+      return next
+    }
+
+    current =
+      choose(items, Start.again(items, next, is_settled, left_out, options), options).in_order()
   }
 }
 
@@ -103,14 +121,40 @@ spec fn meet_every_repeat<T: Equal>(items: [T], found: [Region<T>], options: Opt
   }
 }
 
+// Regions that have given up no item can't have uncovered a repeat.
+proof fn still_meet_every_repeat<T: Equal>(
+  items: [T],
+  before: [Region<T>],
+  after: [Region<T>],
+  options: Options,
+) {
+  require meet_every_repeat(items, before, options)
+  require every region in before { region.start < region.end }
+  require every position in 0..items.size {
+    if holds(before, position) { holds(after, position) }
+  }
+
+  claim meet_every_repeat(items, after, options)
+
+  prove every run: Run {
+    every region in before {
+      if run.is_repeat(items, options) and region.start < run.end and run.start < region.end {
+        holds(after, max(run.start, region.start))
+      }
+    }
+  }
+}
+
 // Gives the best candidate its items, and then the next best, until there are no more.
 fn choose<T: Key + Copy>(items: [T], take start: Start<T>, options: Options) -> Chosen<T> {
+  proved require start.is_valid(items, options)
   claim never panics except [sorted.SortedMap.count_one_more]
+  claim score_of(result.regions) >= score_of(old start.kept.regions)
   claim every region in result.regions { is_finished(items, region, options) }
   claim meet_every_repeat(items, result.regions, options)
 
   any_repeat = options.any_repeat()
-  Start { kept, windows: first_windows, candidates, is_retry } = take start
+  Start { kept, windows: first_windows, candidates, early } = take start
   var chosen = kept, windows = first_windows, chosen_at_last_scan: Size? = none
   var left_out = Shortfalls.new(items.size)
   var queue = Heap<Candidate<T>>(), searched = Set<Span>(), was_split = Set<(Span, Size)>()
@@ -120,6 +164,7 @@ fn choose<T: Key + Copy>(items: [T], take start: Start<T>, options: Options) -> 
     invariant every window in windows { window.end <= items.size }
     invariant every region in chosen.regions { is_finished(items, region, options) }
     invariant chosen.is_taken.size == items.size and left_out.item_count == items.size
+    invariant score_of(chosen.regions) >= score_of(old start.kept.regions)
 
     if windows.pop() is some(window) {
       if searched.has(window) { continue }
@@ -181,7 +226,7 @@ fn choose<T: Key + Copy>(items: [T], take start: Start<T>, options: Options) -> 
 
       is_short = is_few or own_parts is not none
       if not is_fixed
-          and counted_early(items, region, chosen, is_short, is_retry, options) is some(parts) {
+          and counted_early(items, region, chosen, is_short, early, options) is some(parts) {
         was_split.add((span_of(region), region.period()))
         for part in parts.short { left_out.add(part.region, [span_of(part.region)], rank) }
         for part in parts.kept { queue.push(Candidate.part_of(rank, part.region), is_ahead) }

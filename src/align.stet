@@ -215,7 +215,17 @@ pub fn strides<T: Equal>(
   var front: List<Path?> = [Path { size: 0, covered: 0, last_link: none }]
   var best = Stride { end: Progress {}, matched: 0 }, top_gain = 0, edits: Size = 0
   loop {
-    for edit slot in front {
+    invariant edits <= items.size + 256 and 0 <= top_gain <= items.size
+    invariant best.end.can_follow(Progress {}, items.size)
+    invariant every stride in found { stride.end.can_follow(Progress {}, items.size) }
+    invariant are_linked(links, items.size) and are_within(front, items.size, edits, links.size)
+
+    for index in 0..front.size {
+      invariant best.end.can_follow(Progress {}, items.size) and 0 <= top_gain <= items.size
+      invariant are_within(front, items.size, edits, links.size)
+      invariant edits < items.size + 256 or every i in 0..index { front[i] is none }
+
+      edit slot = front[index]
       edit path = slot else continue
       matched = count_matches(items, unit, direction, path)
       path.size += matched

@@ -6,7 +6,7 @@ import ./align { Direction, Progress, Span, progress_of, strides }
 import ./fit { rotated, tolerant }
 import ./options { Options }
 import ./piece { Piece }
-import ./region { Region }
+import ./region { Region, max_total }
 
 // Regions that are further apart than this have no border.
 pub const max_apart = 3
@@ -23,12 +23,19 @@ pub fn better_border<T: Key + Copy>(
   options: Options,
   wants_earliest: Bool,
 ) -> (Piece<T>, Piece<T>)? {
+  proved require left.is_valid(items, options) and right.is_valid(items, options)
+  proved require left.region.end <= right.region.start
+  claim never panics
+  claim if result is some((a, b)) { a.is_valid(items, options) and b.is_valid(items, options) }
+
   both = Span { start: left.region.start, end: right.region.end }
   var ends = stops(items, both, left, :forward, options)
   var starts = stops(items, both, right, :backward, options)
   periods = (left.region.period(), right.region.period())
   present = standing(left.region, right.region, options)
   for _ in 0..max_tries {
+    invariant are_stops(ends, both.size()) and are_stops(starts, both.size())
+
     (end, start, merit) = try best_stops(ends, starts, periods, options)
     if end.size == left.region.size() and start.size == right.region.size() { return none }
     if not wants_earliest and merit == present.0 { return none }
@@ -88,6 +95,10 @@ fn stops<T: Equal + Copy>(
   direction: Direction,
   options: Options,
 ) -> List<Progress?> {
+  require both.end <= items.size
+  proved require piece.region.is_in_bounds() and piece.is_in(both)
+  claim are_stops(result, both.size())
+
   region = piece.region
   unit = rotated(region.unit, if direction is :forward { 0 } else { region.covered() })
   room = piece.within_fence(both)
@@ -98,7 +109,11 @@ fn stops<T: Equal + Copy>(
     direction,
     tolerant(options, region.size()),
   ) {
+    invariant are_stops(found, both.size())
+
     for back in 0..stride.matched {
+      invariant are_stops(found, both.size())
+
       stop = stride.end.less(Progress { size: back, covered: back })
       if found[stop.size] is none and piece.allows(stop, options) { found[stop.size] = stop }
     }
@@ -108,6 +123,12 @@ fn stops<T: Equal + Copy>(
   found
 }
 
+spec fn are_stops(slots: [Progress?], size: Int) -> Bool {
+  slots.size == size + 1 and every slot in slots {
+    if slot is some(stop) { stop.size <= size and stop.is_under(2 * max_total) }
+  }
+}
+
 // The earliest pair of stops that has the most merit, of those that don't overlap.
 fn best_stops(
   ends: [Progress?],
@@ -115,16 +136,24 @@ fn best_stops(
   periods: (Size, Size),
   options: Options,
 ) -> (Progress, Progress, Merit)? {
-  var best: (Progress, Progress, Merit)? = none, best_end: (Progress, Merit)? = none
+  require periods.0 > 0, periods.1 > 0, ends.size == starts.size
+  claim if result is some((end, start, _)) { ends.has(end) and starts.has(start) }
+
+  var best: (Progress, Progress, Merit)? = none, best_end: Progress? = none
   for size, slot in ends {
+    invariant if best_end is some(end) { ends.has(end) }
+    invariant if best is some((end, start, _)) { ends.has(end) and starts.has(start) }
+
     if slot is some(end) {
-      merit = merit_of(end, periods.0, options)
-      if best_end is not some(other) or merit > other.1 { best_end = (end, merit) }
+      if best_end is not some(other)
+          or merit_of(end, periods.0, options) > merit_of(other, periods.0, options) {
+        best_end = end
+      }
     }
 
-    (end, merit) = best_end else continue
+    end = best_end else continue
     start = starts[starts.size - 1 - size] else continue
-    total = merit.plus(merit_of(start, periods.1, options))
+    total = merit_of(end, periods.0, options).plus(merit_of(start, periods.1, options))
     if best is not some(other) or total > other.2 { best = (end, start, total) }
   }
 

@@ -80,6 +80,10 @@ pub fn inner_loops<T: Key + Copy>(
   period: Size,
   options: Options,
 ) -> List<Candidate<T>> {
+  require span.end <= items.size, options.min_copies == 2
+  claim never panics
+  claim every candidate in result { candidate.is_valid(items, options) }
+
   var candidates = find_candidates(items, span, options, longest_seed: period / 2)
   candidates.retain(candidate => 2 * candidate.region.period() <= period)
   candidates

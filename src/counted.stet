@@ -1,8 +1,9 @@
 // Applies the minimum of copies to pieces that were split and rearranged without it.
 import ./align { Direction, Progress, Span, Stride, exact_limits, progress_of, strides }
+import ./finish { is_finished }
 import ./fit { rotated, span_of, tolerant }
 import ./options { Options }
-import ./piece { Piece }
+import ./piece { Piece, are_ascending, are_valid, exact_total }
 import ./region { Region }
 import ./splits { split }
 import ./taken { Chosen }
@@ -17,15 +18,27 @@ pub fn counted<T: Key + Copy>(
   take pieces: List<Piece<T>>,
   options: Options,
 ) -> Counted<T> {
+  proved require are_valid(pieces, items, options)
+  claim never panics
+  claim are_valid(result.kept, items, options) and are_valid(result.short, items, options)
+  claim every piece in result.kept { is_finished(items, piece.region, options) }
+  claim if are_ascending(old pieces) { are_ascending(result.kept) }
+  claim if options.min_copies == 2 { identical(result.kept, old pieces) }
+
   if options.min_copies == 2 { return Counted { kept: pieces } }
   is_enough = pieces.map(piece => piece.has_copies(items, options))
   var found = Counted<T> {}, is_after_short = false
   for index, piece in pieces {
+    invariant are_valid(found.kept, items, options) and are_valid(found.short, items, options)
+    invariant every kept in found.kept { is_finished(items, kept.region, options) }
+    invariant are_ascending(found.kept) and (index > 0 or not is_after_short)
+
     free = found.kept.last()?.region.end else 0
     is_before_short = is_enough.get(index + 1) == false
     before = pieces[index - Int(is_after_short)]
     after = pieces[index + Int(is_before_short)]
-    room = Span { start: max(free, before.region.start), end: after.region.end }
+    end = max(after.region.end, piece.region.end)
+    room = Span { start: min(max(free, before.region.start), end), end }
     unshared = Span {
       start: min(before.region.end, piece.region.start),
       end: max(after.region.start, piece.region.end),
@@ -59,6 +72,15 @@ fn with_matches<T: Key + Copy>(
   unshared: Span,
   options: Options,
 ) -> Piece<T>? {
+  require piece.region.end <= room.end <= items.size
+  proved require piece.is_valid(items, options)
+  claim never panics
+  claim if result is some(next) {
+    next.is_valid(items, options)
+      and is_finished(items, next.region, options)
+      and room.start <= next.region.start < room.end
+  }
+
   own = span_of(piece.region)
   before = items[min(room.start, own.start)..own.start]
   back = beyond(before, piece, :backward, own.start - unshared.start, options)
@@ -82,12 +104,18 @@ fn beyond<T: Equal + Copy>(
   gap: Int,
   options: Options,
 ) -> Progress {
+  proved require piece.region.is_in_bounds()
+  claim never panics
+  claim result.can_follow(Progress {}, items.size)
+
   if items.is_empty() { return Progress {} }
   own = progress_of(piece.region.copies)
   unit = rotated(piece.region.unit, if direction is :forward { own.covered } else { 0 })
   limits = if gap > 0 { tolerant(options, own.size) } else { exact_limits }
   var best = Progress {}
   for Stride { end, matched } in strides(items, unit, direction, limits) {
+    invariant best.can_follow(Progress {}, items.size)
+
     if end.size - matched > gap or (gap == 0 and end.edits > 0) { break }
     if end.gain() >= best.gain()
         and options.allows_edits(own.edits + end.edits, own.size + end.size) {
@@ -98,23 +126,29 @@ fn beyond<T: Equal + Copy>(
   best
 }
 
-// Returns the parts that take a candidate's place while the regions are being chosen. That's if the
-// minimum would leave it out, since a part may have more copies than it does. Any other split can
-// wait until it's known which items are free. But a `retry` mustn't take back what was left out
-// then.
+// Which candidates are split while the regions are being chosen. One that the minimum would leave
+// out may have a part with more copies than it does. Any other can wait until it's known which
+// items are free, but a second search mustn't take back what was left out then.
+pub type EarlySplits = no_candidate | short_ones | any_candidate
+
+// Returns the parts that take a candidate's place, if the minimum leaves out it or all of them.
 pub fn counted_early<T: Key + Copy>(
   items: [T],
   region: Region<T>,
   chosen: Chosen<T>,
   is_short: Bool,
-  is_retry: Bool,
+  early: EarlySplits,
   options: Options,
 ) -> Counted<T>? {
-  if not options.split_compounds or options.min_copies == 2 or region.edit_count() == 0 {
-    return none
+  require chosen.is_taken.size == items.size
+  proved require is_finished(items, region, Options { ..options, min_copies: 2 })
+  claim never panics
+  claim if result is some(found) {
+    are_valid(found.kept, items, options) and are_valid(found.short, items, options)
   }
 
-  if not is_short and not is_retry { return none }
+  is_tried = early is :any_candidate or (early is :short_ones and is_short)
+  if not is_tried or region.edit_count() == 0 { return none }
   room = try chosen.free_room(span_of(region))
   found = counted(items, try split(items, room, Piece { region }, options), options)
   if is_short or found.kept.is_empty() { found } else { none }

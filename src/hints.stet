@@ -14,6 +14,8 @@ const max_strays = 8
 
 // The longest unit that a part may have. With a longer one, the region could be a loop inside it.
 pub fn longest_unit<T>(region: Region<T>, options: Options) -> Size {
+  proved require region.is_in_bounds()
+
   longest = max(region.size() - region.period(), 0)
   min(options.max_period else longest, longest)
 }
@@ -25,6 +27,11 @@ pub fn exact_runs<T: Equal>(
   region: Region<T>,
   options: Options,
 ) -> List<Run> {
+  require span.end <= items.size
+  proved require region.is_in_bounds()
+  claim never panics
+  claim every run in result { run.is_in(span) and 0 < run.period <= run.end - run.start }
+
   // A shorter run could lie within the region's unit.
   wanted = Options {
     min_copies: part_copies,
@@ -35,6 +42,10 @@ pub fn exact_runs<T: Equal>(
   // A repeat is also found at multiples of its period.
   var runs = List<Run>(), seen = Set<Span>()
   for run in find_runs(items, span, wanted) {
+    invariant every done in runs {
+      done.is_in(span) and 0 < done.period <= done.end - done.start
+    }
+
     own = Span { start: run.start, end: run.end }
     apart = max(region.start - run.end, run.start - region.end)
     if apart > 2 * own.size() or seen.has(own) { continue }
@@ -51,10 +62,19 @@ data Sighting { index: Size, spacing: Size }
 // Noisy copies are seldom exact, but the region makes the same edits in them. This returns each
 // copy whose edits were just made, or else the last few copies, if its edits come that often.
 pub fn recurrences<T: Key + Copy>(region: Region<T>) -> List<Span> {
+  proved require region.is_in_bounds()
+  claim never panics
+  claim every span in result { region.start <= span.start < span.end <= region.end }
+
   var latest = Map<(Size, Bool, T?), Sighting>(), spans = List<Span>()
   for index, piece in region.copies {
+    invariant every _, seen in latest { seen.index <= index }
+    invariant every span in spans { region.start <= span.start < span.end <= region.end }
+
     var count: Size = 0, first = index
-    for step in piece.edits {
+    for done, step in piece.edits {
+      invariant count <= done and first <= index and every _, seen in latest { seen.index <= index }
+
       kind = (step.offset, step.change is :insert(_), step.change.item())
       edit last = latest.get_or_insert(kind, Sighting { index, spacing: 0 })
       spacing = index - last.index

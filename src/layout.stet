@@ -2,12 +2,13 @@
 import ./align { Span }
 import ./borders { better_border, max_apart }
 import ./counted { Counted, counted }
+import ./finish { is_finished, is_finished_as_any_repeat }
 import ./fit { span_of }
 import ./grow { widen }
 import ./neighbors { Neighbor }
 import ./options { Options }
-import ./piece { Piece, Terms }
-import ./region { Region }
+import ./piece { Piece, Terms, are_ascending, are_valid, exact_total }
+import ./region { Region, are_in_order, max_total, score_of }
 import ./row { Revision, Row }
 import ./scraps { split_in_row }
 import ./splits { joined }
@@ -25,8 +26,6 @@ pub type Layout {
   // How many items may still be aligned again just to move a border between two regions with the
   // same unit. Any edit can be that border, so in a long row, ties could take quadratic time.
   spare_items: Size,
-  // The parts that the last rearranging left out for too few copies.
-  pub readonly left_out: List<Neighbor> = [],
 }
 
 // With this many more, even a short input has enough spare items.
@@ -35,47 +34,95 @@ const least_spare_items = 10_000
 type Stage = changes | ties
 
 pub fn Layout.new(item_count: Size) -> Layout {
+  require item_count <= max_total
+
   Layout { spare_items: item_count + least_spare_items }
 }
 
+// Returns the regions, and the parts that were left out for too few copies.
 pub fn Layout.rearranged<T: Key + Copy>(
   edit self,
   items: [T],
   take regions: List<Region<T>>,
   options: Options,
-) -> List<Region<T>> {
-  var pieces = List<Piece<T>>()
-  for region in take regions {
-    pieces.push(Piece {
-      terms: @terms.get(span_of(region)) else Terms {},
-      region,
-      has_passed: true,
-    })
+) -> (List<Region<T>>, List<Neighbor>) {
+  proved require are_in_order(regions)
+    and every region in regions { is_finished(items, region, options) }
+  claim never panics
+  claim are_in_order(result.0) and every region in result.0 { is_finished(items, region, options) }
+  claim every part in result.1 { part.span.end <= items.size }
+  claim if options.min_copies == 2 { score_of(result.0) >= score_of(old regions) }
+
+  prove every region in regions { is_finished(items, region, options.any_repeat()) } by {
+    is_finished_as_any_repeat(items, region, options)
   }
+
+  var row = Row.new(@pieces_of(regions))
 
   // Ties come last, since a row of pieces that touch would be settled again each time that it grew.
   for stage in Stage.all {
-    var row = Row.new(pieces)
-    while row.advance() {
+    invariant row.is_valid(items, options)
+      and row.after.is_empty()
+      and row.total() >= score_of(old regions)
+
+    row.go_back(0, items, options)
+    loop {
+      invariant row.is_valid(items, options) and row.total() >= score_of(old regions)
+
+      if not row.advance(items, options) { break }
       var revision = @revision(items, row, options)
       if revision is none and stage is :ties { revision = settled_ties(items, row, options) }
-      if take revision is some(next) { row.revise(next, items.size) }
+      if take revision is some(next) { row.revise(next, items, options) }
     }
-
-    pieces = row.into_pieces()
   }
 
-  Counted { kept, short } = counted(items, pieces, options)
-  @left_out = short
-    .filter(piece => piece.terms.is_part())
-    .map(part => Neighbor { span: span_of(part.region), period: part.region.period() })
-  var done = List<Region<T>>()
-  for piece in take kept {
+  Counted { kept, short } = counted(items, row.into_pieces(), options)
+  var left_out = List<Neighbor>()
+  for piece in short {
+    invariant every part in left_out { part.span.end <= items.size }
+
+    if piece.terms.is_part() {
+      left_out.push(Neighbor { span: span_of(piece.region), period: piece.region.period() })
+    }
+  }
+
+  (@regions_of(kept), left_out)
+}
+
+fn Layout.pieces_of<T>(self, take regions: List<Region<T>>) -> List<Piece<T>> {
+  proved require every region in regions { region.start <= region.end }
+  claim are_same(result, old regions)
+
+  var pieces = List<Piece<T>>()
+  for index, region in take regions {
+    invariant are_same(pieces, (old regions)[..index])
+
+    terms = @terms.get(span_of(region)) else Terms {}
+    pieces.push(Piece { region, terms, has_passed: true })
+  }
+
+  pieces
+}
+
+fn Layout.regions_of<T>(edit self, take pieces: List<Piece<T>>) -> List<Region<T>> {
+  proved require every piece in pieces { piece.region.start <= piece.region.end }
+  claim are_same(old pieces, result)
+
+  var regions = List<Region<T>>()
+  for index, piece in take pieces {
+    invariant are_same((old pieces)[..index], regions)
+
     if piece.terms.is_part() { @terms[span_of(piece.region)] = piece.terms }
-    done.push(take piece.region)
+    regions.push(take piece.region)
   }
 
-  done
+  regions
+}
+
+spec fn are_same<T>(pieces: [Piece<T>], regions: [Region<T>]) -> Bool {
+  pieces.size == regions.size
+    and exact_total(pieces) == score_of(regions)
+    and every i in 0..pieces.size { identical(pieces[i].region, regions[i]) }
 }
 
 // What the first rule that applies would do with the piece just before the place.
@@ -85,10 +132,14 @@ fn Layout.revision<T: Key + Copy>(
   row: Row<T>,
   options: Options,
 ) -> Revision<T>? {
+  proved require row.is_valid(items, options) and row.before.size > 0
+  claim never panics
+  claim if result is some(next) { next.is_for(row, items, options) }
+
   (index, right) = (row.before.size - 1, row.after.size)
   piece = row.before[index]
   own = span_of(piece.region)
-  room = piece.within_fence(row.room(index, right, items.size))
+  room = piece.within_fence(row.room(index, right, items, options))
   if is_new(edit @widened_in, own, room) and widened(items, room, piece, options) is some(wider) {
     @widened_in[span_of(wider.region)] = room
     return Revision { left: index, pieces: [wider], right }
@@ -109,6 +160,10 @@ fn Layout.revision<T: Key + Copy>(
 // Slides the borders of three or more pieces that touch, if the place is just past the last of
 // them.
 fn settled_ties<T: Key + Copy>(items: [T], row: Row<T>, options: Options) -> Revision<T>? {
+  proved require row.is_valid(items, options) and row.before.size > 0
+  claim never panics
+  claim if result is some(next) { next.is_for(row, items, options) }
+
   last = row.before.size - 1
   if row.after.last()?.region.start == row.before[last].region.end { return none }
   var left = last
@@ -126,6 +181,10 @@ fn is_new(edit tried: Map<Span, Span>, own: Span, room: Span) -> Bool {
 }
 
 fn widened<T: Key + Copy>(items: [T], room: Span, piece: Piece<T>, options: Options) -> Piece<T>? {
+  proved require piece.is_valid(items, options) and piece.is_in(room) and room.end <= items.size
+  claim never panics
+  claim if result is some(wider) { wider.is_valid(items, options) }
+
   if room == span_of(piece.region) { return none }
   var region = copy piece.region
   widen(items, room, edit region, options.any_repeat(), :gainful)
@@ -140,6 +199,11 @@ fn Layout.meet<T: Key + Copy>(
   right: Piece<T>,
   options: Options,
 ) -> List<Piece<T>>? {
+  proved require left.is_valid(items, options) and right.is_valid(items, options)
+  proved require left.region.end <= right.region.start
+  claim never panics
+  claim if result is some(pieces) { are_valid(pieces, items, options) }
+
   pair = (span_of(left.region), span_of(right.region))
   if @met.has(pair) { return none }
   @met.add(pair)

@@ -26,6 +26,9 @@ pub data Options {
 // The minimum number of copies only decides what's reported, so a search mostly goes without it.
 pub inline fn Options.any_repeat(self) -> Options { Options { ..self, min_copies: 2 } }
 
+// `find` decides what's split, and the rest of the search only needs the other options.
+pub inline fn Options.unsplit(self) -> Options { Options { ..self, split_compounds: false } }
+
 pub inline fn Options.allows_edits(self, edits: Int, size: Int) -> Bool {
   edits * 100 <= size * @max_error_percent
 }

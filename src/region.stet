@@ -94,6 +94,19 @@ pub spec fn Region.describes<T: Equal + Copy>(self, items: [T]) -> Bool {
     and every i in 0..@copies.size - 1 { @copies[i].covers == @unit.size }
 }
 
+// The regions' scores, added up.
+pub spec fn score_of<T>(regions: [Region<T>]) -> Int { regions.sum(region => region.exact_score()) }
+
+pub spec fn Region.exact_score(self) -> Int {
+  @end - @start - @unit.size - 3 * @copies.sum(piece => piece.edits.size)
+}
+
+pub spec fn are_in_order<T>(regions: [Region<T>]) -> Bool {
+  every j in 0..regions.size {
+    every i in 0..j { regions[i].end <= regions[j].start }
+  }
+}
+
 // Whether the region is true to the items, and has a unit that isn't itself an exact repeat.
 pub spec fn Region.is_sound<T: Equal + Copy>(self, items: [T]) -> Bool {
   @describes(items)

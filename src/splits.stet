@@ -6,11 +6,11 @@ import ./align { Span }
 import ./fit { span_of, unchanged }
 import ./grow { read_as }
 import ./options { Options }
-import ./piece { Piece, Terms, part_charge }
+import ./piece { Piece, Terms, are_valid, part_charge, total_score }
 import ./plans { Stretch, Worth, best_plan }
 import ./region { Region }
 import ./ties { slid }
-import ./tracks { Track, find_tracks }
+import ./tracks { Track, are_tracks, find_tracks }
 import ./units { is_same_unit, unit_numbers }
 
 // If a plan falls short, the tracks that let it down are dropped for the next. The last has only
@@ -25,6 +25,11 @@ pub fn split<T: Key + Copy>(
   whole: Piece<T>,
   options: Options,
 ) -> List<Piece<T>>? {
+  require free.end <= items.size
+  proved require whole.is_valid(items, options) and whole.is_in(free)
+  claim never panics
+  claim if result is some(parts) { are_valid(parts, items, options) and parts.size >= 2 }
+
   region = whole.region
   room = whole.within_fence(free)
   terms = Terms { ..Terms.for_parts_of(region), fence: whole.terms.fence }
@@ -45,10 +50,13 @@ fn rival_score<T: Key + Copy>(
   region: Region<T>,
   options: Options,
 ) -> Int {
+  proved require region.is_in_bounds() and are_tracks(tracks, items.size)
+  claim never panics
+
   var best = region.score()
   if options.min_copies == 2 { return best }
   for track in tracks {
-    span = Span { start: track.start, end: track.end() }
+    span = track.span()
     if track.unit.size < 2 * region.period() or track.score_in(span) <= best { continue }
     outer = read_as(items, span, track.guess_at(span.end), options.any_repeat()) else continue
     if outer.full_copies() < options.min_copies { best = max(best, outer.score()) }
@@ -66,46 +74,77 @@ fn best_parts<T: Key + Copy>(
   terms: Terms,
   options: Options,
 ) -> List<Piece<T>>? {
+  proved require are_tracks(all, items.size)
+  claim never panics
+  claim if result is some(parts) { are_valid(parts, items, options) and parts.size >= 2 }
+
   var tracks = all, best: List<Piece<T>>? = none
-  var to_beat = Worth { total: score - part_charge, parts: 1 }
+  var to_beat = Worth { total: i128(score) - part_charge, parts: 1 }
   for attempt in 1..=max_plans {
+    invariant are_tracks(tracks, items.size)
+    invariant if best is some(parts) { are_valid(parts, items, options) and parts.size >= 2 }
+
     if attempt == max_plans { tracks.retain(track => track.is_exact()) }
     (stretches, planned) = best_plan(tracks, whole, terms, options) else break
     if not planned.beats(to_beat) { break }
 
-    var found = List<Piece<T>>(), failed = Set<Size>()
-    for stretch in stretches {
-      track = tracks[stretch.track]
-      start = max(stretch.span.start, found.last()?.region.end else 0)
-      if start >= stretch.span.end { continue }
-      span = Span { start, end: stretch.span.end }
-      var part = terms.read(items, span, track.guess_at(span.end), options)
-      if not is_as_planned(part, track, span) {
-        if longer_part(items, track, span, terms, options) is some(longer) {
-          part = longer
-        } else {
-          failed.add(stretch.track)
-        }
-      }
-
-      if take part is some(piece) { found.push(piece) }
-    }
-
-    parts = with_units_apart(items, found, options)
-    worth = Worth { total: parts.sum(part => part.region.score() - part_charge), parts: parts.size }
+    var failed = Set<Size>()
+    parts = with_units_apart(
+      items,
+      read_plan(items, tracks, stretches, terms, edit failed, options),
+      options,
+    )
+    worth = Worth { total: total_score(parts) - part_charge * parts.size, parts: parts.size }
     if parts.size >= 2 and worth.beats(to_beat) {
       to_beat = worth
       best = parts
     }
 
     if not planned.beats(to_beat) { break }
-    tracks = without(tracks, failed)
+    tracks = without(tracks, failed, proof_only(items.size))
   }
 
   best
 }
 
-fn is_as_planned<T>(part: Piece<T>?, track: Track<T>, span: Span) -> Bool {
+// Reads each stretch as a part. Where that doesn't have the planned score, its track has `failed`.
+fn read_plan<T: Key + Copy>(
+  items: [T],
+  tracks: [Track<T>],
+  stretches: [Stretch],
+  terms: Terms,
+  edit failed: Set<Size>,
+  options: Options,
+) -> List<Piece<T>> {
+  proved require are_tracks(tracks, items.size)
+    and every stretch in stretches { stretch.is_on(tracks) }
+  claim never panics
+  claim are_valid(result, items, options)
+
+  var parts = List<Piece<T>>()
+  for stretch in stretches {
+    invariant are_valid(parts, items, options)
+
+    track = tracks[stretch.track]
+    start = max(stretch.span.start, parts.last()?.region.end else 0)
+    if start >= stretch.span.end { continue }
+    span = Span { start, end: stretch.span.end }
+    var part = terms.read(items, span, track.guess_at(span.end), options)
+    if not is_as_planned(part, track, span) {
+      if longer_part(items, track, span, terms, options) is some(longer) {
+        part = longer
+      } else {
+        failed.add(stretch.track)
+      }
+    }
+
+    if take part is some(piece) { parts.push(piece) }
+  }
+
+  parts
+}
+
+inline fn is_as_planned<T>(part: Piece<T>?, track: Track<T>, span: Span) -> Bool {
   part is some(piece) and piece.region.score() >= track.score_in(span)
 }
 
@@ -118,9 +157,16 @@ fn longer_part<T: Key + Copy>(
   terms: Terms,
   options: Options,
 ) -> Piece<T>? {
+  require span.start < span.end, track.span().holds(span), track.end() <= items.size
+  claim never panics
+  claim if result is some(part) { part.is_valid(items, options) }
+
   if not track.is_exact() { return none }
   var best: Piece<T>? = none, too_early = span.end, end = track.end(), latest = track.end()
   while too_early < end {
+    invariant span.end <= too_early <= track.end() and end <= track.end() and latest <= track.end()
+    invariant if best is some(part) { part.is_valid(items, options) }
+
     longer = Span { ..span, end }
     part = terms.read(items, longer, track.guess_at(end), options)
     if is_as_planned(part, track, longer) {
@@ -142,11 +188,23 @@ fn with_units_apart<T: Key + Copy>(
   take parts: List<Piece<T>>,
   options: Options,
 ) -> List<Piece<T>> {
+  proved require are_valid(parts, items, options)
+  claim never panics
+  claim are_valid(result, items, options)
+
   units = unit_numbers(parts.map(part => part.region.unit))
   var apart = List<Piece<T>>(), first: Size = 0
   for last in 0..parts.size {
+    invariant first <= last and are_valid(apart, items, options)
+
     if units.get(last + 1) == units[last] { continue }
-    var best = parts[first..=last].max_by(part => part.region.score()) else continue
+    var best = parts[first]
+    for part in parts[first..=last] {
+      invariant best.is_valid(items, options)
+
+      if part.region.score() > best.region.score() { best = part }
+    }
+
     if first < last and joined(items, parts[first], parts[last], options) is some(one) {
       if one.region.score() > best.region.score()
           and is_same_unit(one.region.unit, best.region.unit) {
@@ -168,6 +226,11 @@ pub fn joined<T: Key + Copy>(
   right: Piece<T>,
   options: Options,
 ) -> Piece<T>? {
+  proved require left.is_valid(items, options) and right.is_valid(items, options)
+  claim never panics
+  claim if result is some(one) { one.is_valid(items, options) }
+
+  if right.region.start < left.region.end { return none }
   both = Span { start: left.region.start, end: right.region.end }
   if left.within_fence(both) != both or right.within_fence(both) != both { return none }
   terms = Terms {
@@ -181,9 +244,18 @@ pub fn joined<T: Key + Copy>(
   terms.read(items, both, unchanged(right.region), options)
 }
 
-fn without<T>(take tracks: List<Track<T>>, indexes: Set<Size>) -> List<Track<T>> {
+fn without<T>(
+  take tracks: List<Track<T>>,
+  indexes: Set<Size>,
+  item_count: ProofOnly<Int>,
+) -> List<Track<T>> {
+  proved require are_tracks(tracks, item_count)
+  claim are_tracks(result, item_count)
+
   var rest = List<Track<T>>()
   for index, track in take tracks {
+    invariant are_tracks(rest, item_count)
+
     if not indexes.has(index) { rest.push(track) }
   }
 

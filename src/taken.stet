@@ -1,7 +1,7 @@
 // Keeps the regions that have been chosen, and finds the items that none of them has taken.
 import sorted { SortedMap }
 import ./align { Span }
-import ./region { Region }
+import ./region { Region, are_in_order, score_of }
 
 // `ends` has each region's end by its start, since scanning for the nearest would take quadratic
 // time.
@@ -34,8 +34,18 @@ pub fn Chosen.new(item_count: Size) -> Chosen<T> {
 
 // Takes regions that are in order.
 pub fn Chosen.of(take regions: List<Region<T>>, item_count: Size) -> Chosen<T> {
+  proved require are_in_order(regions)
+  proved require every region in regions { region.start < region.end <= item_count }
+  claim identical(result.regions, old regions) and result.is_taken.size == item_count
+
   var chosen = Chosen<T>.new(item_count)
-  for region in take regions { chosen.add(region) }
+  for index, region in take regions {
+    invariant identical(chosen.regions, (old regions)[..index])
+      and chosen.is_taken.size == item_count
+
+    chosen.add(region)
+  }
+
   chosen
 }
 
@@ -62,7 +72,7 @@ pub fn Chosen.free_room(self, span: Span) -> Span? {
 }
 
 pub fn Chosen.in_order(take self) -> List<Region<T>> {
-  claim is_permutation(result, old @regions)
+  claim is_permutation(result, old @regions) and score_of(result) == score_of(old @regions)
   claim every j in 0..result.size {
     every i in 0..j { result[i].end <= result[j].start }
   }
@@ -93,11 +103,37 @@ pub fn free_spans(is_taken: [Bool], within: Span) -> List<Span> {
   spans
 }
 
+pub spec fn holds<T>(regions: [Region<T>], position: Int) -> Bool {
+  any region in regions { region.start <= position < region.end }
+}
+
 // For each item, whether one of the regions holds it.
 pub fn taken_by<T>(regions: [Region<T>], item_count: Size) -> List<Bool> {
+  proved require every region in regions { region.start <= region.end <= item_count }
+  claim result.size == item_count
+  claim every position in 0..item_count { result[position] == holds(regions, position) }
+
   var is_taken = List.filled(item_count, false)
-  for region in regions { is_taken[region.start..region.end].fill(true) }
+  for index, region in regions {
+    invariant is_taken.size == item_count and every position in 0..item_count {
+      is_taken[position] == holds(regions[..index], position)
+    }
+
+    is_taken[region.start..region.end].fill(true)
+  }
+
   is_taken
+}
+
+// For each item, whether it's still taken or never was.
+pub fn settled_items(was_taken: [Bool], is_taken: [Bool]) -> List<Bool> {
+  require was_taken.size == is_taken.size
+  claim result.size == is_taken.size
+  claim every i in 0..result.size { result[i] == (is_taken[i] or not was_taken[i]) }
+
+  var is_settled = List<Bool>()
+  for position, was in was_taken { is_settled.push(is_taken[position] or not was) }
+  is_settled
 }
 
 // What's left of `whole` without these parts of it, which are in order.

@@ -4,95 +4,136 @@
 // keep its last copy if both slide at once, so they aren't settled one at a time.
 import ./align { Progress, Span, progress_of }
 import ./options { Options }
-import ./piece { Piece, total_score }
+import ./piece { Piece, are_valid, total_score }
+import ./region { max_total }
 
 // Returns the pieces with their borders where they have the most full copies, and then earliest.
 // Before that, as many as possible get the minimum. It's none if nothing moves.
 pub fn slid<T: Key + Copy>(items: [T], pieces: [Piece<T>], options: Options) -> List<Piece<T>>? {
-  shifts = try best_shifts(items, pieces, options)
-  if shifts.all(shift => shift == 0) { return none }
+  proved require are_valid(pieces, items, options)
+  claim never panics
+  claim if result is some(moved) {
+    are_valid(moved, items, options) and moved.size == pieces.size
+  }
+
+  best = try best_choices(items, pieces, options)
+  if best.all(choice => choice.shift == 0) { return none }
   var moved = List<Piece<T>>()
   for index, piece in pieces {
-    (first, last) = (shifts[index], shifts[index + 1])
-    span = Span { start: piece.region.start + first, end: piece.region.end + last }
-    moved.push(try piece.moved(items, span, last, options))
+    invariant are_valid(moved, items, options) and moved.size == index
+
+    moved.push(try piece.moved(items, best[index].span, best[index].shift, options))
   }
 
   if merit(moved, options) > merit(pieces, options) { moved } else { none }
 }
 
-fn merit<T>(pieces: [Piece<T>], options: Options) -> (Int, Int, Int, Int) {
+fn merit<T>(pieces: [Piece<T>], options: Options) -> (i128, Int, i128, i128) {
+  proved require every piece in pieces { piece.region.is_in_bounds() }
+
   (
     total_score(pieces),
     pieces.count(piece => piece.region.full_copies() >= options.min_copies),
-    pieces.sum(piece => piece.region.full_copies()),
-    -pieces.sum(piece => piece.region.start + piece.region.end),
+    pieces.sum(piece => i128(piece.region.full_copies())),
+    -pieces.sum(piece => i128(piece.region.start + piece.region.end)),
   )
 }
 
-// A border's `shift`, and which of the last border's choices is best with it. Of the pieces so far,
-// this many then have `enough` copies, and they have this many full `copies` in all.
-data Choice { shift: Int = 0, previous: Size = 0, enough: Size = 0, copies: Size = 0 }
+// A piece's items if its end has this `shift`, and which choice for the piece before is best with
+// that. Of the pieces so far, this many then have `enough` copies, and this many `copies` in all.
+data Choice { span: Span, shift: Int = 0, previous: Size = 0, enough: Size = 0, copies: i128 = 0 }
+  where -max_total <= shift <= max_total and 0 <= copies
 
 fn Choice.beats(self, rival: Choice?) -> Bool {
   other = rival else return true
   (@enough, @copies) > (other.enough, other.copies)
 }
 
-// How far each piece's start should move, and then the last one's end.
-fn best_shifts<T: Equal + Copy>(items: [T], pieces: [Piece<T>], options: Options) -> List<Int>? {
-  var borders: List<List<Choice>> = [[Choice {}]]
-  for index, piece in pieces {
-    var earliest = 0, latest = 0
-    if pieces.get(index + 1) is some(next) and next.region.start == piece.region.end {
-      earliest = -next.matches_before(items, piece.region.start)
-      latest = piece.matches_after(items, next.region.end)
-    }
+// Whether these could be the choices after this many pieces.
+spec fn come_after(choices: [Choice], count: Int, item_count: Int) -> Bool {
+  every choice in choices {
+    choice.span.end <= item_count and choice.enough <= count and choice.copies <= count * (1 << 56)
+  }
+}
 
-    borders.push(choices(piece, borders[index], earliest, latest, options))
+fn best_choices<T: Key + Copy>(items: [T], pieces: [Piece<T>], options: Options) -> List<Choice>? {
+  proved require are_valid(pieces, items, options)
+  claim if result is some(best) {
+    best.size == pieces.size and every choice in best { choice.span.end <= items.size }
   }
 
-  var shifts = List<Int>(), chosen: Size = 0
-  for _, border in reverse borders {
-    choice = try border.get(chosen)
-    shifts.push(choice.shift)
+  var borders: List<List<Choice>> = [[Choice { span: Span { start: 0, end: 0 } }]]
+  for index, piece in pieces {
+    invariant borders.size == index + 1
+    invariant every border in borders { come_after(border, index, items.size) }
+
+    var ends = Span { start: piece.region.end, end: piece.region.end }
+    if pieces.get(index + 1) is some(next) and next.region.start == piece.region.end {
+      ends = Span {
+        start: ends.start - next.matches_before(items, piece.region.start),
+        end: ends.end + piece.matches_after(items, next.region.end),
+      }
+    }
+
+    borders.push(
+      choices(piece, borders[index], ends, options, proof_only(index), proof_only(items.size))
+    )
+  }
+
+  var best = List<Choice>(), chosen: Size = 0
+  for index in reverse 0..pieces.size {
+    invariant best.size == pieces.size - index
+      and every choice in best { choice.span.end <= items.size }
+
+    choice = try borders[index + 1].get(chosen)
+    best.push(choice)
     chosen = choice.previous
   }
 
-  shifts.reverse()
-  shifts
+  best.reversed()
 }
 
-// The shifts of the piece's end that are worth trying. A later one takes items from the next piece,
-// so it has to be better for those so far.
+// The piece's ends that are worth trying, from the first of the `ends` to the last. A later one
+// takes items from the next piece, so it has to be better for those so far.
 fn choices<T>(
   piece: Piece<T>,
   starts: [Choice],
-  earliest: Int,
-  latest: Int,
+  ends: Span,
   options: Options,
+  count: ProofOnly<Int>,
+  item_count: ProofOnly<Int>,
 ) -> List<Choice> {
+  proved require piece.region.is_in_bounds() and ends.end <= item_count <= max_total
+  proved require 0 <= count <= max_total and come_after(starts, count, item_count)
+  claim come_after(result, count + 1, item_count)
+
   own = progress_of(piece.region.copies)
-  var ends = List<Choice>()
-  for shift in earliest..=latest {
+  var found = List<Choice>()
+  for end in ends.start..ends.end + 1 {
+    invariant come_after(found, count + 1, item_count)
+
     var best: Choice? = none
-    for previous, start in starts {
-      size = Size.of(own.size + shift - start.shift) else continue
-      covered = Size.of(own.covered + shift - start.shift) else continue
-      if not piece.allows(Progress { ..own, size, covered }, options) { continue }
+    for previous, before in starts {
+      invariant if best is some(choice) { come_after([choice], count + 1, item_count) }
+
+      (start, shift) = (piece.region.start + before.shift, end - piece.region.end)
+      covered = own.covered + shift - before.shift
+      if start < 0 or end < start or covered < 0 { continue }
+      if not piece.allows(Progress { ..own, size: end - start, covered }, options) { continue }
       full = covered / piece.region.period()
       choice = Choice {
+        span: Span { start, end },
         shift,
         previous,
-        enough: start.enough + Int(full >= options.min_copies),
-        copies: start.copies + full,
+        enough: before.enough + Int(full >= options.min_copies),
+        copies: before.copies + full,
       }
 
       if choice.beats(best) { best = choice }
     }
 
-    if best is some(choice) and choice.beats(ends.last()) { ends.push(choice) }
+    if best is some(choice) and choice.beats(found.last()) { found.push(choice) }
   }
 
-  ends
+  found
 }

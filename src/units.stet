@@ -2,11 +2,14 @@
 
 // Gives each unit a number, which its rotations share.
 pub fn unit_numbers<T: Key + Copy>(units: [List<T>]) -> List<Size> {
+  claim never panics
   claim result.size == units.size
 
   // Items needn't have an order, so they're ranked as they come.
   var ranks = Map<T, Size>(), known = Map<List<Size>, Size>(), numbers = List<Size>()
-  for unit in units {
+  for index, unit in units {
+    invariant numbers.size == index
+
     var ranked = List<Size>()
     for item in unit { ranked.push(ranks.get_or_insert(item, ranks.size)) }
     first = least_rotation(ranked)
@@ -17,6 +20,8 @@ pub fn unit_numbers<T: Key + Copy>(units: [List<T>]) -> List<Size> {
 }
 
 pub fn is_same_unit<T: Key + Copy>(a: [T], b: [T]) -> Bool {
+  claim never panics
+
   a.size == b.size and unit_numbers([copy a, copy b]) == [0, 0]
 }
 
