@@ -296,7 +296,7 @@ inline fn is_hopeless(progress: Progress, known: Progress, top_gain: Int, limits
 
 // Fills `next` with the front that has one more edit. It's a diagonal wider on each side, until it
 // has gone all the way around the unit.
-fn add_edit(
+inline fn add_edit(
   front: [Path?],
   period: Size,
   item_count: Size,

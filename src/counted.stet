@@ -44,7 +44,7 @@ pub fn counted<T: Key + Copy>(
       end: max(after.region.start, piece.region.end),
     }
 
-    var next = with_matches(items, piece, room, unshared, options)
+    var next = with_matches(items, piece, is_enough[index], room, unshared, options)
     if next is none and is_enough[index] and free <= piece.region.start { next = piece }
     if take next is some(kept) {
       found.kept.push(
@@ -68,6 +68,7 @@ pub fn counted<T: Key + Copy>(
 fn with_matches<T: Key + Copy>(
   items: [T],
   piece: Piece<T>,
+  is_enough: Bool,
   room: Span,
   unshared: Span,
   options: Options,
@@ -91,7 +92,9 @@ fn with_matches<T: Key + Copy>(
     return none
   }
 
-  next = try piece.moved(items, Span { start, end }, ahead.covered, options)
+  // More items can't cost it any of its own copies.
+  var next = try piece.moved(items, Span { start, end }, ahead.covered, options)
+  next.has_passed = is_enough and span_of(next.region).holds(own)
   if next.has_copies(items, options) { next } else { none }
 }
 

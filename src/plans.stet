@@ -102,6 +102,7 @@ pub fn best_plan<T: Key + Copy>(
 
   var leaders: List<Leaders> = [Leaders {}], cursors = List<Cursor>(), reached: Size = 0
   var best: Plan? = none
+  leaders.reserve(max(end - origin, 0))
   for position in origin..end {
     invariant leaders.size == position - origin + 1 and are_leaders(leaders, tracks, origin)
     invariant is_plan(best, tracks, position)

@@ -253,6 +253,7 @@ fn track_of<T: Copy>(region: Region<T>) -> Track<T> {
 
   steps = region.copies.flat_map(piece => piece.edits)
   var marks = List<Mark>(), covered: Size = 0, edits: Size = 0
+  marks.reserve(region.size())
   for position in region.start..region.end {
     invariant marks.size == position - region.start
       and edits <= steps.size
