@@ -76,16 +76,22 @@ fn check(sample: Sample, options: Options) {
   for index, region in regions {
     check_gap(sample, previous_end, region.start, options)
 
-    // Under rule 16, it may have stopped at a neighbor that's left out.
-    if not options.split_compounds or options.min_copies == 2 {
-      check_reach(
-        sample,
-        region,
-        previous_end,
-        regions.get(index + 1)?.start else sample.items.size,
-      )
+    var start = previous_end, end = regions.get(index + 1)?.start else sample.items.size
+
+    // Under rule 16, it may stop at a neighbor that a lower minimum would report.
+    if options.split_compounds {
+      for other in tandem.find(sample.items, Options { ..options, min_copies: 2 }) {
+        if other.start < region.start and other.end < region.end {
+          start = max(start, min(other.end, region.start))
+        }
+
+        if other.start > region.start and other.end > region.end {
+          end = min(end, max(other.start, region.end))
+        }
+      }
     }
 
+    check_reach(sample, region, start, end)
     previous_end = region.end
   }
 
