@@ -1,10 +1,11 @@
 # Notes
 
 ## Open questions about the spec
-- **May the minimum of copies choose between borders with the same total?** Here it does, since both
-  regions have to meet the rules. With `split_compounds`, `abcde` 20 times and then `abcdexy` 30 times
-  has its border at 100, but at 105 with a minimum of 21, where both have enough. The other reading
-  would keep it at 100, and leave `abcde` out.
+- **Is the minimum of copies one of the rules that both sides of a border have to meet?** Here it
+  only chooses between borders with the same total. With `split_compounds`, `abcde` 20 times and
+  then `abcdexy` 30 times has its border at 100, but at 105 with a minimum of 21, where both have
+  enough. A border with a higher total wins even if one side is then left out, as rule 7 would have
+  it.
 - **Does a part have to stay a part when its border moves?** Here it does, so it keeps three copies
   and three times the old region's unit, even where two copies would win the tie.
 - **Do a part and a region with the same unit become one if that only ties?** Here they do, since
@@ -57,9 +58,9 @@ is left out.
 It's off by default, and then none of these applies. With it on, the rules above still hold, except
 where these say otherwise.
 
-13. A region is replaced by two or more parts if all of this holds. Of several such splits, I get the
-    highest total after the charge, and then the fewest parts. A few noisy splits may be missed, so
-    long as README.md says how often.
+13. A region is replaced by two or more parts if all of this holds. Of several such splits, I get
+    the highest total after the charge, and then the fewest parts. A few noisy splits may be missed,
+    so long as README.md says how often.
     - Each part has a different unit from the part before it. A rotation is the same unit.
     - Each part has at least three full copies, and is at least three times as long as the region's
       unit.
@@ -70,7 +71,8 @@ where these say otherwise.
     scores lower.
 15. Where two regions are at most three items apart, split or not, their border goes where their
     total score is highest, with both still meeting the rules. Of equal totals, I get the most full
-    copies between them, and then the earliest border. This replaces rule 5's choice for those items.
+    copies between them, and then the earliest border. This replaces rule 5's choice for those
+    items.
 16. The minimum of copies doesn't decide whether a region is split, and each part is counted on its
     own. A repeat with too few copies is left out and keeps no items, but a neighbor that would be
     split from it doesn't go on through it. That neighbor takes and counts the items that it
@@ -104,5 +106,15 @@ where these say otherwise.
   them. A repeat whose unit is a little too long may be reported that way, or left out if rule 10
   allows.
 - A shorter period that replaces its multiple can have a lower score, and cover fewer of the items.
+- With `split_compounds`:
+  - A part may be split again, by its own unit's size.
+  - A part may take items from a region beside it that scores less than the old region and is too
+    small to be a part, if the total doesn't fall. What's left of that one is searched again.
+  - A part's unit is no longer than the old region less its unit, and it shares items with that
+    region.
+  - A loop inside a repeat that's left out is still reported, and isn't split into stretches of that
+    repeat. It doesn't join a part beside it that had to stop there, even with the same unit.
+  - Between two regions with the same unit, a border only moves just to be earlier until about as
+    many items as the input has have been aligned again for that. Otherwise it would break rule 20.
 - An option outside its range is a panic. `ErrorPercent.of`, `Score.of` and `CopyCount.of` test a
   number that comes from outside.

@@ -69,8 +69,46 @@ that has too few, but its own copies end at its first edit there. So `abcdexy` 1
 | `min_score` | 1 | The lowest score. 1 suits words and lines, and about 20 suits letters and genes. |
 | `min_copies` | 2 | The fewest full copies, from 2 up. |
 | `max_period` | none | The longest unit. |
+| `split_compounds` | false | Whether to split a repeat where its unit changes, as below. |
 
-With only two kinds of item, almost anything is within 20% of a repeat, so lower the error limit too.
+With only two kinds of item, almost anything is within 20% of a repeat, so lower the error limit
+too.
+
+## Splitting compound repeats
+A region goes on through a neighbor with a similar unit, and lists the differences as edits. With
+`split_compounds`, it's split where its unit changes:
+
+```stet
+gene = "CAG".repeat(20) + "CCG".repeat(20)
+for region in tandem.find(gene.bytes, Options { min_score: 20, split_compounds: true }) {
+  unit = region.unit.utf8_lossy()
+  Console.print("{region.start}..{region.end}: {region.copy_count()} copies of {unit}")
+}
+```
+```text
+0..60: 20 copies of CAG
+60..120: 20 copies of CCG
+```
+Without the option, that's 0..118, as 39.3 copies of CAG with 19 edits.
+
+A region is replaced by two or more **parts** if all of this holds:
+- Each part has a different unit from the one before it. A rotation is the same unit, so an
+  interruption alone splits nothing.
+- Each part has three full copies, and is three times as long as the region's unit, at least.
+- Each part meets the error limit, `min_score` and `max_period`.
+- Their total score beats the region's by more than 3 for each part after the first.
+
+The highest total after that charge wins, and then the fewest parts. Parts are ordinary regions.
+They may reach past the old region's ends and may leave items out. A part and a region beside it
+with the same unit become one, unless that scores lower.
+
+Where two regions are at most three items apart, split or not, their **border** goes where their
+total score is highest. Of equal totals, it takes the most full copies, and then the earliest place.
+
+`min_copies` doesn't decide whether a region is split, and each part is counted on its own. A part
+with too few is left out. Its neighbor then takes the items that it matches there, and stops at its
+first edit. So `abcde` 20 times and then `abcdexy` 18 times is two regions with a minimum of 18,
+just 21 copies of `abcde` with a minimum of 19 to 21, and nothing with a minimum of 22.
 
 ## How it works
 It proposes periods from the spacing of recurring fragments (src/seeds.stet), aligns each stretch
@@ -81,9 +119,16 @@ about as well (src/multiples.stet), and needs enough copies of its own (src/neig
 items that are left are then searched for exact repeats (src/runs.stet, src/exact.stet), and each
 region is widened into them.
 
+With `split_compounds`, those regions are then rearranged (src/layout.stet). Exact copies and edits
+that recur hint at other units (src/hints.stet), each of which is followed for as long as it does
+better (src/tracks.stet). The best stretches of those become parts (src/plans.stet,
+src/splits.stet). Then the borders are settled (src/borders.stet, src/ties.stet), the copies are
+counted (src/counted.stet), and any items that were given up are searched again.
+
 Time and memory grow about in step with the input, whatever the period. A million letters of a gene
 take 1 to 10 seconds and a few hundred MB. Items that are close to many different repeats, such as
-two letters at random, can take a minute or more.
+two letters at random, can take a minute or more. `split_compounds` mostly adds from nothing to 70%,
+and a little more than doubles the time if a huge, noisy part is left out for too few copies.
 
 The search is a heuristic, so it can also miss a noisy repeat, or part of one:
 - if its copies differ from each other in about a third of their items or more. That happens with
@@ -104,10 +149,12 @@ For every input and every choice of options, `find` doesn't panic, and when it r
 - Regions are in order, and share no item.
 - Every exact repeat that meets the options shares at least one item with a region. So do any two
   exact copies with up to three items between them, if they meet the options.
+- With a minimum of two copies, turning `split_compounds` on never lowers the total score.
 
 Where the proofs stop:
-- They're checked for bytes, Chars, Strs and Ints, and the one about `rebuild` for bytes. They take
-  on trust some claims of Stet's own libraries.
+- They're checked for bytes, Chars, Strs and Ints, and the ones about `rebuild` and the total score
+  for bytes. They take on trust some claims of Stet's own libraries.
+- They don't say that anything is split, or where a border goes.
 - They don't say that `find` ends, or how long it takes. Running out of memory doesn't count as a
   panic, and nor does having 2^48 regions.
 - They don't say that a noisy repeat is found, or that all of an exact one or of such a pair is.
@@ -123,9 +170,13 @@ that every region passes these two parts of the check, but that they're right is
   minimum of two, that's only for cuts that end with a match. A cut keeps the edits as they're
   listed. Aligning what's left afresh scores higher in about one drawn text in a million.
 
+Parts, and regions whose borders have moved, pass the same check. Each such change is also checked
+before it's made, and is dropped if it would overlap another region or lower the total score.
+
 ## What's only tested
 The first three are tried on all short texts, and on drawn ones of up to a few thousand items, with
-every option set.
+every option set. Those and nearly all the other drawn tests run with `split_compounds` both off and
+on.
 - That a multiple of a period is only reported if it's clearly better. This is compared with every
   unit of up to five items whose size divides the period, and with longer ones that are cut from the
   unit or the region. **It doesn't always hold**, since finding the best shorter unit is a
@@ -157,3 +208,22 @@ every option set.
 - That a unit which is nearly a repeat itself is found whole, and that `max_period` doesn't hide a
   repeat whose unit fits.
 - That a million items can be searched, and that nested loops don't take quadratic time.
+
+With `split_compounds`:
+- That two exact repeats which the rules would split are never one region, against a slow search for
+  their border. That's for all units of up to four letters out of three, and for drawn ones with
+  every option set. A part can't count on items that another region keeps, unless that's a scrap
+  whose score the split makes up for.
+- That noisy repeats are split. **A few are missed.** Of planted pairs with units of up to 8
+  letters, that was 1 in 3,000 with 2% of the items wrong, 1 in 250 with 5%, and 1 in 80 with 10%.
+  With units of up to 40, it was 1 in 80 with 5% and 1 in 25 with 10%. About as many again are split
+  with a lower total than the planted units have, or 1 in 10 of those last ones.
+- That a single repeat with a tenth of its items wrong is hardly ever split. With up to 50 copies,
+  about 1 in 3,000 was at a `min_score` of 20, and 1 in 300 at a `min_score` of 1. Errors make a
+  part by chance more often in a longer one: with 500 to 1,000 copies, it was 1 in 150 and 1 in 30.
+- That no other border has a higher total, on drawn noisy repeats. Ties are only tested on examples.
+  They go by the edits as they're listed, and in a very long row of regions with the same unit, a
+  border that ties may not be the earliest.
+- That each part is counted on its own, on drawn pairs of loops. In rows of two to four exact
+  repeats, about 1 in 4,000 loses one that has only just the minimum, since a neighbor took an item.
+- That a million items can be split, into two parts or into thousands.
