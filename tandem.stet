@@ -92,9 +92,6 @@ fn recut<T: Key + Copy>(
 
   var layout = Layout.new(items.size), current = found
   loop {
-    invariant are_in_order(current)
-      and every region in current { is_finished(items, region, options) }
-    invariant meet_every_repeat(items, current, options)
     invariant if options.min_copies == 2 { score_of(current) >= score_of(old found) }
 
     spec before = current

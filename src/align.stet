@@ -146,14 +146,9 @@ pub fn extend<T: Equal>(
   var best = known, best_link: Size? = none, top_gain = known.gain(), edits = known.edits
   loop {
     invariant known.edits <= edits <= known.edits + known.size + items.size + 256
-    invariant best.can_follow(known, items.size) and (best_link else -1) < links.size
-    invariant known.gain() <= top_gain <= known.size + items.size
-    invariant are_linked(links, items.size)
     invariant are_within(front, items.size, edits - known.edits, links.size)
 
     for index in 0..front.size {
-      invariant best.can_follow(known, items.size) and (best_link else -1) < links.size
-      invariant known.gain() <= top_gain <= known.size + items.size
       invariant are_within(front, items.size, edits - known.edits, links.size)
       invariant edits < known.edits + known.size + items.size + 256
         or every i in 0..index { front[i] is none }
@@ -217,7 +212,6 @@ pub fn strides<T: Equal>(
   loop {
     invariant edits <= items.size + 256 and 0 <= top_gain <= items.size
     invariant best.end.can_follow(Progress {}, items.size)
-    invariant every stride in found { stride.end.can_follow(Progress {}, items.size) }
     invariant are_linked(links, items.size) and are_within(front, items.size, edits, links.size)
 
     for index in 0..front.size {

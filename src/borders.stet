@@ -142,7 +142,6 @@ fn best_stops(
   var best: (Progress, Progress, Merit)? = none, best_end: Progress? = none
   for size, slot in ends {
     invariant if best_end is some(end) { ends.has(end) }
-    invariant if best is some((end, start, _)) { ends.has(end) and starts.has(start) }
 
     if slot is some(end) {
       if best_end is not some(other)

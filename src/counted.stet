@@ -29,10 +29,6 @@ pub fn counted<T: Key + Copy>(
   is_enough = pieces.map(piece => piece.has_copies(items, options))
   var found = Counted<T> {}, is_after_short = false
   for index, piece in pieces {
-    invariant are_valid(found.kept, items, options) and are_valid(found.short, items, options)
-    invariant every kept in found.kept { is_finished(items, kept.region, options) }
-    invariant are_ascending(found.kept) and (index > 0 or not is_after_short)
-
     free = found.kept.last()?.region.end else 0
     is_before_short = is_enough.get(index + 1) == false
     before = pieces[index - Int(is_after_short)]
@@ -117,8 +113,6 @@ fn beyond<T: Equal + Copy>(
   limits = if gap > 0 { tolerant(options, own.size) } else { exact_limits }
   var best = Progress {}
   for Stride { end, matched } in strides(items, unit, direction, limits) {
-    invariant best.can_follow(Progress {}, items.size)
-
     if end.size - matched > gap or (gap == 0 and end.edits > 0) { break }
     if end.gain() >= best.gain()
         and options.allows_edits(own.edits + end.edits, own.size + end.size) {

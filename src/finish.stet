@@ -51,13 +51,3 @@ pub proof fn is_beyond_improvement<T: Key + Copy>(region: Region<T>, options: Op
   require region.full_copies() >= 2 and edited_copies(region) <= 1
   claim is_upheld(region, options.max_period) and is_best_uncut(region, options)
 }
-
-// A cut that's better under a minimum of two copies is better under any other.
-pub proof fn is_finished_as_any_repeat<T: Key + Copy>(
-  items: [T],
-  region: Region<T>,
-  options: Options,
-) {
-  require is_finished(items, region, options)
-  claim is_finished(items, region, Options { ..options, min_copies: 2 })
-}

@@ -42,10 +42,6 @@ pub fn exact_runs<T: Equal>(
   // A repeat is also found at multiples of its period.
   var runs = List<Run>(), seen = Set<Span>()
   for run in find_runs(items, span, wanted) {
-    invariant every done in runs {
-      done.is_in(span) and 0 < done.period <= done.end - done.start
-    }
-
     own = Span { start: run.start, end: run.end }
     apart = max(region.start - run.end, run.start - region.end)
     if apart > 2 * own.size() or seen.has(own) { continue }

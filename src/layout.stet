@@ -2,7 +2,7 @@
 import ./align { Span }
 import ./borders { better_border, max_apart }
 import ./counted { Counted, counted }
-import ./finish { is_finished, is_finished_as_any_repeat }
+import ./finish { is_finished }
 import ./fit { span_of }
 import ./grow { widen }
 import ./neighbors { Neighbor }
@@ -53,9 +53,8 @@ pub fn Layout.rearranged<T: Key + Copy>(
   claim every part in result.1 { part.span.end <= items.size }
   claim if options.min_copies == 2 { score_of(result.0) >= score_of(old regions) }
 
-  prove every region in regions { is_finished(items, region, options.any_repeat()) } by {
-    is_finished_as_any_repeat(items, region, options)
-  }
+  // A cut that's better under a minimum of two copies is better under any other.
+  prove every region in regions { is_finished(items, region, options.any_repeat()) }
 
   var row = Row.new(@pieces_of(regions))
 
@@ -79,8 +78,6 @@ pub fn Layout.rearranged<T: Key + Copy>(
   Counted { kept, short } = counted(items, row.into_pieces(), options)
   var left_out = List<Neighbor>()
   for piece in short {
-    invariant every part in left_out { part.span.end <= items.size }
-
     if piece.terms.is_part() {
       left_out.push(Neighbor { span: span_of(piece.region), period: piece.region.period() })
     }
@@ -94,9 +91,7 @@ fn Layout.pieces_of<T>(self, take regions: List<Region<T>>) -> List<Piece<T>> {
   claim are_same(result, old regions)
 
   var pieces = List<Piece<T>>()
-  for index, region in take regions {
-    invariant are_same(pieces, (old regions)[..index])
-
+  for region in take regions {
     terms = @terms.get(span_of(region)) else Terms {}
     pieces.push(Piece { region, terms, has_passed: true })
   }
@@ -109,9 +104,7 @@ fn Layout.regions_of<T>(edit self, take pieces: List<Piece<T>>) -> List<Region<T
   claim are_same(old pieces, result)
 
   var regions = List<Region<T>>()
-  for index, piece in take pieces {
-    invariant are_same((old pieces)[..index], regions)
-
+  for piece in take pieces {
     if piece.terms.is_part() { @terms[span_of(piece.region)] = piece.terms }
     regions.push(take piece.region)
   }

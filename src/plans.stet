@@ -166,8 +166,6 @@ fn Cursor.open_up_to<T>(
   track = tracks[@track]
   period = track.unit.size
   while last + 1 - @next >= period + options.min_score and @next < whole.end {
-    invariant @is_at(tracks, origin, last) and @track == old @track
-
     start = @next
     if not terms.allow(track.stretch(start, last), period) { break }
     @next += 1

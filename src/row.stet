@@ -67,8 +67,6 @@ pub fn Row.go_back<T: Key + Copy>(edit self, count: Size, items: [T], options: O
   claim @is_valid(items, options) and @total() == (old self).total()
 
   while @before.size > count {
-    invariant @is_valid(items, options) and @total() == (old self).total()
-
     piece = @before.pop() else break
     @after.push(piece)
   }
@@ -132,12 +130,7 @@ fn fit_in<T>(pieces: [Piece<T>], room: Span) -> Bool {
   }
 
   var start = room.start
-  for index, piece in pieces {
-    invariant room.start <= start and are_ascending(pieces[..index])
-    invariant every i in 0..index {
-      room.start <= pieces[i].region.start and pieces[i].region.end <= start
-    }
-
+  for piece in pieces {
     if piece.region.start < start { return false }
     start = piece.region.end
   }

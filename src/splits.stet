@@ -81,9 +81,6 @@ fn best_parts<T: Key + Copy>(
   var tracks = all, best: List<Piece<T>>? = none
   var to_beat = Worth { total: i128(score) - part_charge, parts: 1 }
   for attempt in 1..=max_plans {
-    invariant are_tracks(tracks, items.size)
-    invariant if best is some(parts) { are_valid(parts, items, options) and parts.size >= 2 }
-
     if attempt == max_plans { tracks.retain(track => track.is_exact()) }
     (stretches, planned) = best_plan(tracks, whole, terms, options) else break
     if not planned.beats(to_beat) { break }
@@ -164,9 +161,6 @@ fn longer_part<T: Key + Copy>(
   if not track.is_exact() { return none }
   var best: Piece<T>? = none, too_early = span.end, end = track.end(), latest = track.end()
   while too_early < end {
-    invariant span.end <= too_early <= track.end() and end <= track.end() and latest <= track.end()
-    invariant if best is some(part) { part.is_valid(items, options) }
-
     longer = Span { ..span, end }
     part = terms.read(items, longer, track.guess_at(end), options)
     if is_as_planned(part, track, longer) {
@@ -254,8 +248,6 @@ fn without<T>(
 
   var rest = List<Track<T>>()
   for index, track in take tracks {
-    invariant are_tracks(rest, item_count)
-
     if not indexes.has(index) { rest.push(track) }
   }
 

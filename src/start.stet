@@ -52,12 +52,9 @@ pub fn Start.again<T: Key + Copy>(
 
   var is_done = is_settled, candidates = List<Candidate<T>>()
   for part in left_out {
-    invariant is_done.size == items.size
     invariant every candidate in candidates { candidate.is_valid(items, options.any_repeat()) }
 
     for span in free_spans(is_done, part.span) {
-      invariant every candidate in candidates { candidate.is_valid(items, options.any_repeat()) }
-
       candidates.append(inner_loops(items, span, part.period, options.any_repeat()))
     }
 

@@ -114,13 +114,7 @@ pub fn taken_by<T>(regions: [Region<T>], item_count: Size) -> List<Bool> {
   claim every position in 0..item_count { result[position] == holds(regions, position) }
 
   var is_taken = List.filled(item_count, false)
-  for index, region in regions {
-    invariant is_taken.size == item_count and every position in 0..item_count {
-      is_taken[position] == holds(regions[..index], position)
-    }
-
-    is_taken[region.start..region.end].fill(true)
-  }
+  for region in regions { is_taken[region.start..region.end].fill(true) }
 
   is_taken
 }

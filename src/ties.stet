@@ -20,8 +20,6 @@ pub fn slid<T: Key + Copy>(items: [T], pieces: [Piece<T>], options: Options) -> 
   if best.all(choice => choice.shift == 0) { return none }
   var moved = List<Piece<T>>()
   for index, piece in pieces {
-    invariant are_valid(moved, items, options) and moved.size == index
-
     moved.push(try piece.moved(items, best[index].span, best[index].shift, options))
   }
 
@@ -64,7 +62,6 @@ fn best_choices<T: Key + Copy>(items: [T], pieces: [Piece<T>], options: Options)
 
   var borders: List<List<Choice>> = [[Choice { span: Span { start: 0, end: 0 } }]]
   for index, piece in pieces {
-    invariant borders.size == index + 1
     invariant every border in borders { come_after(border, index, items.size) }
 
     var ends = Span { start: piece.region.end, end: piece.region.end }
@@ -82,9 +79,6 @@ fn best_choices<T: Key + Copy>(items: [T], pieces: [Piece<T>], options: Options)
 
   var best = List<Choice>(), chosen: Size = 0
   for index in reverse 0..pieces.size {
-    invariant best.size == pieces.size - index
-      and every choice in best { choice.span.end <= items.size }
-
     choice = try borders[index + 1].get(chosen)
     best.push(choice)
     chosen = choice.previous
@@ -114,8 +108,6 @@ fn choices<T>(
 
     var best: Choice? = none
     for previous, before in starts {
-      invariant if best is some(choice) { come_after([choice], count + 1, item_count) }
-
       (start, shift) = (piece.region.start + before.shift, end - piece.region.end)
       covered = own.covered + shift - before.shift
       if start < 0 or end < start or covered < 0 { continue }

@@ -259,16 +259,8 @@ fn track_of<T: Copy>(region: Region<T>) -> Track<T> {
       and edits <= steps.size
       and covered <= marks.size + edits
     invariant every mark in marks { mark.covered <= covered and mark.edits <= edits }
-    invariant every j in 0..marks.size {
-      every i in 0..j {
-        marks[i].covered <= marks[j].covered and marks[i].edits <= marks[j].edits
-      }
-    }
 
     while steps.get(edits) is some(step) and step.position == position and step.change is :delete {
-      invariant edits <= steps.size and covered <= marks.size + edits
-      invariant every mark in marks { mark.covered <= covered and mark.edits <= edits }
-
       covered += 1
       edits += 1
     }

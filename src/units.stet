@@ -7,9 +7,7 @@ pub fn unit_numbers<T: Key + Copy>(units: [List<T>]) -> List<Size> {
 
   // Items needn't have an order, so they're ranked as they come.
   var ranks = Map<T, Size>(), known = Map<List<Size>, Size>(), numbers = List<Size>()
-  for index, unit in units {
-    invariant numbers.size == index
-
+  for unit in units {
     var ranked = List<Size>()
     for item in unit { ranked.push(ranks.get_or_insert(item, ranks.size)) }
     first = least_rotation(ranked)
