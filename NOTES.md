@@ -1,15 +1,14 @@
 # Notes
 
 ## Open questions about the spec
-- **Is the minimum of copies one of the rules that both sides of a border have to meet?** Here it
-  only chooses between borders with the same total. With `split_compounds`, `abcde` 20 times and
-  then `abcdexy` 30 times has its border at 100, but at 105 with a minimum of 21, where both have
-  enough. A border with a higher total wins even if one side is then left out, as rule 7 would have
-  it.
-- **Does a part have to stay a part when its border moves?** Here it does, so it keeps three copies
-  and three times the old region's unit, even where two copies would win the tie.
-- **Do a part and a region with the same unit become one if that only ties?** Here they do, since
-  the ticket's case 6 needs it: its second tract scores 53 as one region or as two.
+- **What if my spelling would break a rule that the ticket doesn't name?** Here the rule is kept,
+  and the region isn't respelled (rule 24). That includes my minimum of copies and of score. So with
+  a minimum of 21, a tract with 21 copies of `AGC` but only 20 of `CAG` is still reported, as `AGC`.
+- **Does a later unit in the list get a turn then?** Here it doesn't. The first that fits wins, even
+  if the region can't take it.
+- **What if the given-up items leave an exact repeat outside every region?** Rule 10 forbids that.
+  Here the region is respelled and the repeat is reported too, so a list can add regions (rule 25).
+  At a minimum score of 1, `GG` and then `TTAGGG` 10 times gives two with the list `TTAGGG`.
 
 ## Rules that must always hold
 1. If I apply the listed edits to the repeated unit, I get exactly the items in the region.
@@ -68,11 +67,19 @@ where these say otherwise.
     - The parts' total score beats the region's by more than 3 for each part after the first.
 14. Parts are ordinary regions. They may reach past the old region's ends into free items, and may
     leave items out. A part and a region beside it with the same unit become one, unless that
-    scores lower.
+    scores lower. So they do on a tie.
 15. Where two regions are at most three items apart, split or not, their border goes where their
     total score is highest, with both still meeting the rules. Of equal totals, I get the most full
     copies between them, and then the earliest border. This replaces rule 5's choice for those
     items.
+    - The minimum of copies only chooses between borders with the same total. `abcde` 20 times and
+      then `abcdexy` 30 times has its border at 100, but at 105 with a minimum of 21, where both
+      have enough. A border with a higher total wins even if one side is then left out.
+    - A part stays a part when its border moves. It keeps three copies and three times the old
+      region's unit, even where two copies would win the tie.
+    - In a very long row of regions with the same unit, a border that ties may not be the earliest.
+      It only moves just to be earlier until about as many items as the input has have been aligned
+      again for that. Otherwise it would break rule 20.
 16. The minimum of copies doesn't decide whether a region is split, and each part is counted on its
     own. A repeat with too few copies is left out and keeps no items, but a neighbor that would be
     split from it doesn't go on through it. That neighbor takes and counts the items that it
@@ -81,6 +88,28 @@ where these say otherwise.
 18. With a minimum of two copies, turning the option on never lowers the total score of the regions.
 19. A single repeat with a tenth of its items wrong at random is hardly ever split.
 20. A million items take about twice as long at most as with the option off.
+
+### With a list of my units
+With no list, or an empty one, none of these applies. Respelling comes last, after any splitting.
+The rules on how far a region reaches, on borders, on its own copies and on total scores apply
+before it, and so do those on parts. The others still hold after it.
+
+21. A region whose unit is a rotation of one of mine is respelled. If several fit, the first in the
+    list wins. An empty unit fits none, and nor does one that's an exact repeat of a shorter one.
+    - Its unit becomes mine. It starts at its first item that matches the first item of my unit, as
+      its edits are listed, and gives up the items and edits before that.
+    - It keeps its end and its other edits. Its copies, offsets, counts and score are then those of
+      my spelling.
+22. A region that ends just where the given-up items begin goes on into them for as long as they
+    match its unit. Otherwise, a region that isn't respelled stays as it is.
+23. A list never loses me a region. Each one that I get without it is still there, respelled or not,
+    and ends no earlier.
+24. A region isn't respelled if it would then break my options or rules 2 to 4, or if its copies
+    would outvote its unit. The items that it gains by rule 22 count toward that, and it only gains
+    them on the same terms.
+25. If giving up items leaves a repeat that rule 10 protects, the free items from that repeat on are
+    searched again. What's found there is reported, and respelled in its turn.
+26. A list of a thousand units hardly slows a search of a million items.
 
 ## Other rules that a user would notice
 - A region begins and ends with an item that matches its unit.
@@ -114,7 +143,5 @@ where these say otherwise.
     region.
   - A loop inside a repeat that's left out is still reported, and isn't split into stretches of that
     repeat. It doesn't join a part beside it that had to stop there, even with the same unit.
-  - Between two regions with the same unit, a border only moves just to be earlier until about as
-    many items as the input has have been aligned again for that. Otherwise it would break rule 20.
 - An option outside its range is a panic. `ErrorPercent.of`, `Score.of` and `CopyCount.of` test a
   number that comes from outside.
