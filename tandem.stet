@@ -7,17 +7,19 @@ import ./src/align { Span }
 import ./src/candidates { Candidate, find_candidates }
 import ./src/counted { EarlySplits, counted_early }
 import ./src/exact { free_exact_repeats }
-import ./src/finish { is_finished }
+import ./src/finish { is_finished, is_reportable }
 import ./src/fit { span_of }
 import ./src/grow { simplified, widen }
 import ./src/layout { Layout }
 import ./src/neighbors { short_parts }
 import ./src/options as settings
 import ./src/region as regions { are_in_order, score_of }
+import ./src/respell { respell }
 import ./src/runs { Run }
 import ./src/shortfall { Shortfalls, falls_short }
 import ./src/start { Start }
 import ./src/taken { Chosen, free_spans, holds, settled_items, spans_around, taken_by }
+import ./src/units { Spellings }
 
 pub type Region<T> = regions.Region<T>
 pub type UnitCopy<T> = regions.UnitCopy<T>
@@ -31,8 +33,34 @@ pub type Score = settings.Score
 // Returns the repeats in the items, in order. The items can be bytes, characters, words, lines or
 // anything else that can be a Map's key. Where two repeats overlap, the one with the higher score
 // keeps the shared items, unless it's left out for having too few copies.
-pub fn find<T: Key + Copy>(items: [T], options: Options = Options {}) -> List<Region<T>> {
+//
+// A region whose unit is a rotation of one of `units` is respelled to begin as the first such one
+// does, unless it would then break the options or another rule.
+pub fn find<T: Key + Copy>(
+  items: [T],
+  options: Options = Options {},
+  units: [List<T>] = [],
+) -> List<Region<T>> {
   // The exception is a map's limit of 2^48 entries, which no machine has the memory to reach.
+  claim never panics except [sorted.SortedMap.count_one_more]
+  claim every region in result { is_reportable(items, region, options) }
+  claim if units.is_empty() {
+    every region in result { is_finished(items, region, options.unsplit()) }
+  }
+
+  claim every j in 0..result.size {
+    every i in 0..j { result[i].end <= result[j].start }
+  }
+
+  claim meet_every_repeat(items, result, options)
+
+  var found = find_unspelled(items, options)
+  if not units.is_empty() { respell(items, edit found, Spellings.of(units), options) }
+  found
+}
+
+// Each unit is spelled from wherever its region happens to begin.
+fn find_unspelled<T: Key + Copy>(items: [T], options: Options) -> List<Region<T>> {
   claim never panics except [sorted.SortedMap.count_one_more]
   claim every region in result { is_finished(items, region, options.unsplit()) }
   claim every j in 0..result.size {

@@ -11,10 +11,19 @@ pub fn passes<T: Key + Copy>(items: [T], region: Region<T>, options: Options) ->
   claim never panics
   claim if result { is_finished(items, region, options) }
 
+  holds_up(items, region, options) and not has_better_cut(region, options)
+}
+
+// The same, apart from how far it reaches, which a respelled region doesn't choose.
+pub fn holds_up<T: Key + Copy>(items: [T], region: Region<T>, options: Options) -> Bool {
+  require region.end <= items.size
+  proved require region.is_sound(items)
+  claim never panics
+  claim if result { is_reportable(items, region, options) }
+
   options.accepts(region)
     and has_matching_ends(items, region)
     and correction(region, options.max_period) is none
-    and not has_better_cut(region, options)
 }
 
 inline fn has_matching_ends<T: Equal>(items: [T], region: Region<T>) -> Bool {
@@ -28,11 +37,15 @@ inline fn has_matching_ends<T: Equal>(items: [T], region: Region<T>) -> Bool {
 
 // All that the claims say of one region.
 pub spec fn is_finished<T: Key + Copy>(items: [T], region: Region<T>, options: Options) -> Bool {
+  is_reportable(items, region, options) and is_best_uncut(region, options)
+}
+
+// What they still say once it may have been respelled.
+pub spec fn is_reportable<T: Key + Copy>(items: [T], region: Region<T>, options: Options) -> Bool {
   region.is_sound(items)
     and options.are_met_by(region)
     and region.ends_match(items)
     and is_upheld(region, options.max_period)
-    and is_best_uncut(region, options)
 }
 
 // These two only say that the region passed a check. That the checks are right is tested.
