@@ -1,4 +1,5 @@
 // Turns each region to begin where the caller's own spelling of its unit does.
+import ./align { Span, exact_limits, extend }
 import ./describe { Alignment, Gap, describe }
 import ./finish { holds_up }
 import ./fit { rotated }
@@ -7,6 +8,7 @@ import ./options { Options }
 import ./region { Region }
 import ./units { Spellings }
 
+// A region that ends just where the next one gives up items goes on into those that match its unit.
 pub fn respell<T: Key + Copy>(
   items: [T],
   edit regions: List<Region<T>>,
@@ -15,24 +17,46 @@ pub fn respell<T: Key + Copy>(
 ) {
   from items
 
-  for edit region in regions {
-    offset = spellings.offset_in(region.unit) else continue
-    region = reread(items, region, offset, options) else continue
+  // This goes backward, since a region may need the next one's items to have enough full copies.
+  var given_up = Span { start: 0, end: 0 }
+  for index in reverse 0..regions.size {
+    region = regions[index]
+    start = region.start
+    end = if region.end == given_up.start {
+      end_within(items, region, given_up.end)
+    } else {
+      region.end
+    }
+
+    offset = spellings.offset_in(region.unit) else 0
+    if (reread(items, region, offset, end, options) else reread(items, region, 0, end, options))
+        is some(next) {
+      regions[index] = next
+    }
+
+    given_up = Span { start, end: regions[index].start }
   }
 }
 
-// The region from its first match with this offset of its unit. It's none if that's no change, or
-// would break a rule.
+// Where the region would end if it went on toward `limit` for as long as the items match its unit.
+fn end_within<T: Equal + Copy>(items: [T], region: Region<T>, limit: Size) -> Size {
+  onward = rotated(region.unit, region.covered())
+  region.end + extend(items[region.end..limit], onward, :forward, exact_limits).progress.size
+}
+
+// The region from its first match with this offset of its unit, up to `end`. It's none if that's no
+// change, or would break a rule.
 fn reread<T: Key + Copy>(
   items: [T],
   region: Region<T>,
   offset: Size,
+  end: Size,
   options: Options,
 ) -> Region<T>? {
-  if offset == 0 { return none }
+  if offset == 0 and end == region.end { return none }
   start = try first_match(region, offset)
   gaps = gaps_of(region).filter(gap => gap.position > start)
-  next = describe(items, rotated(region.unit, offset), Alignment { start, end: region.end, gaps })
+  next = describe(items, rotated(region.unit, offset), Alignment { start, end, gaps })
   if not holds_up(items, next, options) { return none }
 
   // Without the items that it gave up, a multiple may no longer be clearly better.

@@ -2,6 +2,7 @@
 import tandem { Edit, Options, Region }
 
 const genes = Options { min_score: 20 }
+const compounds = Options { ..genes, split_compounds: true }
 
 fn regions_of(text: Str, units: [Str], options: Options = genes) -> List<Region<u8>> {
   tandem.find(text.bytes, options, units.map(unit => copy unit.bytes))
@@ -128,4 +129,36 @@ test "a region stays as it is if its unit would be a needless multiple" {
   expect spelled(text, []) == ["0..36 aaabaaaaa x 4"]
   expect spelled(text, ["aaaaaaaab"]) == ["0..36 aaabaaaaa x 4"]
   expect spelled(text, ["abaaaaaaa"]) == ["2..36 abaaaaaaa x 3 + 7"]
+}
+
+test "a region goes on into the items that the next one gives up" {
+  text = "G" + "CAG".repeat(20) + "CCG".repeat(20)
+  expect spelled(text, [], compounds) == ["0..60 GCA x 20", "60..121 GCC x 20 + 1"]
+  expect spelled(text, ["CAG", "CCG"], compounds) == ["1..61 CAG x 20", "61..121 CCG x 20"]
+  expect spelled(text, ["CCG"], compounds) == ["0..61 GCA x 20 + 1", "61..121 CCG x 20"]
+}
+
+test "it only goes on for as long as they match" {
+  text = "CAG".repeat(20) + "CCG".repeat(20)
+  expect spelled(text, ["GCC"], compounds) == ["0..61 CAG x 20 + 1", "62..120 GCC x 19 + 1"]
+}
+
+test "it doesn't go on past the items that are given up" {
+  text = "abcde".repeat(6) + "abcxyz".repeat(7)
+  expect spelled(text, []) == ["0..30 abcde x 6", "30..72 abcxyz x 7"]
+  expect spelled(text, ["cxyzab"]) == ["0..32 abcde x 6 + 2", "32..72 cxyzab x 6 + 4"]
+}
+
+test "the items that it gains count toward the minimum of copies" {
+  text = "G" + "CAG".repeat(20) + "CCG".repeat(20)
+  options = Options { ..compounds, min_copies: 20 }
+  expect spelled(text, ["CAG", "CCG"], options) == ["1..61 CAG x 20", "61..121 CCG x 20"]
+  expect spelled(text, ["CAG"], options) == ["0..60 GCA x 20", "60..121 GCC x 20 + 1"]
+}
+
+test "it gains them even if it can't be respelled, and gains none from one that can't be" {
+  text = "G" + "CAG".repeat(20) + "CCG".repeat(20)
+  options = Options { ..compounds, min_copies: 20 }
+  expect spelled(text, ["AGC", "CCG"], options) == ["0..61 GCA x 20 + 1", "61..121 CCG x 20"]
+  expect spelled(text, ["CGC"], options) == ["0..60 GCA x 20", "60..121 GCC x 20 + 1"]
 }
