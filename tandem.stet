@@ -14,7 +14,7 @@ import ./src/layout { Layout }
 import ./src/neighbors { short_parts }
 import ./src/options as settings
 import ./src/region as regions { are_in_order, score_of }
-import ./src/respell { respell }
+import ./src/respell { respelled, shifted }
 import ./src/runs { Run }
 import ./src/shortfall { Shortfalls, falls_short }
 import ./src/start { Start }
@@ -54,9 +54,34 @@ pub fn find<T: Key + Copy>(
 
   claim meet_every_repeat(items, result, options)
 
-  var found = find_unspelled(items, options)
-  if not units.is_empty() { respell(items, edit found, Spellings.of(units), options) }
-  found
+  found = find_unspelled(items, options)
+  if units.is_empty() { found } else { in_own_spelling(items, found, Spellings.of(units), options) }
+}
+
+// Respells the regions, and searches again wherever the items that they give up leave an exact
+// repeat outside them all.
+fn in_own_spelling<T: Key + Copy>(
+  items: [T],
+  take found: List<Region<T>>,
+  spellings: Spellings<T>,
+  options: Options,
+) -> List<Region<T>> {
+  var chosen = Chosen.of(respelled(items, found, spellings, options), items.size)
+
+  // A search that begins at a repeat always finds a region, so the loop ends.
+  loop {
+    var uncovered = free_exact_repeats(items, chosen.is_taken, options)
+    if uncovered.is_empty() { return chosen.in_order() }
+    uncovered.sort_by_int(repeat => repeat.start)
+    for repeat in uncovered {
+      room = chosen.free_room(span_of(repeat)) else continue
+      window = items[repeat.start..room.end]
+      for inner in respelled(window, find_unspelled(window, options), spellings, options) {
+        region = shifted(items, inner, repeat.start, options) else continue
+        if not chosen.is_taken[region.start..region.end].has(true) { chosen.add(region) }
+      }
+    }
+  }
 }
 
 // Each unit is spelled from wherever its region happens to begin.

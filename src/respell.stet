@@ -9,14 +9,12 @@ import ./region { Region }
 import ./units { Spellings }
 
 // A region that ends just where the next one gives up items goes on into those that match its unit.
-pub fn respell<T: Key + Copy>(
+pub fn respelled<T: Key + Copy>(
   items: [T],
-  edit regions: List<Region<T>>,
+  take regions: List<Region<T>>,
   spellings: Spellings<T>,
   options: Options,
-) {
-  from items
-
+) -> List<Region<T>> {
   // This goes backward, since a region may need the next one's items to have enough full copies.
   var given_up = Span { start: 0, end: 0 }
   for index in reverse 0..regions.size {
@@ -36,6 +34,21 @@ pub fn respell<T: Key + Copy>(
 
     given_up = Span { start, end: regions[index].start }
   }
+
+  regions
+}
+
+// A region that was found in the items from `first` on, with its positions among all of them.
+pub fn shifted<T: Key + Copy>(
+  items: [T],
+  region: Region<T>,
+  first: Size,
+  options: Options,
+) -> Region<T>? {
+  gaps = gaps_of(region).map(gap => Gap { ..gap, position: first + gap.position })
+  alignment = Alignment { start: first + region.start, end: first + region.end, gaps }
+  next = describe(items, region.unit, alignment)
+  if holds_up(items, next, options) { next } else { none }
 }
 
 // Where the region would end if it went on toward `limit` for as long as the items match its unit.

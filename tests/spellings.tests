@@ -162,3 +162,32 @@ test "it gains them even if it can't be respelled, and gains none from one that 
   expect spelled(text, ["AGC", "CCG"], options) == ["0..61 GCA x 20 + 1", "61..121 CCG x 20"]
   expect spelled(text, ["CGC"], options) == ["0..60 GCA x 20", "60..121 GCC x 20 + 1"]
 }
+
+test "an exact repeat in the given-up items is reported" {
+  text = "GG" + "TTAGGG".repeat(10)
+  expect spelled(text, [], Options {}) == ["0..62 GGTTAG x 10 + 2"]
+  expect spelled(text, ["TTAGGG"], Options {}) == ["0..2 G x 2", "2..62 TTAGGG x 10"]
+}
+
+test "so is one that they complete, with its edits where they are in the input" {
+  text = "--=abcdefXabcdef" + "uvwxyzef".repeat(6)
+  expect spelled(text, [], Options { min_score: 4 }) == ["14..64 efuvwxyz x 6 + 2"]
+  regions = regions_of(text, ["uvwxyzef"], Options { min_score: 4 })
+  expect regions.map(region => (region.start, region.end)) == [(3, 16), (16, 64)]
+  expect edits_of(regions[0]) == [(2, Edit { offset: 0, position: 9, change: :insert('X') })]
+}
+
+test "such a repeat is respelled too, which can uncover another" {
+  inner = "aa" + "xyzaa".repeat(2)
+  text = inner + ("0123456789" + inner).repeat(4)
+  units = ["0123456789" + inner, "xyzaa"]
+  expect spelled(text, [units[0], units[1]], Options {})
+    == ["0..2 a x 2", "2..12 xyzaa x 2", "12..100 {units[0]} x 4"]
+}
+
+test "such a repeat is split, if I ask for that" {
+  inner = "CAG".repeat(20) + "CCG".repeat(20)
+  unit = "the quick brown fox jumps over a lazy dog" + inner
+  expect spelled(inner + unit.repeat(8), [unit], compounds)
+    == ["0..60 CAG x 20", "60..120 CCG x 20", "120..1408 {unit} x 8"]
+}
