@@ -3,7 +3,7 @@ import ./align { Span, exact_limits, extend }
 import ./describe { Alignment, Gap, describe }
 import ./finish { holds_up }
 import ./fit { rotated }
-import ./grow { simplified }
+import ./multiples { shorter_reading }
 import ./options { Options }
 import ./region { Region }
 import ./units { Spellings }
@@ -70,10 +70,24 @@ fn reread<T: Key + Copy>(
   start = try first_match(region, offset)
   gaps = gaps_of(region).filter(gap => gap.position > start)
   next = describe(items, rotated(region.unit, offset), Alignment { start, end, gaps })
-  if not holds_up(items, next, options) { return none }
+  if holds_up(items, next, options) and not is_needless_multiple(items, next, options) {
+    next
+  } else {
+    none
+  }
+}
 
-  // Without the items that it gave up, a multiple may no longer be clearly better.
-  if simplified(items, next, options.any_repeat()) is none { next } else { none }
+// Without the items that it gave up, a multiple may no longer be clearly better than a divisor.
+fn is_needless_multiple<T: Key + Copy>(items: [T], region: Region<T>, options: Options) -> Bool {
+  for period in 1..=region.period() / 2 {
+    if region.period() % period != 0 { continue }
+    guess = shorter_reading(items, region, period, options) else continue
+
+    // Voting can drop items, and leave a unit whose size is no divisor.
+    if region.period() % guess.unit.size == 0 { return true }
+  }
+
+  false
 }
 
 // Where the first item is that the edits leave matched with this offset of the unit.

@@ -101,18 +101,22 @@ fn reading_at(region: Region<u8>, piece: UnitCopy<u8>, offset: Size) -> Reading 
 
 // At each offset, no other reading may have more copies than the unit's. Nor may most of them
 // insert the same items, unless those would make the unit too long.
-fn check_votes(region: Region<u8>, options: Options) {
+pub fn wins_votes(region: Region<u8>, options: Options) -> Bool {
   for offset, item in region.unit {
     voters = region.copies.filter(piece => offset < piece.covers)
     readings = voters.map(piece => reading_at(region, piece, offset))
     agreeing = readings.count(other => other.item == item)
     for reading in Set.of(readings) {
-      expect readings.count(other => other.item == reading.item) <= agreeing
+      if readings.count(other => other.item == reading.item) > agreeing { return false }
       longer = region.unit.size + reading.inserted.size
       if reading.inserted.is_empty() or longer > (options.max_period else longer) { continue }
-      expect 2 * readings.count(other => other.inserted == reading.inserted) <= readings.size
+      if 2 * readings.count(other => other.inserted == reading.inserted) > readings.size {
+        return false
+      }
     }
   }
+
+  true
 }
 
 // The units of this size that are worth trying: all of them if they're short, and otherwise every
@@ -132,16 +136,18 @@ fn shorter_units(items: [u8], longer: [u8], period: Size) -> Set<List<u8>> {
 
 // Against each shorter unit that meets the options, the longer one has to save more than a quarter
 // of the edits, plus one for every three items that it adds.
-fn check_divisors(items: [u8], longer: [u8], longer_edits: Int, options: Options) {
+pub fn beats_divisors(items: [u8], longer: [u8], longer_edits: Int, options: Options) -> Bool {
   for period in 1..longer.size {
     if longer.size % period != 0 { continue }
     for unit in shorter_units(items, longer, period) {
       edits = plain.distance(items, unit)
       if 100 * edits > options.max_error_percent * items.size { continue }
       if items.size - period - 3 * edits < options.min_score { continue }
-      expect 12 * (edits - longer_edits) > 3 * edits + 4 * (longer.size - period)
+      if 12 * (edits - longer_edits) <= 3 * edits + 4 * (longer.size - period) { return false }
     }
   }
+
+  true
 }
 
 pub fn check_gap(items: [u8], options: Options) {
@@ -162,14 +168,19 @@ pub fn check_rules(items: [u8], options: Options) {
 }
 
 fn check_regions(items: [u8], regions: [Region<u8>], options: Options) {
+  check_respelled(items, regions, options)
+  for region in regions { expect not can_be_cut(region, options) }
+}
+
+// The rules that still hold once regions have been respelled.
+pub fn check_respelled(items: [u8], regions: [Region<u8>], options: Options) {
   var previous_end = 0
   for region in regions {
     expect region.start >= previous_end
     check_gap(items[previous_end..region.start], options)
     previous_end = region.end
     check_edits(items, region)
-    expect not can_be_cut(region, options)
-    check_votes(region, options)
+    expect wins_votes(region, options)
 
     own = items[region.start..region.end]
     last = region.copies[region.copies.size - 1]
@@ -181,7 +192,7 @@ fn check_regions(items: [u8], regions: [Region<u8>], options: Options) {
     expect own.size - region.unit.size - 3 * edits >= options.min_score
     if options.max_period is some(longest) { expect region.unit.size <= longest }
     expect plain.fewest_edits(own, region.unit)[own.size] == edits
-    check_divisors(own, region.unit, edits, options)
+    expect beats_divisors(own, region.unit, edits, options)
   }
 
   check_gap(items[previous_end..], options)

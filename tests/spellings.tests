@@ -131,6 +131,12 @@ test "a region stays as it is if its unit would be a needless multiple" {
   expect spelled(text, ["abaaaaaaa"]) == ["2..36 abaaaaaaa x 3 + 7"]
 }
 
+test "a shorter unit whose size is no divisor doesn't stop it" {
+  text = "aabaabab".repeat(3) + "aabaabbab"
+  expect spelled(text, [], Options {}) == ["0..33 aabaabab x 4"]
+  expect spelled(text, ["abaabaab"], Options {}).last() == "6..33 abaabaab x 3 + 2"
+}
+
 test "a region goes on into the items that the next one gives up" {
   text = "G" + "CAG".repeat(20) + "CCG".repeat(20)
   expect spelled(text, [], compounds) == ["0..60 GCA x 20", "60..121 GCC x 20 + 1"]
