@@ -14,7 +14,7 @@ import ./src/layout { Layout }
 import ./src/neighbors { short_parts }
 import ./src/options as settings
 import ./src/region as regions { are_in_order, score_of }
-import ./src/respell { respelled, shifted }
+import ./src/respell { respelled, shifted, stands_for }
 import ./src/runs { Run }
 import ./src/shortfall { Shortfalls, falls_short }
 import ./src/start { Start }
@@ -66,6 +66,15 @@ fn in_own_spelling<T: Key + Copy>(
   spellings: Spellings<T>,
   options: Options,
 ) -> List<Region<T>> {
+  proved require are_in_order(found)
+    and every region in found { is_reportable(items, region, options) }
+  claim never panics except [sorted.SortedMap.count_one_more]
+  claim are_in_order(result) and every region in result { is_reportable(items, region, options) }
+  claim meet_every_repeat(items, result, options)
+  claim every region in old found {
+    any next in result { stands_for(next, region) }
+  }
+
   var chosen = Chosen.of(respelled(items, found, spellings, options), items.size)
 
   // A search that begins at a repeat always finds a region, so the loop ends.

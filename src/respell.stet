@@ -1,12 +1,17 @@
 // Turns each region to begin where the caller's own spelling of its unit does.
 import ./align { Span, exact_limits, extend }
 import ./describe { Alignment, Gap, describe }
-import ./finish { holds_up }
+import ./finish { holds_up, is_reportable }
 import ./fit { rotated }
 import ./multiples { shorter_reading }
 import ./options { Options }
-import ./region { Region }
+import ./region { Region, are_in_order }
 import ./units { Spellings }
+
+// Whether `next` starts among the region's items, and ends no earlier than it does.
+pub spec fn stands_for<T>(next: Region<T>, region: Region<T>) -> Bool {
+  region.start <= next.start < region.end <= next.end
+}
 
 // A region that ends just where the next one gives up items goes on into those that match its unit.
 pub fn respelled<T: Key + Copy>(
@@ -15,9 +20,22 @@ pub fn respelled<T: Key + Copy>(
   spellings: Spellings<T>,
   options: Options,
 ) -> List<Region<T>> {
+  proved require are_in_order(regions)
+    and every region in regions { is_reportable(items, region, options) }
+  claim never panics
+  claim are_in_order(result) and every region in result { is_reportable(items, region, options) }
+  claim result.size == old regions.size
+    and every i in 0..result.size { stands_for(result[i], (old regions)[i]) }
+
   // This goes backward, since a region may need the next one's items to have enough full copies.
   var given_up = Span { start: 0, end: 0 }
   for index in reverse 0..regions.size {
+    invariant regions.size == old regions.size and are_in_order(regions)
+    invariant every region in regions { is_reportable(items, region, options) }
+    invariant every i in 0..index { identical(regions[i], (old regions)[i]) }
+    invariant every i in index..regions.size { stands_for(regions[i], (old regions)[i]) }
+    invariant given_up.end == if index < regions.size { regions[index].start } else { 0 }
+
     region = regions[index]
     start = region.start
     end = if region.end == given_up.start {
@@ -45,6 +63,11 @@ pub fn shifted<T: Key + Copy>(
   first: Size,
   options: Options,
 ) -> Region<T>? {
+  require first + region.end <= items.size
+  proved require region.is_in_bounds()
+  claim never panics
+  claim if result is some(next) { is_reportable(items, next, options) }
+
   gaps = gaps_of(region).map(gap => Gap { ..gap, position: first + gap.position })
   alignment = Alignment { start: first + region.start, end: first + region.end, gaps }
   next = describe(items, region.unit, alignment)
@@ -53,6 +76,10 @@ pub fn shifted<T: Key + Copy>(
 
 // Where the region would end if it went on toward `limit` for as long as the items match its unit.
 fn end_within<T: Equal + Copy>(items: [T], region: Region<T>, limit: Size) -> Size {
+  require region.end <= limit <= items.size
+  proved require region.is_in_bounds()
+  claim region.end <= result <= limit
+
   onward = rotated(region.unit, region.covered())
   region.end + extend(items[region.end..limit], onward, :forward, exact_limits).progress.size
 }
@@ -66,9 +93,17 @@ fn reread<T: Key + Copy>(
   end: Size,
   options: Options,
 ) -> Region<T>? {
+  require offset < region.period(), region.end <= end <= items.size
+  proved require region.is_sound(items)
+  claim never panics
+  claim if result is some(next) {
+    is_reportable(items, next, options) and stands_for(next, region) and next.end == end
+  }
+
   if offset == 0 and end == region.end { return none }
-  start = try first_match(region, offset)
-  gaps = gaps_of(region).filter(gap => gap.position > start)
+  var gaps = gaps_of(region)
+  start = try first_match(items, region, gaps, offset)
+  gaps.retain(gap => gap.position > start)
   next = describe(items, rotated(region.unit, offset), Alignment { start, end, gaps })
   if holds_up(items, next, options) and not is_needless_multiple(items, next, options) {
     next
@@ -79,6 +114,9 @@ fn reread<T: Key + Copy>(
 
 // Without the items that it gave up, a multiple may no longer be clearly better than a divisor.
 fn is_needless_multiple<T: Key + Copy>(items: [T], region: Region<T>, options: Options) -> Bool {
+  proved require region.is_sound(items) and region.start < region.end
+  claim never panics
+
   for period in 1..=region.period() / 2 {
     if region.period() % period != 0 { continue }
     guess = shorter_reading(items, region, period, options) else continue
@@ -91,19 +129,34 @@ fn is_needless_multiple<T: Key + Copy>(items: [T], region: Region<T>, options: O
 }
 
 // Where the first item is that the edits leave matched with this offset of the unit.
-fn first_match<T>(region: Region<T>, offset: Size) -> Size? {
-  piece = try region.copies.first_where(piece => {
-    offset < piece.covers
-      and piece.edits.all(step => step.offset != offset or step.change is :insert(_))
-  })
+fn first_match<T: Equal>(items: [T], region: Region<T>, gaps: [Gap], offset: Size) -> Size? {
+  require offset < region.period(), region.end <= items.size
+  claim if result is some(position) { region.start <= position < region.end }
 
-  inserted = piece.edits.count(step => step.offset <= offset and step.change is :insert(_))
-  deleted = piece.edits.count(step => step.offset < offset and step.change is :delete)
-  piece.start + offset + inserted - deleted
+  var phase: Size = 0, next_gap: Size = 0
+  for position in region.start..region.end {
+    while gaps.get(next_gap) == (Gap { position, kind: :deleted }) {
+      next_gap += 1
+      phase = (phase + 1) % region.period()
+    }
+
+    if gaps.get(next_gap) == (Gap { position, kind: :inserted }) {
+      next_gap += 1
+      continue
+    }
+
+    if phase == offset and items[position] == region.unit[offset] { return position }
+    phase = (phase + 1) % region.period()
+  }
+
+  none
 }
 
 // The gaps from which `describe` would list the region's edits.
 fn gaps_of<T>(region: Region<T>) -> List<Gap> {
+  proved require region.is_in_bounds()
+  claim every gap in result { gap.position < region.end }
+
   var gaps = List<Gap>()
   for piece in region.copies {
     for step in piece.edits {
