@@ -32,8 +32,8 @@ The items can be anything that can be a Map's key, such as `text.bytes`, `text.w
 a log, a transcript and a gene.
 
 ## Results
-`find(items, options)` returns regions in the input's order, and they never overlap. All positions
-are indexes into `items`, and an `end` is one past the last item.
+`find(items, options, units)` returns regions in the input's order, and they never overlap. Only the
+items are required. All positions are indexes into them, and an `end` is one past the last item.
 
 | Type | What it has |
 |-|-|
@@ -110,6 +110,41 @@ with too few is left out. Its neighbor then takes the items that it matches ther
 first edit. So `abcde` 20 times and then `abcdexy` 18 times is two regions with a minimum of 18,
 just 21 copies of `abcde` with a minimum of 19 to 21, and nothing with a minimum of 22.
 
+## Your own spelling of a unit
+A unit is spelled from wherever its region happens to begin, so a CAG tract can come back as AGC.
+Give `find` a list of `units`, and a region whose unit is a rotation of one of them is respelled:
+
+```stet
+gene = "TTAG" + "CAG".repeat(20) + "CATT"
+units = ["CAG".char_list(), "TTAGGG".char_list()]
+for region in tandem.find(gene.char_list(), Options { min_score: 20 }, units) {
+  Console.print("{region.start}..{region.end}: {region.full_copies()} full copies of {region.unit}")
+}
+```
+```text
+4..66: 20 full copies of ['C', 'A', 'G']
+```
+Without the list, that's 2..66, with 21 full copies of AGC.
+
+- The region starts at its first item that matches the first item of your unit, as its edits are
+  listed, and gives up the items and edits before that. It keeps its end and its other edits. Its
+  copies, offsets, counts and score are those of your spelling.
+- A region that ends just where the given-up items begin goes on into them for as long as they match
+  its unit.
+- If several of your units fit, the first in the list wins. An empty unit fits none, and nor does an
+  exact repeat of a shorter one, such as CAGCAG.
+
+This comes last, after any splitting. What's said above about how far a region reaches, borders,
+parts, own copies and total scores applies before it.
+
+A list never loses you a region. So **a region isn't respelled if it would then break a rule**: if
+it would have too few full copies, too low a score or too many errors, or its unit would be outvoted
+or a needless multiple. With `min_copies: 21`, the tract above stays AGC.
+
+A list can add regions. If giving up items leaves an exact repeat that meets your options outside
+every region, those items are searched again. So at a `min_score` of 1, `GG` and then `TTAGGG` 10
+times is two regions with the list `TTAGGG`.
+
 ## How it works
 It proposes periods from the spacing of recurring fragments (src/seeds.stet), aligns each stretch
 against a unit that wraps around (src/align.stet), and lets the copies vote on the unit
@@ -125,10 +160,15 @@ better (src/tracks.stet). The best stretches of those become parts (src/plans.st
 src/splits.stet). Then the borders are settled (src/borders.stet, src/ties.stet), the copies are
 counted (src/counted.stet), and any items that were given up are searched again.
 
+Last, each region's unit is looked up among yours (src/units.stet), and the region is respelled
+(src/respell.stet).
+
 Time and memory grow about in step with the input, whatever the period. A million letters of a gene
 take 1 to 10 seconds and a few hundred MB. Items that are close to many different repeats, such as
 two letters at random, can take a minute or more. `split_compounds` mostly adds from nothing to 70%,
 and a little more than doubles the time if a huge, noisy part is left out for too few copies.
+A list of a thousand units mostly adds under 10%. It added 30% where a quarter of a million items
+were given up and searched again.
 
 The search is a heuristic, so it can also miss a noisy repeat, or part of one:
 - if its copies differ from each other in about a third of their items or more. That happens with
@@ -139,7 +179,8 @@ The search is a heuristic, so it can also miss a noisy repeat, or part of one:
   shorter period may then be reported in its place.
 
 ## What's proved
-For every input and every choice of options, `find` doesn't panic, and when it returns:
+For every input, every choice of options and every list of units, `find` doesn't panic, and when it
+returns:
 - A region's copies follow each other from its start to its end, and applying their edits to the
   unit gives exactly the region's items. That's also what `rebuild` returns.
 - Each edit's `position` is where it falls among those items, and a substitution changes its item.
@@ -149,12 +190,16 @@ For every input and every choice of options, `find` doesn't panic, and when it r
 - Regions are in order, and share no item.
 - Every exact repeat that meets the options shares at least one item with a region. So do any two
   exact copies with up to three items between them, if they meet the options.
-- With a minimum of two copies, turning `split_compounds` on never lowers the total score.
+- With a minimum of two copies and no list, turning `split_compounds` on never lowers the total
+  score.
+- For each region that's found without a list, one with it starts among that region's items and ends
+  no earlier.
 
 Where the proofs stop:
-- They're checked for bytes, Chars, Strs and Ints, and the ones about `rebuild` and the total score
-  for bytes. They take on trust some claims of Stet's own libraries.
-- They don't say that anything is split, or where a border goes.
+- They're checked for bytes, Chars, Strs and Ints, and the ones about `rebuild`, the total score
+  and what a list keeps for bytes. They take on trust some claims of Stet's own libraries.
+- They don't say that anything is split or respelled, where a border goes, or what unit a region has
+  with a list.
 - They don't say that `find` ends, or how long it takes. Running out of memory doesn't count as a
   panic, and nor does having 2^48 regions.
 - They don't say that a noisy repeat is found, or that all of an exact one or of such a pair is.
@@ -172,6 +217,9 @@ that every region passes these two parts of the check, but that they're right is
 
 Parts, and regions whose borders have moved, pass the same check. Each such change is also checked
 before it's made, and is dropped if it would overlap another region or lower the total score.
+
+A region that's respelled, or goes on into given-up items, passes that check too, apart from the
+cuts. So with a list, the part about votes is still proved, and the one about cuts isn't.
 
 ## What's only tested
 The first three are tried on all short texts, and on drawn ones of up to a few thousand items, with
@@ -227,3 +275,11 @@ With `split_compounds`:
 - That each part is counted on its own, on drawn pairs of loops. In rows of two to four exact
   repeats, about 1 in 4,000 loses one that has only just the minimum, since a neighbor took an item.
 - That a million items can be split, into two parts or into thousands.
+
+With a list of units:
+- That regions are respelled and go on into given-up items as described, and stay as they are just
+  where a rule would break. That's against a slow model, on short texts and drawn ones.
+- That regions are only added where an exact repeat was uncovered, and are respelled too.
+- That a respelled region has as few edits as its unit allows, and isn't a needless multiple. **The
+  last doesn't always hold**, as above. About 1 in 100,000 searches of short, noisy texts had one.
+- That a million items can be searched with a thousand units. The times above were taken by hand.
