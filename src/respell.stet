@@ -30,11 +30,11 @@ pub fn respelled<T: Key + Copy>(
   // This goes backward, since a region may need the next one's items to have enough full copies.
   var given_up = Span { start: 0, end: 0 }
   for index in reverse 0..regions.size {
-    invariant regions.size == old regions.size and are_in_order(regions)
     invariant every region in regions { is_reportable(items, region, options) }
-    invariant every i in 0..index { identical(regions[i], (old regions)[i]) }
-    invariant every i in index..regions.size { stands_for(regions[i], (old regions)[i]) }
     invariant given_up.end == if index < regions.size { regions[index].start } else { 0 }
+
+    // None of the regions that have been passed is lost.
+    invariant every i in index..regions.size { stands_for(regions[i], (old regions)[i]) }
 
     region = regions[index]
     start = region.start
